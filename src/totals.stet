@@ -1,0 +1,55 @@
+// The two figures that the cube adds up, and the cost per install that follows from them.
+must not panic
+
+pub type Money = Decimal(2)
+pub type Installs = Int where it >= 0
+
+pub data Totals { installs: Installs = 0, spend: Money = 0 }
+
+// Returns none if either sum is too large to hold.
+pub fn Totals.plus(self, other: Totals) -> Totals? {
+  claim if result is some(sum) {
+    sum.installs == @installs + other.installs
+      and sum.spend.units == @spend.units + other.spend.units
+  }
+
+  claim (result is not none)
+    == (@installs + other.installs <= Int.max_value()
+      and Int.min_value() <= @spend.units + other.spend.units <= Int.max_value())
+
+  Totals {
+    installs: try @installs.checked_add(other.installs),
+    spend: Money.units(try @spend.units.checked_add(other.spend.units)),
+  }
+}
+
+// Whether an install costs more here than in `other`. Multiplying across keeps the fractions exact.
+pub fn Totals.costs_more_than(self, other: Totals) -> Bool {
+  claim result == (@spend.units * other.installs > other.spend.units * @installs)
+
+  i128(@spend.units) * other.installs > i128(other.spend.units) * @installs
+}
+
+// Rounding never hides a difference: one more cent for the same installs always costs more.
+pub proof fn one_cent_counts(a: Totals, b: Totals) {
+  require a.installs == b.installs, a.installs > 0, a.spend > b.spend
+
+  claim a.costs_more_than(b) and not b.costs_more_than(a)
+}
+
+// The cost per install to four places, with halves rounded away from zero. It's only for showing.
+pub fn Totals.cost_text(self) -> Text {
+  if @installs == 0 { return "-" }
+  doubled = i128(@spend.units).abs() * 200
+  rounded = (doubled + @installs) / (i128(@installs) * 2)
+  sign = if @spend < 0 and rounded > 0 { "-" } else { "" }
+  "{sign}{rounded / 10_000}.{Int(rounded % 10_000).zero_pad(4)}"
+}
+
+pub fn parse_installs(text: Str) -> Installs? { Installs.of(try text.parse_digits(10)) }
+
+// An exponent is refused, since a spreadsheet that writes 1.23E+11 has already dropped the cents.
+pub fn parse_money(text: Str) -> Money? {
+  if text.has('e') or text.has('E') { return none }
+  Money.read(text)
+}
