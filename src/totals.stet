@@ -53,3 +53,22 @@ pub fn parse_money(text: Str) -> Money? {
   if text.has('e') or text.has('E') { return none }
   Money.read(text)
 }
+
+// Whether every choice of these rows can be added up, in any order. Charges and credits are counted
+// apart, since a group may have only one kind, and which sums come first depends on the cube's
+// order.
+pub fn can_add_any(rows: [Totals]) -> Bool {
+  claim result
+    == (rows.sum(row => row.installs) <= Int.max_value()
+      and rows.sum(row => max(row.spend.units, 0)) <= Int.max_value()
+      and rows.sum(row => min(row.spend.units, 0)) >= Int.min_value())
+
+  var installs = i128(0), charges = i128(0), credits = i128(0)
+  for row in rows {
+    installs += row.installs
+    charges += max(row.spend.units, 0)
+    credits += min(row.spend.units, 0)
+  }
+
+  installs <= Int.max_value() and charges <= Int.max_value() and credits >= Int.min_value()
+}

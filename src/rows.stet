@@ -1,0 +1,98 @@
+// Reads the team's CSV, and replaces each category's values by small numbers.
+import csv
+import ./totals { Totals }
+
+pub const installs_column = "installs"
+pub const spend_column = "spend"
+
+// A value's position among its category's sorted values, so keys compare as their values do.
+pub type Key = u32
+
+pub data Category {
+  name: Text,
+  values: List<Text>,  // Sorted by their bytes, with no repeats.
+  keys: List<Key>,     // One for each row.
+}
+
+// Only `read` makes one, so any choice of its rows can be added up.
+pub type Rows { pub readonly categories: List<Category>, pub readonly totals: List<Totals> }
+
+pub type BadRows =
+  | not_utf8(line: Int)
+  | not_csv(csv.ParseError)
+  | missing_column(Text)
+  | bad_installs(line: Int, cell: Text)
+  | bad_spend(line: Int, cell: Text)
+  | too_many_rows
+  | sums_too_large
+
+pub BadRows is Shown {
+  fn text(self) -> Text {
+    match self {
+      :not_utf8(line) => "line {line}: the text isn't UTF-8"
+      :not_csv(error) => "{error}"
+      :missing_column(name) => "the header has no column named \"{name}\""
+      :bad_installs(line, cell) => "line {line}: \"{cell}\" isn't a number of installs, such as 12"
+      :bad_spend(line, cell) =>
+        "line {line}: \"{cell}\" isn't an amount in whole cents, such as 12.50"
+      :too_many_rows => "there are more rows than 32 bits can number"
+      :sums_too_large => "the installs or the spending add up to more than 64 bits can hold"
+    }
+  }
+}
+
+// Reads CSV that has a header. The categories come out in the order of `names`, and the columns
+// that aren't named are ignored.
+pub fn read(input: [u8], names: [Text]) -> Rows fails BadRows {
+  text = input.utf8() else fail :not_utf8(line_at(input, input.find_invalid_utf8() else never))
+  var reader = csv.named_reader(text, ',') catch e { fail :not_csv(e) }
+  layout = Layout.of(reader.names, names)
+
+  var columns = List.filled(names.size, Column {}), figures = List<Totals>()
+  while reader.next() catch e { fail :not_csv(e) } {
+    if figures.size == u32.max_value() { fail :too_many_rows }
+    figures.push(layout.totals_of(reader.row, reader.line))
+    for i, edit column in columns { column.add(reader.row[layout.categories[i]]) }
+  }
+
+  if not totals.can_add_any(figures) { fail :sums_too_large }
+  Rows { categories: List.filled_by(names.size, i => columns[i].sorted(names[i])), totals: figures }
+}
+
+fn line_at(input: [u8], offset: Int) -> Int { 1 + input[..offset].count(byte => byte == '\n') }
+
+// Where the cells that matter are in a row.
+data Layout { categories: List<Int>, installs: Int, spend: Int }
+
+fn Layout.of(header: [Text], names: [Text]) -> Layout fails BadRows {
+  Layout {
+    categories: names.map(name => position_in(header, name)),
+    installs: position_in(header, installs_column),
+    spend: position_in(header, spend_column),
+  }
+}
+
+fn position_in(header: [Text], name: Str) -> Int fails BadRows {
+  header.find_where(column => column == name) else fail :missing_column(name)
+}
+
+fn Layout.totals_of(self, row: [Text], line: Int) -> Totals fails BadRows {
+  Totals {
+    installs: totals.parse_installs(row[@installs]) else fail :bad_installs(line, row[@installs]),
+    spend: totals.parse_money(row[@spend]) else fail :bad_spend(line, row[@spend]),
+  }
+}
+
+// A category while it's being read. Its values are numbered in the order that they first appear.
+type Column { numbers: Map<Text, u32> = Map(), cells: List<u32> = [] }
+
+fn Column.add(edit self, value: Str) {
+  @cells.push(@numbers.get_or_insert(value, u32(@numbers.size)))
+}
+
+fn Column.sorted(self, name: Str) -> Category {
+  values = @numbers.keys().sorted()
+  var key_of = List.filled(values.size, Key(0))
+  for key, value in values { key_of[@numbers.get(value) else never] = Key(key) }
+  Category { name, values, keys: @cells.map(number => key_of[number]) }
+}

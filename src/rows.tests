@@ -1,0 +1,53 @@
+import ./totals { Money }
+
+fn read_countries(lines: Str) -> Rows { read("country,installs,spend\n{lines}", ["country"]) }
+
+test "columns are found by name, and values are sorted" {
+  rows = read(
+    "spend,device,clicks,country,installs\n1.50,ios,9,US,3\n2,web,9,DE,0\n-0.25,ios,9,DE,1\n",
+    ["country", "device"],
+  )
+
+  expect rows.categories == [
+    Category { name: "country", values: ["DE", "US"], keys: [1, 0, 0] },
+    Category { name: "device", values: ["ios", "web"], keys: [0, 1, 0] },
+  ]
+  expect rows.totals.map(row => (row.installs, row.spend.units)) == [(3, 150), (0, 200), (1, -25)]
+}
+
+test "a spreadsheet's export is read, and no value is special" {
+  rows = read(
+    "\u{feff}country,installs,spend\r\n\"a,\"\"b\"\"\n\",1,1\r\n\r\n,1,1\r\nALL,1,1\r\n ALL,1,1",
+    ["country"],
+  )
+
+  expect rows.categories[0].values == ["", " ALL", "ALL", "a,\"b\"\n"]
+}
+
+test "a header alone has no rows" { expect read_countries("").totals.is_empty() }
+
+test "a bad row is refused, with its line" {
+  expect read_countries("US,1,1\nUS,-1,1\n") fails :bad_installs(3, "-1")
+  expect read_countries("\"U\nS\",1,1\nUS,1,0.005\n") fails :bad_spend(4, "0.005")
+  expect read_countries("US,1\n") fails :not_csv(csv.ParseError {
+    line: 2,
+    kind: :wrong_cell_count,
+  })
+
+  expect read_countries("\"US,1,1\n") fails :not_csv(csv.ParseError { kind: :unclosed_quote, .. })
+  expect read(concat(["country,installs,spend\n", [u8(0xff)]]), ["country"]) fails :not_utf8(2)
+}
+
+test "a column that's missing or repeated is refused" {
+  expect read("", ["country"]) fails :missing_column("country")
+  expect read("country,installs\n", ["country"]) fails :missing_column("spend")
+  expect read("country,installs,spend,spend\n", ["country"]) fails :not_csv(_)
+}
+
+test "rows are refused if any group of them could overflow" {
+  most = Money.units(Int.max_value())
+  expect read_countries("US,{Int.max_value()},{most}\nDE,0,-{most}\n").totals.size == 2
+  expect read_countries("US,{Int.max_value()},0\nDE,1,0\n") fails :sums_too_large
+  expect read_countries("US,1,{most}\nDE,1,-5\nUS,1,0.01\n") fails :sums_too_large
+  expect read_countries("US,1,-{most}\nDE,1,5\nUS,1,-0.02\n") fails :sums_too_large
+}
