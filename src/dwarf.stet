@@ -1,0 +1,135 @@
+// Builds a Dwarf cube in memory.
+//
+// There's a level of nodes for each category. A node has a cell for each value among its rows, in
+// order of key, and then a cell for ALL. A cell leads to a node of the next level, or from the last
+// level to a subtotal. In a node with one value, ALL covers the same rows, so one cell is both.
+//
+// The branches for values are built from the rows. The branch for ALL is built by merging its
+// siblings, and wherever only one of them has a key, it points to that sibling's node.
+import ./buckets { Buckets }
+import ./rows { Key, Rows }
+import ./totals { Totals }
+
+// A position among a level's nodes, or among the subtotals. The root is node 0 of the first level,
+// unless there are no rows, and so no nodes.
+pub type Node = u32
+
+pub data Level {
+  starts: List<u32> = [0],  // Node n has the cells `starts[n]..starts[n + 1]`.
+  keys: List<Key> = [],     // A cell that's only for ALL has the key after the category's last.
+  children: List<Node> = [],
+}
+
+pub data Dwarf { levels: List<Level>, subtotals: List<Totals> }
+
+pub data TooLarge {}
+
+pub TooLarge is Shown {
+  fn text(self) -> Text { "a level of the cube has more cells than 32 bits can number" }
+}
+
+// Returns where the cells for values end, in the node that has the cells `start..end`.
+pub fn values_end(start: Int, end: Int) -> Int {
+  require 0 <= start < end
+
+  if end - start == 1 { end } else { end - 1 }
+}
+
+pub fn build(rows: Rows) -> Dwarf fails TooLarge {
+  var stages = rows.categories.map(category => Stage.new(category.values.size))
+  var leaves = Leaves {}
+  if not rows.totals.is_empty() {
+    _ = from_rows(edit stages, edit leaves, rows, List.filled_by(rows.totals.size, row => u32(row)))
+  }
+
+  var levels = List<Level>()
+  for stage in take stages { levels.push(take stage.level) }
+  Dwarf { levels, subtotals: take leaves.subtotals }
+}
+
+// A level that's being built. Only one of its nodes is unfinished at a time, so that node's cells
+// go straight into the level.
+type Stage { level: Level = Level {}, all_key: Key, buckets: Buckets }
+
+fn Stage.new(value_count: Size) -> Stage {
+  Stage { all_key: Key(value_count), buckets: Buckets.new(value_count) }
+}
+
+type Leaves { subtotals: List<Totals> = [] }
+
+// Returns a new node for the chosen rows, in the first of `stages`, or their subtotal if no stages
+// are left.
+fn from_rows(edit stages: [Stage], edit leaves: Leaves, rows: Rows, chosen: [u32]) -> Node {
+  if stages.is_empty() { return leaves.add(sum_of(rows.totals, chosen)) }
+
+  keys = rows.categories[rows.categories.size - stages.size].keys
+  edit buckets = stages[0].buckets
+  buckets.clear()
+  for row in chosen { buckets.add(keys[row], row) }
+  add_node(edit stages[0], edit stages[1..], edit leaves, (edit below, edit ends, part) => {
+    from_rows(edit below, edit ends, rows, part)
+  })
+}
+
+// Returns a node for all the rows of `parts`, which are nodes that have no row in common.
+fn merge(edit stages: [Stage], edit leaves: Leaves, parts: [Node]) -> Node {
+  if parts.size == 1 { return parts[0] }
+  if stages.is_empty() { return leaves.add(sum_of(leaves.subtotals, parts)) }
+
+  stages[0].gather_cells(parts)
+  add_node(edit stages[0], edit stages[1..], edit leaves, (edit below, edit ends, children) => {
+    merge(edit below, edit ends, children)
+  })
+}
+
+fn Stage.gather_cells(edit self, nodes: [Node]) {
+  @buckets.clear()
+  for node in nodes {
+    start = @level.starts[node]
+    for cell in start..values_end(start, @level.starts[node + 1]) {
+      @buckets.add(@level.keys[cell], @level.children[cell])
+    }
+  }
+}
+
+// Adds a node that has a cell for each of the stage's buckets, and one for ALL.
+inline fn add_node(
+  edit stage: Stage,
+  edit below: [Stage],
+  edit leaves: Leaves,
+  child_for: fn(edit [Stage], edit Leaves, [u32]) -> Node fails TooLarge,
+) -> Node {
+  stage.buckets.sort()
+  edit level = stage.level
+  start = level.keys.size
+  for index, key in stage.buckets.keys {
+    level.add_cell(key, child_for(edit below, edit leaves, stage.buckets.items_at(index)))
+  }
+
+  if stage.buckets.keys.size > 1 {
+    all = merge(edit below, edit leaves, level.children[start..])
+    level.add_cell(stage.all_key, all)
+  }
+
+  level.starts.push(u32.of(level.keys.size) else fail TooLarge {})
+  Node(level.starts.size - 2)
+}
+
+fn Level.add_cell(edit self, key: Key, child: Node) {
+  @keys.push(key)
+  @children.push(child)
+}
+
+fn Leaves.add(edit self, subtotal: Totals) -> Node {
+  @subtotals.push(subtotal)
+  Node.of(@subtotals.size - 1) else fail TooLarge {}
+}
+
+fn sum_of(figures: [Totals], chosen: [u32]) -> Totals {
+  var sum = Totals {}
+  for index in chosen {
+    sum = sum.plus(figures[index]) else panic("any choice of rows can be added up")
+  }
+
+  sum
+}

@@ -1,0 +1,45 @@
+import ./model { Row }
+
+fn rows_of(sample: [Row]) -> Rows { rows.read(model.csv_of(sample), model.category_names) }
+
+// Follows a group's choices from the root. Returns none if the group has no rows.
+fn Dwarf.walk(self, source: Rows, group: [Int?]) -> Node? {
+  if @subtotals.is_empty() { return none }
+  var node = Node(0)
+  for depth, choice in group {
+    level = @levels[depth]
+    (start, end) = (Int(level.starts[node]), Int(level.starts[node + 1]))
+    var cell = end - 1
+    if choice is some(value) {
+      key = try source.categories[depth].values.find(model.value_name(value))
+      cell = start + try level.keys[start..end].find(Key(key))
+    }
+
+    node = level.children[cell]
+  }
+
+  node
+}
+
+test "the layout, worked by hand" {
+  text = "country,device,installs,spend\nUS,ios,1,0\nUS,web,2,0\nDE,web,4,0\n"
+  dwarf = build(rows.read(text, ["country", "device"]))
+  expect dwarf.levels == [
+    Level { starts: [0, 3], keys: [0, 1, 2], children: [0, 1, 2] },
+    Level { starts: [0, 1, 4, 7], keys: [1, 0, 1, 2, 0, 1, 2], children: [0, 1, 2, 3, 1, 4, 5] },
+  ]
+  expect dwarf.subtotals.map(subtotal => Int(subtotal.installs)) == [4, 1, 2, 3, 6, 7]
+}
+
+test "every subtotal is the sum of its rows" (sample: List<Row>) {
+  source = rows_of(sample)
+  dwarf = build(source)
+  for group in model.all_groups(4) {
+    leaf = dwarf.walk(source, group)
+    expect (leaf is not none) == sample.any(row => model.is_in(row, group))
+    if leaf is some(index) {
+      found = dwarf.subtotals[index]
+      expect (Int(found.installs), found.spend.units) == model.subtotal(sample, group)
+    }
+  }
+}

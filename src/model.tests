@@ -1,0 +1,46 @@
+// A slow and obvious version of the spec, which scans the rows for every answer.
+
+pub const category_names: List<Text> = ["country", "campaign", "device", "week"]
+
+// With so few values, groups often cover the same rows.
+pub type Value = Int where 0 <= it <= 2
+pub type Few = Int where 0 <= it <= 6
+pub data Row { values: [Value; 4], installs: Few, cents: i8 }
+
+pub fn value_name(value: Int) -> Text { "v{value}" }
+
+pub fn money_text(cents: Int) -> Text {
+  sign = if cents < 0 { "-" } else { "" }
+  "{sign}{cents.abs() / 100}.{(cents.abs() % 100).zero_pad(2)}"
+}
+
+pub fn csv_of(rows: [Row]) -> Text {
+  var text = "country,campaign,device,week,installs,spend\n"
+  for row in rows {
+    for value in row.values { text.add("{value_name(value)},") }
+    text.add("{row.installs},{money_text(row.cents)}\n")
+  }
+
+  text
+}
+
+// Every way to give each of `size` categories a value, or none for ALL.
+pub fn all_groups(size: Int) -> List<List<Int?>> {
+  if size == 0 { return [[]] }
+  choices: List<Int?> = [none, 0, 1, 2]
+  all_groups(size - 1).flat_map(group => choices.map(choice => group + [choice]))
+}
+
+pub fn is_in(row: Row, group: [Int?]) -> Bool {
+  for category, choice in group {
+    if choice is some(value) and row.values[category] != value { return false }
+  }
+
+  true
+}
+
+// Returns the installs and the cents.
+pub fn subtotal(rows: [Row], group: [Int?]) -> (Int, Int) {
+  inside = rows.filter(row => is_in(row, group))
+  (inside.sum(row => Int(row.installs)), inside.sum(row => Int(row.cents)))
+}
