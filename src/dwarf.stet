@@ -6,7 +6,13 @@
 //
 // The branches for values are built from the rows. The branch for ALL is built by merging its
 // siblings, and wherever only one of them has a key, it points to that sibling's node.
+//
+// That alone would store some rows twice, since two branches for ALL can narrow down to the same
+// rows. But both then merge the same nodes: those rows, split by the last category above in which
+// they differ, in order of its keys. So remembering the merges leaves each level with exactly one
+// node for each set of rows.
 import ./buckets { Buckets }
+import ./merges { Merges }
 import ./rows { Key, Rows }
 import ./totals { Totals }
 
@@ -49,13 +55,18 @@ pub fn build(rows: Rows) -> Dwarf fails TooLarge {
 
 // A level that's being built. Only one of its nodes is unfinished at a time, so that node's cells
 // go straight into the level.
-type Stage { level: Level = Level {}, all_key: Key, buckets: Buckets }
+type Stage {
+  level: Level = Level {},
+  all_key: Key,
+  buckets: Buckets,
+  merges: Merges = Merges.new(),
+}
 
 fn Stage.new(value_count: Size) -> Stage {
   Stage { all_key: Key(value_count), buckets: Buckets.new(value_count) }
 }
 
-type Leaves { subtotals: List<Totals> = [] }
+type Leaves { subtotals: List<Totals> = [], merges: Merges = Merges.new() }
 
 // Returns a new node for the chosen rows, in the first of `stages`, or their subtotal if no stages
 // are left.
@@ -74,12 +85,19 @@ fn from_rows(edit stages: [Stage], edit leaves: Leaves, rows: Rows, chosen: [u32
 // Returns a node for all the rows of `parts`, which are nodes that have no row in common.
 fn merge(edit stages: [Stage], edit leaves: Leaves, parts: [Node]) -> Node {
   if parts.size == 1 { return parts[0] }
-  if stages.is_empty() { return leaves.add(sum_of(leaves.subtotals, parts)) }
+  if stages.is_empty() { return leaves.merge(parts) }
+  if stages[0].merges.find(parts) is some(earlier) { return earlier }
 
   stages[0].gather_cells(parts)
-  add_node(edit stages[0], edit stages[1..], edit leaves, (edit below, edit ends, children) => {
-    merge(edit below, edit ends, children)
-  })
+  node = add_node(
+    edit stages[0],
+    edit stages[1..],
+    edit leaves,
+    (edit below, edit ends, children) => { merge(edit below, edit ends, children) },
+  )
+
+  stages[0].merges.add(parts, node)
+  node
 }
 
 fn Stage.gather_cells(edit self, nodes: [Node]) {
@@ -123,6 +141,13 @@ fn Level.add_cell(edit self, key: Key, child: Node) {
 fn Leaves.add(edit self, subtotal: Totals) -> Node {
   @subtotals.push(subtotal)
   Node.of(@subtotals.size - 1) else fail TooLarge {}
+}
+
+fn Leaves.merge(edit self, parts: [Node]) -> Node {
+  if @merges.find(parts) is some(earlier) { return earlier }
+  leaf = @add(sum_of(@subtotals, parts))
+  @merges.add(parts, leaf)
+  leaf
 }
 
 fn sum_of(figures: [Totals], chosen: [u32]) -> Totals {

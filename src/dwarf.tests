@@ -43,3 +43,29 @@ test "every subtotal is the sum of its rows" (sample: List<Row>) {
     }
   }
 }
+
+// ALL ALL v0 and v0 ALL v0 cover the first two rows, but they come from separate merges.
+test "two merges of the same rows give one node" {
+  source = rows_of([[0, 0, 0, 0], [0, 1, 0, 0], [1, 0, 1, 0]].map(values => row_with(values)))
+  dwarf = build(source)
+  expect dwarf.walk(source, [none, none, 0]) == dwarf.walk(source, [0, none, 0])
+}
+
+fn row_with(values: [Int]) -> Row {
+  Row { values: [values[0], values[1], values[2], values[3]], installs: 1, cents: 1 }
+}
+
+test "each level has exactly one node for each set of rows" (sample: List<Row>) {
+  source = rows_of(sample)
+  dwarf = build(source)
+  for depth in 0..=4 {
+    var node_of = Map<List<Bool>, Node>()
+    for group in model.all_groups(depth) {
+      node = dwarf.walk(source, group) else continue
+      expect node_of.get_or_insert(sample.map(row => model.is_in(row, group)), node) == node
+    }
+
+    stored = if depth == 4 { dwarf.subtotals.size } else { dwarf.levels[depth].starts.size - 1 }
+    expect stored == node_of.size and stored == Set.of(node_of.values()).size
+  }
+}
