@@ -96,3 +96,24 @@ pub fn Column.get(self, edit file: Pages, index: Int) -> Int {
   if shift + width > 64 { bits |= file.word(at + 1) <<% (64 - shift) }
   number_at(least, bits & (u64.max_value() >> (64 - width)))
 }
+
+// For a column of starting positions, returns where one item starts and ends. The two may be equal.
+pub fn Column.span(self, edit file: Pages, index: Int) -> (Size, Size) {
+  claim if succeeds { result.0 <= result.1 }
+
+  start = Size.of(@get(edit file, index)) else fail BadCube.damaged
+  end = Size.of(@get(edit file, index + 1)) else fail BadCube.damaged
+  if end < start { fail BadCube.damaged }
+  (start, end)
+}
+
+// A binary search for the first index in `start..end` that isn't too low, or else `end`.
+pub inline fn search<E>(start: Size, end: Size, is_too_low: fn(Int) -> Bool fails E) -> Size {
+  var low = start, high = end
+  while low < high {
+    middle = (low + high) / 2
+    if is_too_low(middle) { low = middle + 1 } else { high = middle }
+  }
+
+  low
+}

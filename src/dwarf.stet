@@ -12,6 +12,7 @@
 // they differ, in order of its keys. So remembering the merges leaves each level with exactly one
 // node for each set of rows.
 import ./buckets { Buckets }
+import ./cube { values_end }
 import ./merges { Merges }
 import ./rows { Key, Rows }
 import ./totals { Totals }
@@ -32,13 +33,6 @@ pub data TooLarge {}
 
 pub TooLarge is Shown {
   fn text(self) -> Text { "a level of the cube has more cells than 32 bits can number" }
-}
-
-// Returns where the cells for values end, in the node that has the cells `start..end`.
-pub fn values_end(start: Int, end: Int) -> Int {
-  require 0 <= start < end
-
-  if end - start == 1 { end } else { end - 1 }
 }
 
 pub fn build(rows: Rows) -> Dwarf fails TooLarge {

@@ -1,0 +1,65 @@
+import io
+import system { FakeDisk }
+import ./dwarf
+import ./model { Row }
+import ./rows
+import ./writer
+
+with Fs, Disk, FileInfo, FileControl = FakeDisk.new()
+
+fn contents_for(text: Str, names: [Text]) -> List<u8> {
+  source = rows.read(text, names)
+  writer.encode(source.categories, dwarf.build(source))
+}
+
+fn opened(contents: [u8]) -> Cube {
+  io.save("cube", contents)
+  open("cube")
+}
+
+fn Cube.choices_for(edit self, group: [Int?]) -> List<Choice> {
+  List.filled_by(group.size, depth => match group[depth] {
+    none => Choice.all
+    some(value) => :only(@key_of(depth, model.value_name(value)))
+  })
+}
+
+test "every subtotal in the file is the sum of its rows" (sample: List<Row>) {
+  var cube = opened(contents_for(model.csv_of(sample), model.category_names))
+  expect cube.levels.map(level => level.category) == model.category_names
+  for group in model.all_groups(4) {
+    found = cube.subtotal(cube.choices_for(group))
+    expect (Int(found.installs), found.spend.units) == model.subtotal(sample, group)
+  }
+}
+
+test "a node that spans blocks and pages is searched" {
+  var text = "campaign,installs,spend\n"
+  for n in 0..3000 by 2 { text.add("é{n},{n},{n}.01\n") }
+  var cube = opened(contents_for(text, ["campaign"]))
+  for n in 0..3000 {
+    expected = Totals { installs: n, spend: Money.units(100 * n + 1) }
+    found = cube.subtotal([:only(cube.key_of(0, "é{n}"))])
+    expect found == if n % 2 == 0 { expected } else { Totals {} }
+  }
+}
+
+test "the largest figures are kept exactly" {
+  (most, least) = (Money.units(Int.max_value()), Money.units(Int.min_value()))
+  text = "week,installs,spend\na,{Int.max_value()},{most}\nb,0,{least}\n"
+  var cube = opened(contents_for(text, ["week"]))
+  expect cube.subtotal([:only(0)]) == Totals { installs: Int.max_value(), spend: most }
+  expect cube.subtotal([:only(1)]) == Totals { installs: 0, spend: least }
+  expect cube.subtotal([:all]) == Totals { installs: Int.max_value(), spend: Money.units(-1) }
+}
+
+// If this changes, so must the version in the file's header, or older cubes would be misread.
+test "the format, worked by hand" {
+  names: List<u64> = [2, 1, 0, 1, 0b1_0] + [1, 0, 'w', 0]
+  figures: List<u64> = [3, 1, 1, 2, 0b10_01_00] + [3, 1, 5, 3, 0b110_001_000]
+  values: List<u64> = [3, 1, 0, 2, 0b10_01_00] + [2, 1, 'a', 1, 0b1_0]
+  starts: List<u64> = [2, 1, 0, 2, 0b11_00]
+  counting: List<u64> = [3, 1, 0, 2, 0b10_01_00]
+  expect contents_for("w,installs,spend\nb,2,0.06\na,1,0.05\n", ["w"])
+    == pages.encode(names + figures + values + starts + counting + counting)
+}
