@@ -23,6 +23,9 @@ pub type Level {
   children: Column,
 }
 
+pub fn Level.value_count(self) -> Int { @values.size }
+pub fn Level.node_count(self) -> Int { @starts.size - 1 }
+
 pub fn open(path: Path) -> Cube {
   var file = pages.open(path), at: Size = 0
   names = Texts.next(edit file, edit at)

@@ -3,13 +3,19 @@ import cli
 import io
 import system
 import ./categories
+import ./cube { Cube }
 import ./dwarf
+import ./pages { BadCube }
+import ./question { BadQuestion, Question }
+import ./report
 import ./rows
 import ./writer
 
 // Precomputes every subtotal of a game's installs and spending, and answers questions from them.
 type Command =
   | build(rows: cli.FileOrDash, Build)  // turn a CSV of rows, or - for standard input, into a cube
+  | total(cube: cli.File, filters: List<Text>)  // print one subtotal, with filters like country=US
+  | info(cube: cli.File)  // list the cube's categories, from the top level down
 
 data Build {
   out: cli.File,                        // where to save the cube
@@ -55,10 +61,40 @@ fn read_input(input: Path?, out: Path) -> List<u8> fails Failure {
   }
 }
 
+// Opens a cube for `answer`, and words its failures.
+fn answer_from(
+  file: cli.File,
+  answer: fn(edit Cube) -> Text fails BadCube | BadQuestion | io.Error,
+) -> Text fails Failure {
+  {
+    var source = cube.open(file.path())
+    answer(edit source)
+  } catch e {
+    fail match e {
+      BadCube(problem) => Failure.bad_data("{file.text()}: {problem}")
+      BadQuestion(problem) => Failure.bad_request("{problem}")
+      io.Error(problem) => Failure.bad_request("{problem}")
+    }
+  }
+}
+
+fn total(edit source: Cube, filters: [Text]) -> Text {
+  asked = question.ask(edit source, filters)
+  warn_of_absent_values(asked)
+  report.subtotal(source.subtotal(asked.choices))
+}
+
+fn warn_of_absent_values(asked: Question) {
+  for filter in asked.absent { Log.line("cube: no row has {system.unquoted_line(filter)}") }
+}
+
 fn run(command: Command) fails Failure {
   output = match command {
-    :build(input, options) =>
+    :build(input, options) => {
       build(input.path(), input.text(), options.out.path(), options.categories)
+    }
+    :total(file, filters) => answer_from(file, (edit source) => total(edit source, filters))
+    :info(file) => answer_from(file, (edit source) => report.levels(source))
   }
 
   io.with_stdout(add => add(output)) catch e { fail :write_failed("the output is incomplete: {e}") }

@@ -1,6 +1,7 @@
 // These tests run the real main on a simulated machine.
 import server/scenarios {
-  CommandResult, check_all_or_nothing, read_file, read_file_bytes, run_command, write_file,
+  CommandResult, check_all_or_nothing, check_concurrent, start_command, read_file, read_file_bytes,
+  run_command, write_file,
 }
 
 const sample = """
@@ -53,4 +54,96 @@ test "a build that's refused leaves the rows and the earlier cube alone" with sc
 
 test "whatever fails, the cube is the old one or the new one" with scenarios {
   with_cube(() => check_all_or_nothing("build rows.csv -o cube --categories week"))
+}
+
+// The figures that `total` prints.
+fn total_of(arguments: Str) -> Text {
+  result = run_command("total {arguments}")
+  expect result.exit_code == 0 and result.stderr == ""
+  result.stdout.lines()[1].words().list().join(" ")
+}
+
+test "subtotals" with scenarios {
+  with_cube(() => {
+    expect run_command("total cube")
+      == CommandResult { stdout: "installs   spend  per install\n     405  401.09       0.9903\n" }
+    expect total_of("cube country=US") == "403 351.00 0.8710"
+    expect total_of("cube device=ios campaign=dragons") == "102 290.10 2.8441"
+    expect total_of("cube campaign=knights") == "0 9.99 -"
+    expect total_of("cube country=US campaign=knights") == "0 0.00 -"
+  })
+}
+
+test "a value that no row has gives zero, with a warning" with scenarios {
+  with_cube(() => {
+    expect run_command("total cube country=us") == CommandResult {
+      stdout: "installs  spend  per install\n       0   0.00            -\n",
+      stderr: "cube: no row has country=us\n",
+    }
+  })
+}
+
+test "values that look special are ordinary" with scenarios {
+  with_cube(() => {
+    input = "ad set,installs,spend\n,1,0\nALL,2,0\n*,4,0\na=b,8,0\n"
+    expect run_command("build - -o odd --categories 'ad set'", input).exit_code == 0
+    for (value, installs) in [("", 1), ("ALL", 2), ("*", 4), ("a=b", 8)] {
+      expect total_of("odd 'ad set={value}'") == "{installs} 0.00 0.0000"
+    }
+  })
+}
+
+test "a cube of no rows has a total of zero" with scenarios {
+  with_cube(() => {
+    expect run_command("build - -o empty", input: sample.lines()[0]).exit_code == 0
+    expect total_of("empty") == "0 0.00 -"
+  })
+}
+
+test "a question that can't be answered is refused" with scenarios {
+  with_cube(() => {
+    expect run_command("total cube US") == failure(2, `expected CATEGORY=VALUE, but got "US"`)
+    expect run_command("total cube city=Oslo")
+      == failure(2, `there's no category "city", only campaign, country, device, week`)
+    expect run_command("total cube week=W01 week=W02")
+      == failure(2, `the category "week" is named twice`)
+    expect run_command("total x") == failure(2, `"x": no such file or folder`)
+    expect run_command("total rows.csv")
+      == failure(1, "rows.csv: it isn't a cube that this version can read")
+
+    var contents = read_file_bytes("cube") else never
+    contents[100] ^= 1
+    write_file("cube", contents)
+    expect run_command("total cube") == failure(1, "cube: the cube is damaged, so build it again")
+  })
+}
+
+test "info lists the levels" with scenarios {
+  with_cube(() => {
+    expect run_command("info cube").stdout == """
+      category  values  nodes
+      country        2      1
+      campaign       3      3
+      device         2      8
+      week           2     14
+
+      """
+  })
+}
+
+test "a question asked during a build sees the old cube or the new one" with scenarios {
+  with_cube(() => {
+    write_file("new.csv", "{sample}\nFR,dragons,ios,W03,1,1\n")
+    build_line = "build new.csv -o cube"
+    (first, second) = each((build_line, "total cube"), ("total cube", build_line))
+    check_concurrent(first, second)
+  })
+}
+
+test "a reader that goes away ends the tool with 141" with scenarios {
+  with_cube(() => {
+    process = start_command("total cube")
+    process.close_output()
+    expect process.wait_for_exit(1m) == 141
+  })
 }

@@ -1,0 +1,44 @@
+// Turns what the user asks, by the names of categories, into a choice for each level of a cube.
+import ./cube { Choice, Cube }
+
+pub data Question {
+  choices: List<Choice>,
+  absent: List<Text> = [],  // The filters that no row matches, which may be typing mistakes.
+}
+
+pub type BadQuestion =
+  | not_a_filter(Text)
+  | unknown_category(name: Text, known: List<Text>)
+  | repeated(Text)
+
+pub BadQuestion is Shown {
+  fn text(self) -> Text {
+    match self {
+      :not_a_filter(text) => "expected CATEGORY=VALUE, but got \"{text}\""
+      :unknown_category(name, known) => "there's no category \"{name}\", only {known.join(", ")}"
+      :repeated(name) => "the category \"{name}\" is named twice"
+    }
+  }
+}
+
+// Each filter is like "country=US". A category with no filter is added up.
+pub fn ask(edit source: Cube, filters: [Text]) -> Question {
+  var question = Question { choices: List.filled(source.levels.size, Choice.all) }
+  for filter in filters {
+    (name, some(value)) = filter.cut('=') else fail BadQuestion.not_a_filter(filter)
+    depth = question.free_level(source, name)
+    key = source.key_of(depth, value)
+    if key is none { question.absent.push(filter) }
+    question.choices[depth] = :only(key)
+  }
+
+  question
+}
+
+// Returns the level of a category that the question hasn't named yet.
+fn Question.free_level(self, source: Cube, name: Str) -> Int fails BadQuestion {
+  depth = source.levels.find_where(level => level.category == name)
+    else fail :unknown_category(name, source.levels.map(level => level.category).sorted())
+  if @choices[depth] is not :all { fail :repeated(name) }
+  depth
+}
