@@ -1,0 +1,52 @@
+import random
+import ./totals { Money }
+
+fn ranking_of(figures: [(Int, Int)], minimum: Minimum, top: Top) -> Ranking {
+  var ranking = Ranking.new(minimum, top)
+  for key, (installs, cents) in figures {
+    ranking.offer([key], Totals { installs, spend: Money.units(cents) })
+  }
+
+  ranking
+}
+
+fn Ranking.keys(self) -> List<Int> { @leaders().map(group => group.keys[0]) }
+
+test "ties go to more installs, and then to the lower key" {
+  expect ranking_of([(3, 100), (6, 200), (3, 100), (3, 101), (1, -5), (1, 0)], 1, 9).keys()
+    == [3, 1, 0, 2, 5, 4]
+}
+
+test "a group at the minimum is ranked, and one below it is only counted" {
+  ranking = ranking_of([(9, 900), (10, 1), (0, 50)], 10, Int.max_value())
+  expect ranking.keys() == [1]
+  expect ranking.unranked_count == 2
+  expect ranking.unranked == Totals { installs: 9, spend: 9.50 }
+}
+
+test "costs that a float can't tell apart are ranked" {
+  large = 1 << 60
+  expect ranking_of([(large, large + 1), (large - 1, large)], 1, 1).keys() == [1]
+}
+
+type Few = Int where 1 <= it <= 6
+
+// There are enough groups for the list to be cut down several times, and many of them tie. Every
+// count of installs divides 60, so the model can sort by whole sixtieths of a cent.
+test "it agrees with sorting all the groups" (seed: u16, minimum: Few, top: Few) {
+  var rng = random.new(seed)
+  figures = List.filled_by(400, _ => (rng.below(7), rng.below(20) - 3))
+  expected = List
+    .filled_by(400, key => key)
+    .filter(key => figures[key].0 >= minimum)
+    .sorted_by(key => (-figures[key].1 * 60 / figures[key].0, -figures[key].0, key))
+
+  var order = List.filled_by(400, key => key), ranking = Ranking.new(minimum, top * top)
+  rng.shuffle(edit order)
+  for key in order {
+    ranking.offer([key], Totals { installs: figures[key].0, spend: Money.units(figures[key].1) })
+  }
+
+  expect ranking.keys() == expected.first_items(top * top)
+  expect ranking.ranked_count == expected.size
+}
