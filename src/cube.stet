@@ -43,12 +43,15 @@ pub fn open(path: Path) -> Cube {
     })
   }
 
-  if at != file.word_count { fail BadCube.damaged }
+  if levels.is_empty() or at != file.word_count { fail BadCube.damaged }
   Cube { file, installs, cents, levels }
 }
 
-// Which of a category's rows a group has. A value that no row has is given the key none.
-pub type Choice = all | only(key: Int?)
+// What to do at one level of a walk.
+pub type Choice =
+  | all              // Add up every value.
+  | only(key: Int?)  // Follow one value, whose key is none if no row has it.
+  | split            // Follow each value in turn, which makes a group for each.
 
 // Returns none if no row has this value.
 pub fn Cube.key_of(edit self, depth: Size, value: Str) -> Int? {
@@ -57,19 +60,70 @@ pub fn Cube.key_of(edit self, depth: Size, value: Str) -> Int? {
   @levels[depth].values.find(edit @file, value)
 }
 
-// Walks down once, with a choice for each level. A group with no rows has totals of zero.
+pub fn Cube.value_of(edit self, depth: Size, key: Int) -> Text {
+  require depth < @levels.size
+
+  @levels[depth].values.get(edit @file, key)
+}
+
+// A walk through the groups that some choices pick out, with a step for each level.
+pub type Walk {
+  pub readonly steps: List<Step>,
+  depth: Int = 0,  // The deepest step that may have cells left, or -1 at the end.
+}
+
+pub type Step {
+  choice: Choice,
+  pub readonly key: Int = 0,  // If the level is split, this is the latest group's key.
+  cell: Size = 0,             // The cells that are still to be followed are `cell..end`.
+  end: Size = 0,
+}
+
+pub fn Cube.walk(edit self, choices: [Choice]) -> Walk {
+  require choices.size == @levels.size
+
+  var steps = choices.map(choice => Step { choice })
+  if @installs.size > 0 and edit steps.first() is some(root) {
+    (root.cell, root.end) = @levels[0].cells(edit @file, 0, root.choice)
+  }
+
+  Walk { steps }
+}
+
+// Returns the totals of the walk's next group that has rows. If no level is split, there's at most
+// one such group, and finding it reads one node of each level.
+pub fn Cube.next_group(edit self, edit walk: Walk) -> Totals? {
+  require walk.steps.size == @levels.size
+
+  while 0 <= walk.depth < walk.steps.size {
+    edit step = walk.steps[walk.depth]
+    if step.cell >= step.end {
+      walk.depth -= 1
+      continue
+    }
+
+    if step.choice is :split {
+      step.key = @levels[walk.depth].keys.get(edit @file, step.cell)
+    }
+
+    child = @levels[walk.depth].children.get(edit @file, step.cell)
+    step.cell += 1
+    if walk.depth + 1 == walk.steps.size { return @totals_at(child) }
+
+    walk.depth += 1
+    edit below = walk.steps[walk.depth]
+    (below.cell, below.end) = @levels[walk.depth].cells(edit @file, child, below.choice)
+  }
+
+  none
+}
+
+// Returns the totals for choices that split no level. They're zero if the group has no rows.
 pub fn Cube.subtotal(edit self, choices: [Choice]) -> Totals {
   require choices.size == @levels.size
 
-  if @installs.size == 0 { return Totals {} }
-  var node = 0
-  for depth, level in @levels {
-    (start, end) = level.cells(edit @file, node, choices[depth])
-    if start == end { return Totals {} }
-    node = level.children.get(edit @file, start)
-  }
-
-  @totals_at(node)
+  var walk = @walk(choices)
+  @next_group(edit walk) else Totals {}
 }
 
 // Returns the range of a node's cells that a choice follows.
@@ -78,6 +132,7 @@ fn Level.cells(self, edit file: Pages, node: Int, choice: Choice) -> (Size, Size
   if start == end { fail BadCube.damaged }
   match choice {
     :all => (end - 1, end)
+    :split => (start, values_end(start, end))
     :only(none) => (start, start)
     :only(some(key)) => {
       limit = values_end(start, end)

@@ -7,6 +7,7 @@ import ./cube { Cube }
 import ./dwarf
 import ./pages { BadCube }
 import ./question { BadQuestion, Question }
+import ./ranking { Ranking }
 import ./report
 import ./rows
 import ./writer
@@ -15,6 +16,8 @@ import ./writer
 type Command =
   | build(rows: cli.FileOrDash, Build)  // turn a CSV of rows, or - for standard input, into a cube
   | total(cube: cli.File, filters: List<Text>)  // print one subtotal, with filters like country=US
+  // list the groups with the costliest installs
+  | drill(cube: cli.File, filters: List<Text>, Drill)
   | info(cube: cli.File)  // list the cube's categories, from the top level down
 
 data Build {
@@ -22,14 +25,24 @@ data Build {
   categories: Text = categories.usual,  // the columns to group by, from the top level down
 }
 
+data Drill {
+  by: Text,                           // the categories whose values make the groups
+  min_installs: ranking.Minimum = 1,  // don't rank a group with fewer installs
+  top: ranking.Top = 10,              // how many groups to list
+}
+
 Command is cli.Cli
 Build is cli.Cli { out as "-o --out CUBE", categories as "--categories A,B" }
+
+Drill is cli.Cli {
+  by as "--by A,B", min_installs as "--min-installs N", top as "--top N"
+}
 
 // The ways that a run can fail. Each one holds the message for the user.
 type Failure = bad_data(Text) | bad_request(Text) | write_failed(Text)
 
 fn build(input: Path?, input_name: Str, out: Path, category_list: Str) -> Text fails Failure {
-  names = categories.parse(category_list) catch e { fail :bad_request("{e}") }
+  names = category_names(category_list)
   source = rows.read(read_input(input, out), names) catch rows.BadRows(e) {
     fail :bad_data("{input_name}: {e}")
   }
@@ -84,6 +97,21 @@ fn total(edit source: Cube, filters: [Text]) -> Text {
   report.subtotal(source.subtotal(asked.choices))
 }
 
+fn drill(file: cli.File, filters: [Text], options: Drill) -> Text fails Failure {
+  split_by = category_names(options.by)
+  answer_from(file, (edit source) => {
+    asked = question.ask(edit source, filters, split_by)
+    warn_of_absent_values(asked)
+    var groups = Ranking.new(options.min_installs, options.top)
+    asked.rank(edit source, edit groups)
+    report.drill_down(edit source, asked.listed, groups)
+  })
+}
+
+fn category_names(list: Str) -> List<Text> fails Failure {
+  categories.parse(list) catch e { fail :bad_request("{e}") }
+}
+
 fn warn_of_absent_values(asked: Question) {
   for filter in asked.absent { Log.line("cube: no row has {system.unquoted_line(filter)}") }
 }
@@ -94,6 +122,7 @@ fn run(command: Command) fails Failure {
       build(input.path(), input.text(), options.out.path(), options.categories)
     }
     :total(file, filters) => answer_from(file, (edit source) => total(edit source, filters))
+    :drill(file, filters, options) => drill(file, filters, options)
     :info(file) => answer_from(file, (edit source) => report.levels(source))
   }
 

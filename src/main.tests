@@ -147,3 +147,51 @@ test "a reader that goes away ends the tool with 141" with scenarios {
     expect process.wait_for_exit(1m) == 141
   })
 }
+
+test "a drill-down lists the costliest groups, and says what it left out" with scenarios {
+  with_cube(() => {
+    expect run_command("drill cube --by campaign").stdout == """
+      campaign  installs   spend  per install
+      dragons        402  390.10       0.9704
+      castles          3    1.00       0.3333
+
+      Listed 2 of 2 ranked groups.
+      Not ranked: 1 group below 1 install, with 0 installs for 9.99 in all.
+
+      """
+    expect run_command("drill cube --by device,campaign country=US --top 2").stdout == """
+      device   campaign  installs   spend  per install
+      ios      dragons        100  250.00       2.5000
+      android  dragons        300  100.00       0.3333
+
+      Listed 2 of 3 ranked groups.
+
+      """
+    expect run_command("drill cube --by country --min-installs 404").stdout == """
+      country  installs  spend  per install
+
+      Listed 0 of 0 ranked groups.
+      Not ranked: 2 groups below 404 installs, with 405 installs for 401.09 in all.
+
+      """
+  })
+}
+
+test "a drill-down that makes no sense is refused" with scenarios {
+  with_cube(() => {
+    expect run_command("drill cube week=W01 --by week")
+      == failure(2, `the category "week" is named twice`)
+    for option in ["--min-installs", "--top"] {
+      expect run_command("drill cube --by week {option} 0")
+        == failure(2, "{option}: must be at least 1 (see --help)")
+    }
+  })
+}
+
+test "a value can't send control codes to the terminal" with scenarios {
+  with_cube(() => {
+    input = "week,installs,spend\n\"\u{1b}[2J\n\",1,1\n"
+    expect run_command("build - -o odd --categories week", input).exit_code == 0
+    expect run_command("drill odd --by week").stdout.lines()[1].starts_with("\u{fffd}[2J\u{fffd} ")
+  })
+}

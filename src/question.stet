@@ -1,8 +1,10 @@
 // Turns what the user asks, by the names of categories, into a choice for each level of a cube.
 import ./cube { Choice, Cube }
+import ./ranking { Ranking }
 
 pub data Question {
   choices: List<Choice>,
+  listed: List<Int> = [],   // The levels that are split, in the order that the user named them.
   absent: List<Text> = [],  // The filters that no row matches, which may be typing mistakes.
 }
 
@@ -21,8 +23,8 @@ pub BadQuestion is Shown {
   }
 }
 
-// Each filter is like "country=US". A category with no filter is added up.
-pub fn ask(edit source: Cube, filters: [Text]) -> Question {
+// Each filter is like "country=US". A category that's in neither list is added up.
+pub fn ask(edit source: Cube, filters: [Text], split_by: [Text] = []) -> Question {
   var question = Question { choices: List.filled(source.levels.size, Choice.all) }
   for filter in filters {
     (name, some(value)) = filter.cut('=') else fail BadQuestion.not_a_filter(filter)
@@ -32,7 +34,23 @@ pub fn ask(edit source: Cube, filters: [Text]) -> Question {
     question.choices[depth] = :only(key)
   }
 
+  for name in split_by {
+    depth = question.free_level(source, name)
+    question.choices[depth] = :split
+    question.listed.push(depth)
+  }
+
   question
+}
+
+// Offers each of the question's groups to the ranking.
+pub fn Question.rank(self, edit source: Cube, edit groups: Ranking) {
+  var listed_keys = List.filled(@listed.size, 0)
+  var walk = source.walk(@choices)
+  while source.next_group(edit walk) is some(figures) {
+    for i, depth in @listed { listed_keys[i] = walk.steps[depth].key }
+    groups.offer(listed_keys, figures)
+  }
 }
 
 // Returns the level of a category that the question hasn't named yet.
