@@ -1,8 +1,11 @@
 // These tests run the real main on a simulated machine.
+import random
 import server/scenarios {
   CommandResult, check_all_or_nothing, check_concurrent, start_command, read_file, read_file_bytes,
   run_command, write_file,
 }
+
+import ./model
 
 const sample = """
   country,campaign,device,week,installs,spend
@@ -193,5 +196,93 @@ test "a value can't send control codes to the terminal" with scenarios {
     input = "week,installs,spend\n\"\u{1b}[2J\n\",1,1\n"
     expect run_command("build - -o odd --categories week", input).exit_code == 0
     expect run_command("drill odd --by week").stdout.lines()[1].starts_with("\u{fffd}[2J\u{fffd} ")
+  })
+}
+
+type Use = add_up | filter(model.Value) | list
+
+// Each row has so few cents that costs often tie.
+test "answers match the model, whatever the order of the categories" (
+  generated: List<model.Row>,
+  uses: [Use; 4],
+  minimum: model.Few,
+  seed: u8,
+) with scenarios {
+  sample_rows = generated.map(row => model.Row { ..row, cents: row.cents % 4 })
+  var rng = random.new(seed), filters = "", filter = List<Int?>(), listed = List<Int>()
+  for category, use in uses {
+    filter.push(if use is :filter(value) { Int(value) } else { none })
+    if use is :filter(value) { filters.add(" {model.category_names[category]}=v{value}") }
+    if use is :list { listed.push(category) }
+  }
+
+  rng.shuffle(edit listed)
+  by = listed.map(category => model.category_names[category]).join(",")
+  questions = [
+    "total cube{filters}",
+    "drill cube{filters} --by {by} --top 99 --min-installs {minimum + 1}",
+  ]
+  scenarios.run(main, autostart: false, files: [("rows.csv", model.csv_of(sample_rows))], () => {
+    expect run_command("build rows.csv -o cube").exit_code == 0
+    answers = questions.map(line => run_command(line))
+
+    (installs, cents) = model.subtotal(sample_rows, filter)
+    expect table_of(answers[0], 2) == ["{installs} {model.money_text(cents)}"]
+    if not listed.is_empty() {
+      expected = model.ranked(model.groups_of(sample_rows, filter, listed), minimum + 1)
+      expect table_of(answers[1], listed.size + 2) == expected.map(line => {
+        values = line.values.map(value => model.value_name(value)).join(" ")
+        "{values} {line.installs} {model.money_text(line.cents)}"
+      })
+    }
+
+    var order = copy model.category_names
+    rng.shuffle(edit order)
+    expect run_command("build rows.csv -o cube --categories {order.join(",")}").exit_code == 0
+    expect questions.map(line => run_command(line)) == answers
+  })
+}
+
+// The first cells of each line below a table's header.
+fn table_of(result: CommandResult, cell_count: Int) -> List<Text> {
+  expect result.exit_code == 0
+  lines = result.stdout.cut_text("\n\n").0.lines()
+  lines[1..].map(line => line.words().list().first_items(cell_count).join(" "))
+}
+
+test "all 24 orders give the same answers, in files of several sizes" with scenarios {
+  with_cube(() => {
+    questions = ["total cube week=W01 country=US", "drill cube --by week,device,campaign"]
+    answers = questions.map(line => run_command(line))
+    var sizes = Set<Int>()
+    for order in orders_of(model.category_names) {
+      expect run_command("build rows.csv -o cube --categories {order.join(",")}").exit_code == 0
+      expect questions.map(line => run_command(line)) == answers
+      sizes.add((read_file_bytes("cube") else never).size)
+    }
+
+    expect sizes.size > 1
+  })
+}
+
+fn orders_of(names: [Text]) -> List<List<Text>> {
+  if names.is_empty() { return [[]] }
+  names.flat_map(
+    first => orders_of(names.filter(name => name != first)).map(rest => [first] + rest)
+  )
+}
+
+// A forged cube can say anything, so all that's asked is that the program ends in one of its own
+// ways.
+test "a changed word with valid checksums doesn't crash or hang the program" (
+  position: u16,
+  bit: u8,
+) with scenarios {
+  with_cube(() => {
+    contents = read_file_bytes("cube") else never
+    var words = contents[pages.file_size(0)..contents.size - 8].load_le64s(word => word)
+    words[position % words.size] ^= u64(1) << (bit % 64)
+    write_file("cube", pages.encode(words))
+    expect run_command("drill cube country=US --by week,campaign").exit_code <= 2
   })
 }

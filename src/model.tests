@@ -44,3 +44,33 @@ pub fn subtotal(rows: [Row], group: [Int?]) -> (Int, Int) {
   inside = rows.filter(row => is_in(row, group))
   (inside.sum(row => Int(row.installs)), inside.sum(row => Int(row.cents)))
 }
+
+// A drill-down's line for one group.
+pub data Line { values: List<Int>, installs: Int, cents: Int }
+
+// Groups the rows inside `filter` by the listed categories.
+pub fn groups_of(rows: [Row], filter: [Int?], listed: [Int]) -> List<Line> {
+  var lines = List<Line>()
+  inside = rows.filter(row => is_in(row, filter))
+  for values, members in inside.group_by(row => listed.map(category => Int(row.values[category]))) {
+    (installs, cents) = subtotal(members, [])
+    lines.push(Line { values, installs, cents })
+  }
+
+  lines
+}
+
+// Compares a / b with c / d as Euclid would, so that it shares nothing with multiplying across.
+fn is_less(a: Int, b: Int, c: Int, d: Int) -> Bool {
+  if a.floor_div(b) != c.floor_div(d) { return a.floor_div(b) < c.floor_div(d) }
+  if a.floor_mod(b) == 0 or c.floor_mod(d) == 0 { return c.floor_mod(d) > 0 }
+  is_less(d, c.floor_mod(d), b, a.floor_mod(b))
+}
+
+pub fn ranked(groups: [Line], minimum: Int) -> List<Line> {
+  large = groups.filter(line => line.installs >= minimum)
+  large.sorted_by(line => {
+    costlier = large.count(other => is_less(line.cents, line.installs, other.cents, other.installs))
+    (costlier, -line.installs, line.values)
+  })
+}
