@@ -39,7 +39,7 @@ pub fn build(rows: Rows) -> Dwarf fails TooLarge {
   var stages = rows.categories.map(category => Stage.new(category.values.size))
   var leaves = Leaves {}
   if not rows.totals.is_empty() {
-    _ = from_rows(edit stages, edit leaves, rows, List.filled_by(rows.totals.size, row => u32(row)))
+    _ = from_rows(edit stages, edit leaves, rows, 0, rows.totals.size)
   }
 
   var levels = List<Level>()
@@ -62,69 +62,64 @@ fn Stage.new(value_count: Size) -> Stage {
 
 type Leaves { subtotals: List<Totals> = [], merges: Merges = Merges.new() }
 
-// Returns a new node for the chosen rows, in the first of `stages`, or their subtotal if no stages
-// are left.
-fn from_rows(edit stages: [Stage], edit leaves: Leaves, rows: Rows, chosen: [u32]) -> Node {
-  if stages.is_empty() { return leaves.add(sum_of(rows.totals, chosen)) }
+// Returns a new node for the rows `start..end`, in the first of `stages`, or their subtotal if no
+// stages are left. Those rows have the same keys at every level above.
+fn from_rows(edit stages: [Stage], edit leaves: Leaves, rows: Rows, start: Int, end: Int) -> Node {
+  if stages.is_empty() {
+    return leaves.add(sum_of(rows.totals[start..end], row => row))
+  }
 
   keys = rows.categories[rows.categories.size - stages.size].keys
-  edit buckets = stages[0].buckets
-  buckets.clear()
-  for row in chosen { buckets.add(keys[row], row) }
-  add_node(edit stages[0], edit stages[1..], edit leaves, (edit below, edit ends, part) => {
-    from_rows(edit below, edit ends, rows, part)
-  })
+  var run_start = start
+  for row in start + 1..=end {
+    if row < end and keys[row] == keys[run_start] { continue }
+    child = from_rows(edit stages[1..], edit leaves, rows, run_start, row)
+    stages[0].level.add_cell(keys[run_start], child)
+    run_start = row
+  }
+
+  stages[0].finish_node(edit stages[1..], edit leaves)
 }
 
 // Returns a node for all the rows of `parts`, which are nodes that have no row in common.
 fn merge(edit stages: [Stage], edit leaves: Leaves, parts: [Node]) -> Node {
   if parts.size == 1 { return parts[0] }
   if stages.is_empty() { return leaves.merge(parts) }
-  if stages[0].merges.find(parts) is some(earlier) { return earlier }
-
-  stages[0].gather_cells(parts)
-  node = add_node(
-    edit stages[0],
-    edit stages[1..],
-    edit leaves,
-    (edit below, edit ends, children) => { merge(edit below, edit ends, children) },
-  )
-
-  stages[0].merges.add(parts, node)
-  node
+  stages[0].merge(edit stages[1..], edit leaves, parts)
 }
 
-fn Stage.gather_cells(edit self, nodes: [Node]) {
+fn Stage.merge(edit self, edit below: [Stage], edit leaves: Leaves, parts: [Node]) -> Node {
+  if @merges.find(parts) is some(earlier) { return earlier }
+
   @buckets.clear()
-  for node in nodes {
-    start = @level.starts[node]
-    for cell in start..values_end(start, @level.starts[node + 1]) {
+  for part in parts {
+    start = @level.starts[part]
+    for cell in start..values_end(start, @level.starts[part + 1]) {
       @buckets.add(@level.keys[cell], @level.children[cell])
     }
   }
+
+  @buckets.sort()
+  for index, key in @buckets.keys {
+    @level.add_cell(key, merge(edit below, edit leaves, @buckets.items_at(index)))
+  }
+
+  node = @finish_node(edit below, edit leaves)
+  @merges.add(parts, node)
+  node
 }
 
-// Adds a node that has a cell for each of the stage's buckets, and one for ALL.
-inline fn add_node(
-  edit stage: Stage,
-  edit below: [Stage],
-  edit leaves: Leaves,
-  child_for: fn(edit [Stage], edit Leaves, [u32]) -> Node fails TooLarge,
-) -> Node {
-  stage.buckets.sort()
-  edit level = stage.level
-  start = level.keys.size
-  for index, key in stage.buckets.keys {
-    level.add_cell(key, child_for(edit below, edit leaves, stage.buckets.items_at(index)))
+// Ends the node whose cells for values have just been added, by adding its cell for ALL.
+fn Stage.finish_node(edit self, edit below: [Stage], edit leaves: Leaves) -> Node {
+  node = Node(@level.starts.size - 1)
+  start = @level.starts[node]
+  if @level.children.size - start > 1 {
+    all = merge(edit below, edit leaves, @level.children[start..])
+    @level.add_cell(@all_key, all)
   }
 
-  if stage.buckets.keys.size > 1 {
-    all = merge(edit below, edit leaves, level.children[start..])
-    level.add_cell(stage.all_key, all)
-  }
-
-  level.starts.push(u32.of(level.keys.size) else fail TooLarge {})
-  Node(level.starts.size - 2)
+  @level.starts.push(u32.of(@level.keys.size) else fail TooLarge {})
+  node
 }
 
 fn Level.add_cell(edit self, key: Key, child: Node) {
@@ -139,15 +134,15 @@ fn Leaves.add(edit self, subtotal: Totals) -> Node {
 
 fn Leaves.merge(edit self, parts: [Node]) -> Node {
   if @merges.find(parts) is some(earlier) { return earlier }
-  leaf = @add(sum_of(@subtotals, parts))
+  leaf = @add(sum_of(parts, part => @subtotals[part]))
   @merges.add(parts, leaf)
   leaf
 }
 
-fn sum_of(figures: [Totals], chosen: [u32]) -> Totals {
+fn sum_of<T>(items: [T], totals_of: fn(T) -> Totals) -> Totals {
   var sum = Totals {}
-  for index in chosen {
-    sum = sum.plus(figures[index]) else panic("any choice of rows can be added up")
+  for item in items {
+    sum = sum.plus(totals_of(item)) else panic("any choice of rows can be added up")
   }
 
   sum

@@ -1,5 +1,6 @@
 // Reads the team's CSV, and replaces each category's values by small numbers.
 import csv
+import parallel
 import ./totals { Totals }
 
 pub const installs_column = "installs"
@@ -14,7 +15,8 @@ pub data Category {
   keys: List<Key>,     // One for each row.
 }
 
-// Only `read` makes one, so any choice of its rows can be added up.
+// Only `read` makes one, so any choice of its rows can be added up. The rows are sorted by the
+// first category's keys, then by the second's, and so on.
 pub type Rows { pub readonly categories: List<Category>, pub readonly totals: List<Totals> }
 
 pub type BadRows =
@@ -56,7 +58,41 @@ pub fn read(input: [u8], names: [Text]) -> Rows fails BadRows {
   }
 
   if not totals.can_add_any(figures) { fail :sums_too_large }
-  Rows { categories: List.filled_by(names.size, i => columns[i].sorted(names[i])), totals: figures }
+  sorted_rows(List.filled_by(names.size, i => columns[i].sorted(names[i])), figures)
+}
+
+fn sorted_rows(take categories: List<Category>, figures: [Totals]) -> Rows {
+  order = row_order(categories, figures.size)
+  for edit category in categories {
+    category.keys = parallel.map(order, row => category.keys[row])
+  }
+
+  Rows { categories, totals: parallel.map(order, row => figures[row]) }
+}
+
+// A radix sort, from the last category to the first. Each pass packs the keys of as many categories
+// as fit in an Int, so there's usually just one.
+fn row_order(categories: [Category], row_count: Size) -> List<u32> {
+  var order = List.filled_by(row_count, row => u32(row)), end = categories.size
+  while end > 0 {
+    var start = end, combinations = 1
+    while start > 0 and combinations.checked_mul(categories[start - 1].values.size) is some(more) {
+      (start, combinations) = (start - 1, more)
+    }
+
+    var packed = parallel.map(order, row => (packed_keys(categories[start..end], row), row))
+    packed.sort_by_int(entry => entry.0)
+    order = packed.map(entry => entry.1)
+    end = start
+  }
+
+  order
+}
+
+fn packed_keys(categories: [Category], row: u32) -> Int {
+  var packed = 0
+  for category in categories { packed = packed * category.values.size + category.keys[row] }
+  packed
 }
 
 fn line_at(input: [u8], offset: Int) -> Int { 1 + input[..offset].count(byte => byte == '\n') }

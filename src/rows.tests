@@ -1,18 +1,19 @@
+import random
 import ./totals { Money }
 
 fn read_countries(lines: Str) -> Rows { read("country,installs,spend\n{lines}", ["country"]) }
 
-test "columns are found by name, and values are sorted" {
+test "columns are found by name, and values and rows are sorted" {
   rows = read(
     "spend,device,clicks,country,installs\n1.50,ios,9,US,3\n2,web,9,DE,0\n-0.25,ios,9,DE,1\n",
     ["country", "device"],
   )
 
   expect rows.categories == [
-    Category { name: "country", values: ["DE", "US"], keys: [1, 0, 0] },
+    Category { name: "country", values: ["DE", "US"], keys: [0, 0, 1] },
     Category { name: "device", values: ["ios", "web"], keys: [0, 1, 0] },
   ]
-  expect rows.totals.map(row => (row.installs, row.spend.units)) == [(3, 150), (0, 200), (1, -25)]
+  expect rows.totals.map(row => (row.installs, row.spend.units)) == [(1, -25), (0, 200), (3, 150)]
 }
 
 test "a spreadsheet's export is read, and no value is special" {
@@ -50,4 +51,20 @@ test "rows are refused if any group of them could overflow" {
   expect read_countries("US,{Int.max_value()},0\nDE,1,0\n") fails :sums_too_large
   expect read_countries("US,1,{most}\nDE,1,-5\nUS,1,0.01\n") fails :sums_too_large
   expect read_countries("US,1,-{most}\nDE,1,5\nUS,1,-0.02\n") fails :sums_too_large
+}
+
+test "rows are sorted even if their keys don't fit in one Int" (seed: u8) {
+  var rng = random.new(seed)
+  names = List.filled_by(70, i => "c{i}")
+  var cells = List.filled_by(40, _ => List.filled_by(70, _ => "{Int(rng.below(40) == 0)}"))
+  cells.push(List.filled(70, Text("1")))
+  var text = "{names.join(",")},installs,spend\n"
+  for number, row in cells { text.add("{row.join(",")},{number},0\n") }
+
+  rows = read(text, names)
+  expect rows.totals.map(row => cells[row.installs]) == cells.sorted()
+  for at, row in rows.totals {
+    expect rows.categories.map(category => category.values[category.keys[at]])
+      == cells[row.installs]
+  }
 }
