@@ -68,3 +68,30 @@ test "rows are sorted even if their keys don't fit in one Int" (seed: u8) {
       == cells[row.installs]
   }
 }
+
+table Line    | text: Str {
+  plain       | "US,1,1.50\n"
+  windows     | "DE,2,-3\r\n"
+  blank       | "\n"
+  quoted      | "\"a\n\"\"b\",4,0\n"
+  marked      | "\u{feff}US,8,0\n"
+  short       | "US,1\n"
+  bad_amount  | "US,1,x\n"
+  stray_quote | "U\"S,1,1\n"
+}
+
+fn outcome(text: Str, piece_size: Size) -> Text {
+  rows = read(text, ["country"], piece_size) catch e { return "{e}" }
+  "{rows.categories} {rows.totals}"
+}
+
+test "the size of the pieces changes neither the rows nor the error" (
+  lines: List<Line>,
+  is_valid: Bool,
+  size: u8,
+) {
+  start = each("", "\u{feff}\n\r\n\n")
+  chosen = lines.filter(line => not is_valid or line is not :short | :bad_amount | :stray_quote)
+  text = "{start}country,installs,spend\n{chosen.map(line => Text(line.text)).join("")}"
+  expect outcome(text, size % 40 + 1) == outcome(text, text.size)
+}
