@@ -81,16 +81,27 @@ fn from_rows(edit stages: [Stage], edit leaves: Leaves, rows: Rows, start: Int, 
   stages[0].finish_node(edit stages[1..], edit leaves)
 }
 
-// Returns a node for all the rows of `parts`, which are nodes that have no row in common.
-fn merge(edit stages: [Stage], edit leaves: Leaves, parts: [Node]) -> Node {
+// Returns the node for all the rows of `parts`, which are nodes that have no row in common.
+fn shared_merge(edit stages: [Stage], edit leaves: Leaves, parts: [Node]) -> Node {
   if parts.size == 1 { return parts[0] }
-  if stages.is_empty() { return leaves.merge(parts) }
-  stages[0].merge(edit stages[1..], edit leaves, parts)
+  found = if stages.is_empty() { leaves.merges.find(parts) } else { stages[0].merges.find(parts) }
+  if found is some(earlier) { return earlier }
+
+  node = new_merge(edit stages, edit leaves, parts)
+  edit merges = if stages.is_empty() { leaves.merges } else { stages[0].merges }
+  merges.add(parts, node)
+  node
 }
 
-fn Stage.merge(edit self, edit below: [Stage], edit leaves: Leaves, parts: [Node]) -> Node {
-  if @merges.find(parts) is some(earlier) { return earlier }
+fn new_merge(edit stages: [Stage], edit leaves: Leaves, parts: [Node]) -> Node {
+  if stages.is_empty() {
+    return leaves.add(sum_of(parts, part => leaves.subtotals[part]))
+  }
 
+  stages[0].add_merged(edit stages[1..], edit leaves, parts)
+}
+
+fn Stage.add_merged(edit self, edit below: [Stage], edit leaves: Leaves, parts: [Node]) -> Node {
   @buckets.clear()
   for part in parts {
     start = @level.starts[part]
@@ -101,12 +112,10 @@ fn Stage.merge(edit self, edit below: [Stage], edit leaves: Leaves, parts: [Node
 
   @buckets.sort()
   for index, key in @buckets.keys {
-    @level.add_cell(key, merge(edit below, edit leaves, @buckets.items_at(index)))
+    @level.add_cell(key, shared_merge(edit below, edit leaves, @buckets.items_at(index)))
   }
 
-  node = @finish_node(edit below, edit leaves)
-  @merges.add(parts, node)
-  node
+  @finish_node(edit below, edit leaves)
 }
 
 // Ends the node whose cells for values have just been added, by adding its cell for ALL.
@@ -114,7 +123,9 @@ fn Stage.finish_node(edit self, edit below: [Stage], edit leaves: Leaves) -> Nod
   node = Node(@level.starts.size - 1)
   start = @level.starts[node]
   if @level.children.size - start > 1 {
-    all = merge(edit below, edit leaves, @level.children[start..])
+    // These rows differ in this category, so only this cell leads to them, and the merge needn't be
+    // looked up or remembered.
+    all = new_merge(edit below, edit leaves, @level.children[start..])
     @level.add_cell(@all_key, all)
   }
 
@@ -130,13 +141,6 @@ fn Level.add_cell(edit self, key: Key, child: Node) {
 fn Leaves.add(edit self, subtotal: Totals) -> Node {
   @subtotals.push(subtotal)
   Node.of(@subtotals.size - 1) else fail TooLarge {}
-}
-
-fn Leaves.merge(edit self, parts: [Node]) -> Node {
-  if @merges.find(parts) is some(earlier) { return earlier }
-  leaf = @add(sum_of(parts, part => @subtotals[part]))
-  @merges.add(parts, leaf)
-  leaf
 }
 
 fn sum_of<T>(items: [T], totals_of: fn(T) -> Totals) -> Totals {
