@@ -43,7 +43,11 @@ type Failure = bad_data(Text) | bad_request(Text) | write_failed(Text)
 
 fn build(input: Path?, input_name: Str, out: Path, category_list: Str) -> Text fails Failure {
   names = category_names(category_list)
-  source = rows.read(read_input(input, out), names) catch rows.BadRows(e) {
+  if would_lose_data(out) catch e { fail :write_failed("{e}") } {
+    fail :bad_request("--out names a file that isn't a cube, so it won't be replaced")
+  }
+
+  source = rows.read(read_input(input), names) catch rows.BadRows(e) {
     fail :bad_data("{input_name}: {e}")
   }
 
@@ -62,16 +66,14 @@ fn build(input: Path?, input_name: Str, out: Path, category_list: Str) -> Text f
   "{counts.join(", ")}\n"
 }
 
-fn read_input(input: Path?, out: Path) -> List<u8> fails Failure {
-  {
-    if input is some(path) and io.is_same_file(path, out) {
-      fail Failure.bad_request("--out is the file of rows")
-    }
+fn read_input(input: Path?) -> List<u8> fails Failure {
+  io.reader_or_stdin(input).read_all() catch e { fail :bad_request("{e}") }
+}
 
-    io.reader_or_stdin(input).read_all()
-  } catch io.Error(e) {
-    fail :bad_request("{e}")
-  }
+// This goes by what the file holds and not by its name, since the rows may come through a pipe.
+fn would_lose_data(out: Path) -> Bool {
+  existing = io.stat(out) else return false
+  existing.kind is :file and existing.size > 0 and not pages.looks_like_a_cube(out)
 }
 
 // Opens a cube for `answer`, and words its failures.

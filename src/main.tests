@@ -47,11 +47,20 @@ test "a build that's refused leaves the rows and the earlier cube alone" with sc
     expect run_command("build rows.csv -o cube --categories week,week")
       == failure(2, `the category "week" is named twice`)
     expect run_command("build x -o cube") == failure(2, `"x": no such file or folder`)
-    expect run_command("build rows.csv -o ./rows.csv") == failure(2, "--out is the file of rows")
+    expect run_command("build {each("rows.csv", "-")} -o ./rows.csv", input: sample)
+      == failure(2, "--out names a file that isn't a cube, so it won't be replaced")
     expect run_command("build rows.csv -o nowhere/cube").exit_code == 3
 
     expect read_file_bytes("cube") == before
     expect read_file("rows.csv") == sample
+  })
+}
+
+test "an empty file or a damaged cube can be built over" with scenarios {
+  with_cube(() => {
+    write_file("old", each("", "DWARF01\ncut short"))
+    expect run_command("build rows.csv -o old").exit_code == 0
+    expect read_file_bytes("old") == read_file_bytes("cube")
   })
 }
 

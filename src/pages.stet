@@ -13,6 +13,7 @@ must not panic
 import io
 import xxh
 
+const signature = "DWARF0"
 const magic = "DWARF01\n"
 const header_size = 24
 const page_words = 512
@@ -73,6 +74,12 @@ pub fn open(path: Path) -> Pages fails BadCube | io.Error {
 
   cache = List.filled(word_count.ceil_div(page_words), List<u64>())
   Pages { file, word_count, fingerprint: header.load_le64(16), cache }
+}
+
+// Whether a file starts as a cube does, of this version or another, even if the rest is damaged.
+pub fn looks_like_a_cube(path: Path) -> Bool {
+  start = io.open(path).read_exact(0, signature.size) else return false
+  start == signature.bytes
 }
 
 // Positions come from the file, so one that's out of range means that it's damaged.

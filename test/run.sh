@@ -24,7 +24,9 @@ expect_text out '1 row, 4 nodes, 1 distinct subtotal'
 
 ln -s rows.csv link
 expect_exit 2 "$PROGRAM" build rows.csv -o link
-expect_text err 'is the file of rows'
+expect_text err "isn't a cube"
+expect_exit 2 "$PROGRAM" build - -o rows.csv < rows.csv
+expect_text rows.csv dragons
 
 expect_exit 0 "$PROGRAM" --help
 expect_text out usage
