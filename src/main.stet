@@ -14,11 +14,14 @@ import ./writer
 
 // Precomputes every subtotal of a game's installs and spending, and answers questions from them.
 type Command =
-  | build(rows: cli.FileOrDash, Build)  // turn a CSV of rows, or - for standard input, into a cube
-  | total(cube: cli.File, filters: List<Text>)  // print one subtotal, with filters like country=US
+  // turn a CSV of rows, or - for standard input, into a cube
+  | build(rows: cli.FileOrDash, Build)
+  // print one subtotal, with filters like country=US
+  | total(cube: cli.File, filters: List<Text>)
   // list the groups with the costliest installs
   | drill(cube: cli.File, filters: List<Text>, Drill)
-  | info(cube: cli.File)  // list the cube's categories, from the top level down
+  // list the cube's categories, from the top level down
+  | info(cube: cli.File)
 
 data Build {
   out: cli.File,                        // where to save the cube
@@ -54,13 +57,16 @@ fn build(input: Path?, input_name: Str, out: Path, category_list: Str) -> Text f
   tree = dwarf.build(source) catch e { fail :bad_data("{e}") }
   contents = writer.encode(source.categories, tree)
   io.save(out, contents) catch e { fail :write_failed("{e}") }
+  summary(source.totals.size, tree, contents.size)
+}
 
+fn summary(row_count: Size, tree: dwarf.Dwarf, file_size: Size) -> Text {
   nodes = tree.levels.sum(level => level.starts.size - 1)
   counts = [
-    source.totals.size.with_noun("row", "rows"),
+    row_count.with_noun("row", "rows"),
     nodes.with_noun("node", "nodes"),
     tree.subtotals.size.with_noun("distinct subtotal", "distinct subtotals"),
-    contents.size.with_noun("byte", "bytes"),
+    file_size.with_noun("byte", "bytes"),
   ]
 
   "{counts.join(", ")}\n"

@@ -24,9 +24,8 @@ pub fn drill_down(edit source: Cube, listed: [Int], groups: Ranking) -> Text {
   }
 
   var text = unicode.format_table(lines, List.filled(listed.size, Align.left) + figure_alignments)
-  text.add(
-    "\nListed {leaders.size.with_commas()} of {groups.ranked_count.with_noun("ranked group", "ranked groups")}.\n"
-  )
+  ranked = groups.ranked_count.with_noun("ranked group", "ranked groups")
+  text.add("\nListed {leaders.size.with_commas()} of {ranked}.\n")
   if groups.unranked_count > 0 { text.add(unranked_line(groups)) }
   text
 }
