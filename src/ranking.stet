@@ -51,11 +51,13 @@ pub type Ranking {
   pub readonly unranked: Totals? = Totals {},  // None if it overflowed.
 }
   claim every group in @kept { group.totals.installs >= @minimum }
+  claim min(@top, @ranked_count) <= @kept.size <= @ranked_count
+  claim @bar is none or @kept.size >= @top
 
 pub fn Ranking.new(minimum: Minimum, top: Top) -> Ranking { Ranking { minimum, top } }
 
 pub fn Ranking.offer(edit self, keys: [Int], figures: Totals) {
-  claim @minimum == old @minimum
+  claim @minimum == old @minimum and @top == old @top
   claim @ranked_count == old @ranked_count + Int(figures.installs >= @minimum)
 
   if figures.installs < @minimum {
@@ -74,6 +76,7 @@ pub fn Ranking.offer(edit self, keys: [Int], figures: Totals) {
 }
 
 pub fn Ranking.leaders(self) -> List<Group> {
+  claim result.size == min(@top, @ranked_count)
   claim every group in result { group.totals.installs >= @minimum }
   claim every i in 1..result.size { costs_at_least(result[i - 1], result[i]) }
 
