@@ -15,3 +15,20 @@
 5. Reordering the categories never changes an answer.
 6. A bad row or a damaged cube gives me an error, and never a wrong number.
 7. A build that fails leaves my rows and my earlier cube as they were.
+
+## Other rules
+- One bad row refuses the whole build, and the error gives its line.
+- An amount with a fraction of a cent, an exponent, a currency sign or a thousands separator is bad.
+- Installs, charges and credits must each add up to something that fits in 64 bits, counted in cents.
+- Rows with the same values are added together, even if they're identical.
+- Values are exact text: case and spaces matter, and an empty value, `*` or `ALL` is like any other.
+  A week is just a label.
+- A group with no rows has totals of zero. A filter whose value is in no row also prints a warning.
+- A question may name each category once, as a filter or in `--by`.
+- A category's name can't be empty, `installs` or `spend`, or have a comma or an `=`.
+- Equal costs are ranked by more installs, and then by the values' bytes, in the order of `--by`.
+- A cost per install is shown to four places, with halves rounded away from zero, or as `-` if there
+  are no installs. Ranking never uses the rounded figure.
+- A control character in a value is shown as U+FFFD.
+- A build replaces only a cube or an empty file.
+- Damage to a page that a question doesn't read isn't reported, and doesn't affect its answer.
