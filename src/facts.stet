@@ -1,0 +1,176 @@
+// Adds up the rows that have the same label, and sorts them, on all cores.
+//
+// A fact is a label (labels.stet) with the totals of some rows that have it. The caller must have
+// checked that any choice of the rows can be added up.
+import parallel
+import ./ordering
+import ./shelf { Shelf }
+import ./totals { Totals }
+
+pub inline fn add(edit sum: Totals, more: Totals) {
+  sum = sum.plus(more) else panic("any choice of rows can be added up")
+}
+
+// Facts that one core works on. `labels` has a list for each word.
+pub data Run { labels: List<List<u64>>, totals: List<Totals> = [] }
+
+pub fn Run.new(word_count: Size) -> Run { Run { labels: List.filled(word_count, List<u64>()) } }
+
+// Returns the facts in order of label, with one for each label.
+pub fn Run.sorted(self) -> Run {
+  order = ordering.positions(@labels[0], (a, b) => {
+    word = @labels.first_where(word => word[a] != word[b]) else return false
+    word[a] < word[b]
+  })
+
+  var labels = @labels.map(word => order.map(at => word[Int(at)]))
+  var is_first = List.filled(order.size, false)
+  for word in labels {
+    for i in 1..word.size { is_first[i] |= word[i] != word[i - 1] }
+  }
+
+  var totals = List.filled(order.size, Totals {}), last = 0
+  for i, at in order {
+    last += Int(is_first[i])
+    add(edit totals[last], @totals[Int(at)])
+  }
+
+  totals.truncate(last + 1)
+  for edit word in labels {
+    last = 0
+    for i in 0..word.size {
+      last += Int(is_first[i])
+      word[last] = word[i]
+    }
+
+    word.truncate(last + 1)
+  }
+
+  Run { labels, totals }
+}
+
+// Adds a fact to an earlier one with the same label, if it finds one among the latest. Most repeats
+// are near each other, so this leaves far fewer facts to keep and to sort.
+pub type Gatherer {
+  run: Run,
+  // By hash, the positions of two facts, modulo 2^16.
+  recent: List<[u16; 2]>,
+}
+
+pub fn Gatherer.new(word_count: Size) -> Gatherer {
+  Gatherer { run: Run.new(word_count), recent: List.filled(1 << recent_bits, [u16(0); 2]) }
+}
+
+const recent_bits = 17
+
+pub fn Gatherer.add(edit self, rows: Run) {
+  if rows.totals.is_empty() { return }
+  if rows.labels.size > 1 {
+    for i, edit word in @run.labels { word.extend(rows.labels[i]) }
+    @run.totals.extend(rows.totals)
+    return
+  }
+
+  edit labels = @run.labels[0]
+  if labels.is_empty() { labels.push(rows.labels[0][0]) }
+  size = labels.size
+  labels.grow_by(rows.totals.size, 0)
+  @run.totals.grow_to(labels.size, Totals {})
+  new_size = gather(rows.labels[0], rows.totals, edit @recent, edit labels, edit @run.totals, size)
+  labels.truncate(new_size)
+  @run.totals.truncate(new_size)
+}
+
+pub fn Gatherer.finish(take self) -> Run { take @run }
+
+// Returns how many facts there then are. No branch here depends on whether a label is new.
+fn gather(
+  row_labels: [u64],
+  row_totals: [Totals],
+  edit recent: [[u16; 2]],
+  edit labels: [u64],
+  edit totals: [Totals],
+  old_size: Int,
+) -> Int {
+  require row_labels.size == row_totals.size, recent.size == 1 << recent_bits
+
+  var size = old_size
+  for row, label in row_labels {
+    if row + 16 < row_labels.size { recent.prefetch(slot_of(row_labels[row + 16])) }
+    edit pair = recent[slot_of(label)]
+    newer = size - 1 - Int(u16.wrap(size - 1) -% pair[0])
+    older = size - 1 - Int(u16.wrap(size - 1) -% pair[1])
+    (is_newer, is_older) = (Int(labels[newer] == label), Int(labels[older] == label))
+    is_new = 1 - (is_newer | is_older)
+    at = max(newer & -is_newer, older & -is_older) | (size & -is_new)
+    pair = [u16.wrap(at), u16.wrap((older & -is_newer) | (newer & (is_newer - 1)))]
+    labels[size] = label
+    add(edit totals[at], row_totals[row])
+    size += is_new
+  }
+
+  size
+}
+
+inline fn slot_of(label: u64) -> Int {
+  Int(((label ^ (label >> 32)) *% 0x9e37_79b9_7f4a_7c15) >> (64 - recent_bits))
+}
+
+// Facts in order of label, with one for each label.
+pub data Facts { labels: List<Shelf<u64>>, totals: Shelf<Totals> }
+
+// Merges sorted runs, a range of labels at a time. The shelves have room for `guess` facts.
+pub fn merge(runs: [Run], word_count: Size, guess: Size, range_size: Size = 16_384) -> Facts {
+  var facts = Facts {
+    labels: List.filled_by(word_count, _ => Shelf.new(u64(0), guess)),
+    totals: Shelf.new(Totals {}, guess),
+  }
+
+  for batch in ranges_of(runs, range_size).chunks(32) {
+    merged = parallel.map(batch, range => range.facts_in(runs, word_count).sorted())
+    sizes = merged.map(run => run.totals.size)
+    for i, edit word in facts.labels {
+      word.add_parts(sizes, (k, edit room) => room.copy_from(merged[k].labels[i]))
+    }
+
+    facts.totals.add_parts(sizes, (k, edit room) => room.copy_from(merged[k].totals))
+  }
+
+  facts
+}
+
+// The labels whose first word is in `least..=most`.
+data Range { least: u64, most: u64 }
+
+// Chooses ranges that have about `size` facts each, from a sample.
+fn ranges_of(runs: [Run], size: Size) -> List<Range> {
+  samples_per_range = 32
+
+  step = max(size / samples_per_range, 1)
+  var sample = List<u64>()
+  for run in runs {
+    for i in 0..run.totals.size / step { sample.push(run.labels[0][i * step]) }
+  }
+
+  sample.sort()
+  var ranges = List<Range>(), least = u64(0)
+  for i in 1..=(sample.size - 1) * step / size {
+    next = sample[i * size / step]
+    if next > least { ranges.push(Range { least, most: next - 1 }) }
+    least = next
+  }
+
+  ranges + [Range { least, most: u64.max_value() }]
+}
+
+fn Range.facts_in(self, runs: [Run], word_count: Size) -> Run {
+  var found = Run.new(word_count)
+  for run in runs {
+    start = run.labels[0].partition_point(word => word < @least)
+    end = run.labels[0].partition_point(word => word <= @most)
+    for i, edit word in found.labels { word.extend(run.labels[i][start..end]) }
+    found.totals.extend(run.totals[start..end])
+  }
+
+  found
+}
