@@ -1,7 +1,7 @@
 // Groups items by key with a counting sort. One value is used again for every merge at a level, so
 // it allocates nothing once it has grown, and its work depends on the items and not on the number
 // of possible keys.
-import ./rows { Key }
+import ./labels { Key }
 
 pub type Buckets {
   added: List<(Key, u32)> = [],

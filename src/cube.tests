@@ -2,13 +2,13 @@ import io
 import system { FakeDisk }
 import ./dwarf
 import ./model { Row }
-import ./rows
+import ./plain_rows
 import ./writer
 
 with Fs, Disk, FileInfo, FileControl = FakeDisk.new()
 
 fn contents_for(text: Str, names: [Text]) -> List<u8> {
-  source = rows.read(text, names)
+  source = plain_rows.read_fast(text, names)
   writer.encode(source.categories, dwarf.build(source))
 }
 

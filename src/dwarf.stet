@@ -14,7 +14,8 @@
 import ./buckets { Buckets }
 import ./cube { values_end }
 import ./merges { Merges }
-import ./rows { Key, Rows }
+import ./labels { Key }
+import ./rows { Rows }
 import ./totals { Totals }
 
 // A position among a level's nodes, or among the subtotals. The root is node 0 of the first level,
@@ -38,8 +39,8 @@ pub TooLarge is Shown {
 pub fn build(rows: Rows) -> Dwarf fails TooLarge {
   var stages = rows.categories.map(category => Stage.new(category.values.size))
   var leaves = Leaves {}
-  if not rows.totals.is_empty() {
-    _ = from_rows(edit stages, edit leaves, rows, 0, rows.totals.size)
+  if rows.facts.totals.size > 0 {
+    _ = from_rows(edit stages, edit leaves, rows, 0, rows.facts.totals.size)
   }
 
   var levels = List<Level>()
@@ -66,15 +67,16 @@ type Leaves { subtotals: List<Totals> = [], merges: Merges = Merges.new() }
 // stages are left. Those rows have the same keys at every level above.
 fn from_rows(edit stages: [Stage], edit leaves: Leaves, rows: Rows, start: Int, end: Int) -> Node {
   if stages.is_empty() {
-    return leaves.add(sum_of(rows.totals[start..end], row => row))
+    return leaves.add(sum_of(rows.facts.totals.items()[start..end], row => row))
   }
 
-  keys = rows.categories[rows.categories.size - stages.size].keys
+  field = rows.layout.fields[rows.categories.size - stages.size]
+  labels = rows.facts.labels[field.word].items()
   var run_start = start
   for row in start + 1..=end {
-    if row < end and keys[row] == keys[run_start] { continue }
+    if row < end and field.key_in(labels[row]) == field.key_in(labels[run_start]) { continue }
     child = from_rows(edit stages[1..], edit leaves, rows, run_start, row)
-    stages[0].level.add_cell(keys[run_start], child)
+    stages[0].level.add_cell(field.key_in(labels[run_start]), child)
     run_start = row
   }
 

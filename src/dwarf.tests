@@ -1,6 +1,9 @@
 import ./model { Row }
+import ./plain_rows
 
-fn rows_of(sample: [Row]) -> Rows { rows.read(model.csv_of(sample), model.category_names) }
+fn rows_of(sample: [Row]) -> Rows {
+  plain_rows.read_fast(model.csv_of(sample), model.category_names)
+}
 
 // Follows a group's choices from the root. Returns none if the group has no rows.
 fn Dwarf.walk(self, source: Rows, group: [Int?]) -> Node? {
@@ -23,7 +26,7 @@ fn Dwarf.walk(self, source: Rows, group: [Int?]) -> Node? {
 
 test "the layout, worked by hand" {
   text = "country,device,installs,spend\nUS,ios,1,0\nUS,web,2,0\nDE,web,4,0\n"
-  dwarf = build(rows.read(text, ["country", "device"]))
+  dwarf = build(plain_rows.read_fast(text, ["country", "device"]))
   expect dwarf.levels == [
     Level { starts: [0, 3], keys: [0, 1, 2], children: [0, 1, 2] },
     Level { starts: [0, 1, 4, 7], keys: [1, 0, 1, 2, 0, 1, 2], children: [0, 1, 2, 3, 1, 4, 5] },

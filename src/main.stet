@@ -5,6 +5,7 @@ import system
 import ./categories
 import ./cube { Cube }
 import ./dwarf
+import ./input
 import ./pages { BadCube }
 import ./question { BadQuestion, Question }
 import ./ranking { Ranking }
@@ -44,20 +45,23 @@ Drill is cli.Cli {
 // The ways that a run can fail. Each one holds the message for the user.
 type Failure = bad_data(Text) | bad_request(Text) | write_failed(Text)
 
-fn build(input: Path?, input_name: Str, out: Path, category_list: Str) -> Text fails Failure {
+fn build(path: Path?, input_name: Str, out: Path, category_list: Str) -> Text fails Failure {
   names = category_names(category_list)
   if would_lose_data(out) catch e { fail :write_failed("{e}") } {
     fail :bad_request("--out names a file that isn't a cube, so it won't be replaced")
   }
 
-  source = rows.read(read_input(input), names) catch rows.BadRows(e) {
-    fail :bad_data("{input_name}: {e}")
+  source = read_rows(path, names) catch e {
+    fail match e {
+      rows.BadRows(problem) => Failure.bad_data("{input_name}: {problem}")
+      io.Error(problem) => Failure.bad_request("{problem}")
+    }
   }
 
   tree = dwarf.build(source) catch e { fail :bad_data("{e}") }
   contents = writer.encode(source.categories, tree)
   io.save(out, contents) catch e { fail :write_failed("{e}") }
-  summary(source.totals.size, tree, contents.size)
+  summary(source.count, tree, contents.size)
 }
 
 fn summary(row_count: Size, tree: dwarf.Dwarf, file_size: Size) -> Text {
@@ -72,8 +76,9 @@ fn summary(row_count: Size, tree: dwarf.Dwarf, file_size: Size) -> Text {
   "{counts.join(", ")}\n"
 }
 
-fn read_input(input: Path?) -> List<u8> fails Failure {
-  io.reader_or_stdin(input).read_all() catch e { fail :bad_request("{e}") }
+fn read_rows(path: Path?, names: [Text]) -> rows.Rows {
+  source = input.open(path)
+  rows.read(source, names, rows.Sizes.usual(source))
 }
 
 // This goes by what the file holds and not by its name, since the rows may come through a pipe.
@@ -126,8 +131,8 @@ fn warn_of_absent_values(asked: Question) {
 
 fn run(command: Command) fails Failure {
   output = match command {
-    :build(input, options) => {
-      build(input.path(), input.text(), options.out.path(), options.categories)
+    :build(file, options) => {
+      build(file.path(), file.text(), options.out.path(), options.categories)
     }
     :total(file, filters) => answer_from(file, (edit source) => total(edit source, filters))
     :drill(file, filters, options) => drill(file, filters, options)

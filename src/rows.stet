@@ -1,24 +1,28 @@
-// Reads the team's CSV, and replaces each category's values by small numbers.
+// Reads the team's CSV on all cores, and adds up the rows that have the same values.
+import cores
 import csv
+import io
 import parallel
 import csv/split
-import ./totals { Totals }
+import ./facts { Facts, Run }
+import ./input { Input }
+import ./labels { Key, Layout }
+import ./pieces { Columns, Piece }
+import ./totals { Sums }
 
 pub const installs_column = "installs"
 pub const spend_column = "spend"
 
-// A value's position among its category's sorted values, so keys compare as their values do.
-pub type Key = u32
+// The values are sorted by their bytes, with no repeats.
+pub data Category { name: Text, values: List<Text> }
 
-pub data Category {
-  name: Text,
-  values: List<Text>,  // Sorted by their bytes, with no repeats.
-  keys: List<Key>,     // One for each row.
+// Only `read` makes one, so any choice of its facts can be added up.
+pub type Rows {
+  pub readonly count: Size,
+  pub readonly categories: List<Category>,
+  pub readonly layout: Layout,
+  pub readonly facts: Facts,
 }
-
-// Only `read` makes one, so any choice of its rows can be added up. The rows are sorted by the
-// first category's keys, then by the second's, and so on.
-pub type Rows { pub readonly categories: List<Category>, pub readonly totals: List<Totals> }
 
 pub type BadRows =
   | not_utf8(line: Int)
@@ -44,86 +48,71 @@ pub BadRows is Shown {
   }
 }
 
-// Reads CSV that has a header. The categories come out in the order of `names`, and the columns
-// that aren't named are ignored.
-pub fn read(input: [u8], names: [Text], piece_size: Size = 8 << 20) -> Rows fails BadRows {
-  text = input.utf8() else fail :not_utf8(line_at(input, input.find_invalid_utf8() else never))
-  header = csv.named_reader(text, ',') catch e { fail :not_csv(e) }
-  layout = Layout.of(header.names, names)
-  parts = parallel.map(pieces_of(text, piece_size), piece => layout.read(piece))
+// How many bytes a core takes at once, and how many of those it holds at once.
+pub data Sizes { piece: Size, block: Size = 1 << 17 }
 
-  figures = parts.flat_map(part => part.totals)
-  if figures.size > u32.max_value() { fail :too_many_rows }
-  if not totals.can_add_any(figures) { fail :sums_too_large }
-  sorted_rows(parallel.filled_by(names.size, i => join_columns(names[i], parts, i)), figures)
+// Repeats in different pieces aren't gathered, so there are just enough to keep the cores busy.
+pub fn Sizes.usual(source: Input) -> Sizes {
+  Sizes { piece: (source.size() / (12 * cores.count())).clamp(1 << 20, 1 << 25) }
 }
 
-// Whole rows, which one core can read by itself.
-data Piece { text: Str, has_header: Bool, lines_before: Int }
+// Reads CSV that has a header. The categories come out in the order of `names`, and the columns
+// that aren't named are ignored.
+pub fn read(source: Input, names: [Text], sizes: Sizes) -> Rows fails BadRows | io.Error {
+  header = source.read_until(0, bytes => header_end(bytes))
+  columns = columns_of(header, names) catch e { fail in_whole_input(e, source, 0) }
+  var parts = read_pieces(source, columns, header.size, sizes)
+
+  count = parts.sum(part => part.row_count)
+  if count > u32.max_value() { fail :too_many_rows }
+  var sums: Sums? = Sums {}
+  for part in parts {
+    sums = if part.sums is some(more) { sums?.plus(more) } else { none }
+  }
+
+  if sums is none { fail :sums_too_large }
+
+  joined = parallel.filled_by(names.size, i => Joined.of(parts, i))
+  layout = Layout.of(joined.map(category => category.values.size))
+  parts.parallel_each((number, edit part) => {
+    for edit (own_layout, run) in part.runs {
+      relabel(edit run, own_layout, layout, joined.map(category => category.keys[number][..]))
+      run = run.sorted()
+    }
+  })
+
+  var runs = List<Run>()
+  for part in take parts {
+    for (_, run) in take part.runs { runs.push(run) }
+  }
+
+  Rows {
+    count,
+    categories: List.filled_by(names.size, i => Category {
+      name: names[i],
+      values: joined[i].values,
+    }),
+    layout,
+    facts: facts.merge(runs, layout.word_count, runs.sum(run => run.totals.size)),
+  }
+}
 
 const line_ends = ascii_set("\r\n")
 
-// A piece after the first begins with the LF of the row before it. That reads as a blank line, and
-// keeps a value that begins with U+FEFF from being taken for a byte-order mark.
-fn pieces_of(text: Str, piece_size: Size) -> List<Piece> {
-  header_start = text.size - text.trim_prefix("\u{feff}").trim_start_chars(line_ends).size
-  ends = split.split_offsets(text, piece_size).filter(end => end > header_start) + [text.size]
-
-  var pieces = List<Piece>(), start = 0, lines_before = 0
-  for i, end in ends {
-    pieces.push(Piece { text: text[start..end], has_header: i == 0, lines_before })
-    lines_before += line_at(text[start..end], end - 1 - start) - 1
-    start = end - 1
-  }
-
-  pieces
+// The header is the first row after any byte-order mark and blank lines.
+fn header_end(bytes: [u8]) -> Int? {
+  start = bytes.skip(if bytes.starts_with("\u{feff}") { 3 } else { 0 }, line_ends)
+  split.split_offsets(bytes, 1).first_where(end => end > start)
 }
 
-fn sorted_rows(take categories: List<Category>, figures: [Totals]) -> Rows {
-  order = row_order(categories, figures.size)
-  for edit category in categories {
-    category.keys = parallel.map(order, row => category.keys[row])
-  }
-
-  Rows { categories, totals: parallel.map(order, row => figures[row]) }
-}
-
-// A radix sort, from the last category to the first. Each pass packs the keys of as many categories
-// as fit in an Int, so there's usually just one.
-fn row_order(categories: [Category], row_count: Size) -> List<u32> {
-  var order = List.filled_by(row_count, row => u32(row)), end = categories.size
-  while end > 0 {
-    var start = end, combinations = 1
-    while start > 0 and combinations.checked_mul(categories[start - 1].values.size) is some(more) {
-      (start, combinations) = (start - 1, more)
-    }
-
-    var packed = parallel.map(order, row => (packed_keys(categories[start..end], row), row))
-    packed.sort_by_int(entry => entry.0)
-    order = packed.map(entry => entry.1)
-    end = start
-  }
-
-  order
-}
-
-fn packed_keys(categories: [Category], row: u32) -> Int {
-  var packed = 0
-  for category in categories { packed = packed * category.values.size + category.keys[row] }
-  packed
-}
-
-fn line_at(input: [u8], offset: Int) -> Int { 1 + input[..offset].count(byte => byte == '\n') }
-
-// Where the cells that matter are in a row.
-data Layout { width: Size, categories: List<Int>, installs: Int, spend: Int }
-
-fn Layout.of(header: [Text], names: [Text]) -> Layout fails BadRows {
-  Layout {
-    width: header.size,
-    categories: names.map(name => position_in(header, name)),
-    installs: position_in(header, installs_column),
-    spend: position_in(header, spend_column),
+fn columns_of(header: [u8], names: [Text]) -> Columns fails BadRows {
+  text = header.utf8() else fail :not_utf8(1)
+  reader = csv.named_reader(text, ',') catch e { fail :not_csv(e) }
+  Columns {
+    width: reader.names.size,
+    categories: names.map(name => position_in(reader.names, name)),
+    installs: position_in(reader.names, installs_column),
+    spend: position_in(reader.names, spend_column),
   }
 }
 
@@ -131,61 +120,71 @@ fn position_in(header: [Text], name: Str) -> Int fails BadRows {
   header.find_where(column => column == name) else fail :missing_column(name)
 }
 
-// What was read from one piece.
-data Part { columns: List<Column>, totals: List<Totals> = [] }
+// Each piece is read on the guess that the LF before it ends a row. If that was inside quotes, the
+// piece before it reads further, and so this one is read again from where that one stopped.
+fn read_pieces(source: Input, columns: Columns, start: Int, sizes: Sizes) -> List<Piece>
+    fails BadRows | io.Error {
+  var spans = List<(Int, Int)>(), at = start
+  while at < source.size() {
+    end = source.next_line(min(at + sizes.piece, source.size()))
+    spans.push((at, end))
+    at = end
+  }
 
-fn Layout.read(self, piece: Piece) -> Part fails BadRows {
-  var part = Part { columns: List.filled(@categories.size, Column {}) }
-  var reader = csv.reader(piece.text, ',')
-  if piece.has_header { _ = next_row(edit reader, piece) }
-  while next_row(edit reader, piece) {
-    line = piece.lines_before + reader.line
-    if reader.row.size != @width {
-      fail :not_csv(csv.ParseError { line, kind: :wrong_cell_count })
+  var parts = cores.map(spans, span => pieces.read(source, columns, span.0, span.1, sizes.block))
+  at = start
+  for i, edit part in parts {
+    if part.start != at {
+      part = pieces.read(source, columns, at, spans[i].1, sizes.block)
     }
 
-    part.totals.push(@totals_of(reader.row, line))
-    for i, edit column in part.columns { column.add(reader.row[@categories[i]]) }
+    if part.problem is some(problem) { fail in_whole_input(problem, source, part.end) }
+    at = part.end
   }
 
-  part
+  parts
 }
 
-fn next_row(edit reader: csv.Reader, piece: Piece) -> Bool fails BadRows {
-  reader.next() catch e {
-    fail :not_csv(csv.ParseError { ..e, line: piece.lines_before + e.line })
+// Words the input's first problem, whose line was counted from `offset`. Text that isn't UTF-8 is
+// reported first, wherever it is.
+fn in_whole_input(problem: BadRows, source: Input, offset: Int) -> BadRows fails io.Error {
+  if source.find_invalid_utf8(offset) is some(at) { return :not_utf8(source.line_at(at)) }
+  before = source.line_at(offset) - 1
+  match problem {
+    :not_csv(error) => :not_csv(csv.ParseError { ..error, line: before + error.line })
+    :bad_installs(line, cell) => :bad_installs(before + line, cell)
+    :bad_spend(line, cell) => :bad_spend(before + line, cell)
+    else => problem
   }
 }
 
-fn Layout.totals_of(self, row: [Text], line: Int) -> Totals fails BadRows {
-  Totals {
-    installs: totals.parse_installs(row[@installs]) else fail :bad_installs(line, row[@installs]),
-    spend: totals.parse_money(row[@spend]) else fail :bad_spend(line, row[@spend]),
+// A category's values, and for each piece, the key of each number that it gave a value.
+data Joined { values: List<Text>, keys: List<List<Key>> }
+
+fn Joined.of(parts: [Piece], category: Int) -> Joined {
+  var numbers = Map<Text, u32>()
+  var keys = parts.map(
+    part => part.values[category].map(value => numbers.get_or_insert(value, u32(numbers.size)))
+  )
+
+  values = numbers.entry_list().sorted_by(entry => entry.key[..])
+  var key_of = List.filled(values.size, Key(0))
+  for key, entry in values { key_of[entry.value] = Key(key) }
+  for edit list in keys {
+    for edit key in list { key = key_of[key] }
   }
+
+  Joined { values: values.map(entry => entry.key), keys }
 }
 
-// A category's cells in one piece. Its values are numbered in the order that they first appear.
-type Column { numbers: Map<Text, u32> = Map(), cells: List<u32> = [] }
-
-fn Column.add(edit self, value: Str) {
-  @cells.push(@numbers.get_or_insert(value, u32(@numbers.size)))
-}
-
-fn join_columns(name: Str, parts: [Part], index: Int) -> Category {
-  var key_of = Map<Text, Key>()
-  for part in parts {
-    for value, _ in part.columns[index].numbers { key_of[value] = 0 }
+// Replaces a piece's own numbers by keys.
+simd fn relabel(edit run: Run, from: Layout, to: Layout, keys: [[Key]]) {
+  var labels = List.filled_by(to.word_count, _ => List.filled(run.totals.size, u64(0)))
+  for i, field in to.fields {
+    (own, key_of) = (from.fields[i], keys[i])
+    edit word = labels[field.word][..run.labels[own.word].size]
+    for at, label in run.labels[own.word] { word[at] |= field.holding(key_of[own.key_in(label)]) }
   }
 
-  values = key_of.keys().sorted()
-  for key, value in values { key_of[value] = Key(key) }
-
-  var keys = List<Key>()
-  for part in parts {
-    column = part.columns[index]
-    key_by_number = column.numbers.map((value, _) => key_of.get(value) else never)
-    for number in column.cells { keys.push(key_by_number[number]) }
-  }
-
-  Category { name, values, keys }
+  run.labels = labels
 }

@@ -1,23 +1,34 @@
 import random
+import system { FakeDisk }
+import ./plain_rows
 import ./totals { Money }
 
-fn read_countries(lines: Str) -> Rows { read("country,installs,spend\n{lines}", ["country"]) }
+with Fs, Disk, FileInfo, FileControl = FakeDisk.new()
+
+fn parse(text: [u8], names: [Text]) -> plain_rows.Rows {
+  plain_rows.unpacked(plain_rows.read_fast(text, names))
+}
+
+fn read_countries(lines: Str) -> plain_rows.Rows {
+  parse("country,installs,spend\n{lines}", ["country"])
+}
 
 test "columns are found by name, and values and rows are sorted" {
-  rows = read(
+  rows = parse(
     "spend,device,clicks,country,installs\n1.50,ios,9,US,3\n2,web,9,DE,0\n-0.25,ios,9,DE,1\n",
     ["country", "device"],
   )
 
   expect rows.categories == [
-    Category { name: "country", values: ["DE", "US"], keys: [0, 0, 1] },
-    Category { name: "device", values: ["ios", "web"], keys: [0, 1, 0] },
+    Category { name: "country", values: ["DE", "US"] },
+    Category { name: "device", values: ["ios", "web"] },
   ]
-  expect rows.totals.map(row => (row.installs, row.spend.units)) == [(1, -25), (0, 200), (3, 150)]
+  expect rows.facts.map(fact => (fact.keys, fact.totals.installs, fact.totals.spend.units))
+    == [([0, 0], 1, -25), ([0, 1], 0, 200), ([1, 0], 3, 150)]
 }
 
 test "a spreadsheet's export is read, and no value is special" {
-  rows = read(
+  rows = parse(
     "\u{feff}country,installs,spend\r\n\"a,\"\"b\"\"\n\",1,1\r\n\r\n,1,1\r\nALL,1,1\r\n ALL,1,1",
     ["country"],
   )
@@ -25,7 +36,7 @@ test "a spreadsheet's export is read, and no value is special" {
   expect rows.categories[0].values == ["", " ALL", "ALL", "a,\"b\"\n"]
 }
 
-test "a header alone has no rows" { expect read_countries("").totals.is_empty() }
+test "a header alone has no rows" { expect read_countries("").facts.is_empty() }
 
 test "a bad row is refused, with its line" {
   expect read_countries("US,1,1\nUS,-1,1\n") fails :bad_installs(3, "-1")
@@ -36,24 +47,24 @@ test "a bad row is refused, with its line" {
   })
 
   expect read_countries("\"US,1,1\n") fails :not_csv(csv.ParseError { kind: :unclosed_quote, .. })
-  expect read(concat(["country,installs,spend\n", [u8(0xff)]]), ["country"]) fails :not_utf8(2)
+  expect parse(concat(["country,installs,spend\n", [u8(0xff)]]), ["country"]) fails :not_utf8(2)
 }
 
 test "a column that's missing or repeated is refused" {
-  expect read("", ["country"]) fails :missing_column("country")
-  expect read("country,installs\n", ["country"]) fails :missing_column("spend")
-  expect read("country,installs,spend,spend\n", ["country"]) fails :not_csv(_)
+  expect parse("", ["country"]) fails :missing_column("country")
+  expect parse("country,installs\n", ["country"]) fails :missing_column("spend")
+  expect parse("country,installs,spend,spend\n", ["country"]) fails :not_csv(_)
 }
 
 test "rows are refused if any group of them could overflow" {
   most = Money.units(Int.max_value())
-  expect read_countries("US,{Int.max_value()},{most}\nDE,0,-{most}\n").totals.size == 2
+  expect read_countries("US,{Int.max_value()},{most}\nDE,0,-{most}\n").facts.size == 2
   expect read_countries("US,{Int.max_value()},0\nDE,1,0\n") fails :sums_too_large
   expect read_countries("US,1,{most}\nDE,1,-5\nUS,1,0.01\n") fails :sums_too_large
   expect read_countries("US,1,-{most}\nDE,1,5\nUS,1,-0.02\n") fails :sums_too_large
 }
 
-test "rows are sorted even if their keys don't fit in one Int" (seed: u8) {
+test "rows are sorted even if their keys don't fit in one word" (seed: u8) {
   var rng = random.new(seed)
   names = List.filled_by(70, i => "c{i}")
   var cells = List.filled_by(40, _ => List.filled_by(70, _ => "{Int(rng.below(40) == 0)}"))
@@ -61,37 +72,78 @@ test "rows are sorted even if their keys don't fit in one Int" (seed: u8) {
   var text = "{names.join(",")},installs,spend\n"
   for number, row in cells { text.add("{row.join(",")},{number},0\n") }
 
-  rows = read(text, names)
-  expect rows.totals.map(row => cells[row.installs]) == cells.sorted()
-  for at, row in rows.totals {
-    expect rows.categories.map(category => category.values[category.keys[at]])
-      == cells[row.installs]
-  }
+  rows = parse(text, names)
+  expect rows == plain_rows.read(text, names)
+  expect rows.facts.map(fact => List.filled_by(70, i => rows.categories[i].values[fact.keys[i]]))
+    == Set.of(cells).keys().sorted()
 }
 
-table Line    | text: Str {
-  plain       | "US,1,1.50\n"
-  windows     | "DE,2,-3\r\n"
-  blank       | "\n"
-  quoted      | "\"a\n\"\"b\",4,0\n"
-  marked      | "\u{feff}US,8,0\n"
-  short       | "US,1\n"
-  bad_amount  | "US,1,x\n"
-  stray_quote | "U\"S,1,1\n"
+table Line    | is_valid: Bool | text: Str {
+  plain       | true           | "US,1,1.50\n"
+  windows     | true           | "DE,2,-3\r\n"
+  blank       | true           | "\n"
+  quoted      | true           | "\"a\n\"\"b\",4,0\n"
+  all_quoted  | true           | "\"US\",\"1\",\"2.5\"\r\n"
+  like_rows   | true           | "\"\nFR,1,1\nFR,1,1\n\",4,0\n"
+  marked      | true           | "\u{feff}US,8,0\n"
+  long        | true           | "the United States of America,123456789,1234567.89\n"
+  short       | false          | "US,1\n"
+  bad_count   | false          | "US,1.0,1\n"
+  bad_amount  | false          | "US,1,x\n"
+  stray_quote | false          | "U\"S,1,1\n"
+  open_quote  | false          | "\"US,1,1\n"
+  stray_cr    | false          | "U\rS,1,1\n"
+  half_of_max | false          | "US,4611686018427387904,0\n"
 }
 
-fn outcome(text: Str, piece_size: Size) -> Text {
-  rows = read(text, ["country"], piece_size) catch e { return "{e}" }
-  "{rows.categories} {rows.totals}"
+fn expect_same_as_plain(text: [u8], sizes: Sizes) {
+  io.save("rows.csv", text)
+  source = Input.file(io.open("rows.csv"), text.size)
+  found = "{plain_rows.unpacked(read(source, ["country"], sizes))}" catch BadRows(e) { "{e}" }
+  expect found == ("{plain_rows.read(text, ["country"])}" catch e { "{e}" })
 }
 
-test "the size of the pieces changes neither the rows nor the error" (
+test "the sizes of pieces and blocks change neither the rows nor the error" (
   lines: List<Line>,
   is_valid: Bool,
-  size: u8,
+  piece: u8,
+  block: u8,
 ) {
   start = each("", "\u{feff}\n\r\n\n")
-  chosen = lines.filter(line => not is_valid or line is not :short | :bad_amount | :stray_quote)
+  chosen = lines.filter(line => not is_valid or line.is_valid)
   text = "{start}country,installs,spend\n{chosen.map(line => Text(line.text)).join("")}"
-  expect outcome(text, size % 40 + 1) == outcome(text, text.size)
+  expect_same_as_plain(text, Sizes { piece: Int(piece) + 1, block: Int(block) + 1 })
+  expect_same_as_plain(text, Sizes { piece: text.size })
+}
+
+test "nor do they if a byte is changed, or the end is cut off" (
+  lines: List<Line>,
+  place: u16,
+  cut: u8,
+  size: u8,
+) {
+  chosen = lines.map(line => if line.is_valid { Text(line.text) } else { "" })
+  var text = concat(["country,installs,spend\n", chosen.join("")])
+  text[place % text.size] = each(u8(0xff), '"', '\n', '\r', ',', 0)
+  text.truncate(text.size - cut % 3)
+  expect_same_as_plain(text, Sizes { piece: size % 64 + 1, block: size / 4 + 1 })
+}
+
+test "text that isn't UTF-8 is reported before an earlier bad row" {
+  text = concat(["country,installs,spend\nUS,x,1\n", "US,1,1\n".repeat(20), [u8(0xff)]])
+  expect plain_rows.read_fast(text, ["country"], Sizes { piece: 16 }) fails BadRows.not_utf8(23)
+}
+
+test "a category may outgrow the layout that its piece began with" {
+  var text = "country,installs,spend\n"
+  for n in 0..1500 { text.add("c{n % 700},{n},1\n") }
+  expect_same_as_plain(text, Sizes { piece: text.size, block: 20 })
+}
+
+test "a file that gets shorter is an error" {
+  io.save("rows.csv", "country,installs,spend\nUS,1,1\n")
+  expect read(:file(io.open("rows.csv"), 1000), ["country"], Sizes { piece: 100 }) fails io.Error {
+    reason: :busy,
+    ..,
+  }
 }

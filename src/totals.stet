@@ -54,14 +54,23 @@ pub fn parse_money(text: Str) -> Money? {
   Money.read(text)
 }
 
-// Whether every choice of these rows can be added up, in any order. Charges and credits are counted
-// apart, since a group may have only one kind, and which sums come first depends on the cube's
-// order.
-pub fn can_add_any(rows: [Totals]) -> Bool {
-  claim result
+// What some rows add up to. Charges and credits are counted apart, since a group may have only one
+// kind, and which sums come first depends on the cube's order. So if these three fit, every choice
+// of the rows can be added up, in any order.
+pub data Sums { installs: Int = 0, charges: Int = 0, credits: Int = 0 }
+
+// Returns none if a sum is too large to hold.
+pub fn Sums.of(rows: [Totals]) -> Sums? {
+  claim (result is not none)
     == (rows.sum(row => row.installs) <= Int.max_value()
       and rows.sum(row => max(row.spend.units, 0)) <= Int.max_value()
       and rows.sum(row => min(row.spend.units, 0)) >= Int.min_value())
+
+  claim if result is some(sums) {
+    sums.installs == rows.sum(row => row.installs)
+      and sums.charges == rows.sum(row => max(row.spend.units, 0))
+      and sums.credits == rows.sum(row => min(row.spend.units, 0))
+  }
 
   var installs = i128(0), charges = i128(0), credits = i128(0)
   for row in rows {
@@ -70,5 +79,24 @@ pub fn can_add_any(rows: [Totals]) -> Bool {
     credits += min(row.spend.units, 0)
   }
 
-  installs <= Int.max_value() and charges <= Int.max_value() and credits >= Int.min_value()
+  Sums {
+    installs: try Int.of(installs),
+    charges: try Int.of(charges),
+    credits: try Int.of(credits),
+  }
+}
+
+// Returns none if a sum is too large to hold.
+pub fn Sums.plus(self, other: Sums) -> Sums? {
+  claim if result is some(sums) {
+    sums.installs == @installs + other.installs
+      and sums.charges == @charges + other.charges
+      and sums.credits == @credits + other.credits
+  }
+
+  Sums {
+    installs: try @installs.checked_add(other.installs),
+    charges: try @charges.checked_add(other.charges),
+    credits: try @credits.checked_add(other.credits),
+  }
 }

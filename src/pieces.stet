@@ -1,0 +1,211 @@
+// Reads a stretch of the CSV's rows on one core, a block at a time, so that its work stays in the
+// cache.
+import csv
+import io
+import csv/split
+import ./cells { Cells }
+import ./dictionary { Dictionary }
+import ./facts { Gatherer, Run }
+import ./figures
+import ./input { Input }
+import ./labels { Layout }
+import ./rows { BadRows }
+import ./totals { Sums, Totals }
+
+// Where the cells that matter are in a row.
+pub data Columns { width: Size, categories: List<Int>, installs: Int, spend: Int }
+
+pub data Piece {
+  start: Int,
+  end: Int,           // Where its last row ends, or if there's a problem, where that block starts.
+  problem: BadRows?,  // Its line is counted from `end`.
+  row_count: Size,
+  sums: Sums?,               // If it's none, they're too large, and the runs are incomplete.
+  values: List<List<Text>>,  // By category, and then by the number that the runs have for a key.
+  runs: List<(Layout, Run)>,
+}
+
+// Reads the rows from `start` to `end`. If `end` is inside a row, it reads the rest of that too.
+pub fn read(source: Input, columns: Columns, start: Int, end: Int, block_size: Size) -> Piece
+    fails io.Error {
+  var reader = Reader.new(columns), at = start, problem: BadRows? = none
+  var buffer = List.filled(min(block_size, max(end - start, 0)) + cells.padding, u8(0))
+  while at < end {
+    at += reader.read_block(
+      source,
+      at,
+      edit buffer[..min(block_size, end - at) + cells.padding],
+    ) catch BadRows(e) {
+      problem = e
+      break
+    }
+  }
+
+  reader.start_run()
+  Piece {
+    start,
+    end: at,
+    problem,
+    row_count: reader.row_count,
+    sums: reader.sums,
+    values: reader.dictionaries.map(known => known.cells.map(cell => cells.value_of(cell))),
+    runs: take reader.runs,
+  }
+}
+
+type Reader {
+  columns: Columns,
+  cells: Cells,
+  dictionaries: List<Dictionary>,
+  row_count: Size = 0,
+  sums: Sums? = Sums {},
+  // The latest block's rows.
+  numbers: List<List<u32>>,
+  rows: Run = Run.new(0),
+  // When a category outgrows the layout, another run begins.
+  layout: Layout,
+  gatherer: Gatherer? = none,
+  runs: List<(Layout, Run)> = [],
+}
+
+fn Reader.new(columns: Columns) -> Reader {
+  Reader {
+    columns,
+    cells: Cells.new(columns.width),
+    dictionaries: columns.categories.map(_ => Dictionary.new()),
+    numbers: columns.categories.map(_ => List<u32>()),
+    layout: Layout.of(columns.categories.map(_ => 0)),
+  }
+}
+
+// Reads at least one row, and about as many as fit in the buffer. Returns the bytes that they took.
+fn Reader.read_block(edit self, source: Input, at: Int, edit buffer: [u8]) -> Int
+    fails BadRows | io.Error {
+  source.fill(at, edit buffer[..buffer.size - cells.padding])
+  size = (buffer[..buffer.size - cells.padding].find_last('\n') else -1) + 1
+  buffer[size..size + cells.padding].fill(0)
+  if buffer[..size].utf8() is not none and @add_regular(buffer, size) and @cells.row_count > 0 {
+    return @cells.size()
+  }
+
+  wanted = max(size - 1, 1)
+  text = source.read_until(at, bytes => split.split_offsets(bytes, wanted).first())
+  regular = @columns.rewrite(text)
+  if not @add_regular(concat([regular, [u8(0); cells.padding]]), regular.size) {
+    panic("rewritten rows are regular")
+  }
+
+  text.size
+}
+
+// Checks whole rows as the csv library reads them, and writes them again as regular text.
+fn Columns.rewrite(self, bytes: [u8]) -> Text fails BadRows {
+  // The LF keeps a value that begins with U+FEFF from being taken for a byte-order mark.
+  text = "\n{bytes.utf8() else fail :not_utf8(1)}"
+  var reader = csv.reader(text, ','), regular = ""
+  while reader.next() catch e { fail :not_csv(csv.ParseError { ..e, line: e.line - 1 }) } {
+    (row, line) = (reader.row[..], reader.line - 1)
+    if row.size != @width {
+      fail :not_csv(csv.ParseError { line, kind: :wrong_cell_count })
+    }
+
+    _ = totals.parse_installs(row[@installs]) else fail :bad_installs(line, row[@installs])
+    _ = totals.parse_money(row[@spend]) else fail :bad_spend(line, row[@spend])
+    for i, cell in row {
+      if cell.find_in(special) is none {
+        regular.add(cell)
+      } else {
+        regular.add("\"{cell.replace("\"", "\"\"")}\"")
+      }
+
+      regular.push(if i == @width - 1 { '\n' } else { ',' })
+    }
+  }
+
+  regular
+}
+
+const special = ascii_set(",\"\r\n")
+
+// Adds the whole rows in `padded[..size]`. If they aren't regular, or a figure is bad, it adds none
+// of them and returns false.
+fn Reader.add_regular(edit self, padded: [u8], size: Size) -> Bool {
+  if not @cells.find(padded, size) { return false }
+  resize(edit @rows.totals, @cells.row_count, Totals {})
+  if not read_figures(@cells, padded, @columns, edit @rows.totals) { return false }
+
+  @row_count += @cells.row_count
+  @sums = if Sums.of(@rows.totals) is some(more) { @sums?.plus(more) } else { none }
+  if @sums is none { return true }
+  for i, edit numbers in @numbers {
+    resize(edit numbers, @cells.row_count, 0)
+    read_numbers(@cells, padded, @columns.categories[i], edit @dictionaries[i], edit numbers)
+  }
+
+  @label_rows()
+  edit gatherer = @gatherer else never
+  gatherer.add(@rows)
+  true
+}
+
+simd fn read_figures(found: Cells, text: [u8], columns: Columns, edit rows: [Totals]) -> Bool {
+  var are_good = true
+  found.for_each(text, columns.installs, (row, start, end) => {
+    rows[row].installs = figures.installs(text, start, end) else {
+      are_good = false
+      0
+    }
+  })
+
+  found.for_each(text, columns.spend, (row, start, end) => {
+    rows[row].spend = figures.spend(text, start, end) else {
+      are_good = false
+      0
+    }
+  })
+
+  are_good
+}
+
+simd fn read_numbers(
+  found: Cells,
+  text: [u8],
+  column: Int,
+  edit known: Dictionary,
+  edit numbers: [u32],
+) {
+  found.for_each(text, column, (row, start, end) => {
+    numbers[row] = known.number(text, start, end)
+  })
+}
+
+simd fn Reader.label_rows(edit self) {
+  value_counts = @dictionaries.map(known => known.cells.size)
+  if @gatherer is none or not @layout.has_room_for(value_counts) {
+    @start_run()
+    @layout = Layout.roomy(value_counts)
+    @gatherer = Gatherer.new(@layout.word_count)
+    resize(edit @rows.labels, @layout.word_count, [])
+  }
+
+  for edit word in @rows.labels {
+    word.clear()
+    word.grow_by(@rows.totals.size, 0)
+  }
+
+  for i, field in @layout.fields {
+    edit word = @rows.labels[field.word][..@numbers[i].size]
+    for row, number in @numbers[i] { word[row] |= field.holding(number) }
+  }
+}
+
+fn Reader.start_run(edit self) {
+  if take @gatherer.take() is some(gatherer) { @runs.push((@layout, gatherer.finish())) }
+}
+
+fn resize<T: Copy>(edit items: List<T>, size: Size, filler: T) {
+  from filler
+
+  items.truncate(size)
+  items.grow_to(size, filler)
+}

@@ -1,0 +1,75 @@
+// The plain way to read the CSV: all of it at once, a row at a time, through the csv library.
+import csv
+import ./rows { BadRows, Category }
+import ./totals { Sums, Totals }
+
+// A row's key in each category, and its totals.
+pub data Fact { keys: List<u32>, totals: Totals }
+
+// The facts are in order of their keys, with one for each combination.
+pub data Rows { count: Size, categories: List<Category>, facts: List<Fact> }
+
+pub fn read(input: [u8], names: [Text]) -> Rows fails BadRows {
+  text = input.utf8() else {
+    offset = input.find_invalid_utf8() else never
+    fail :not_utf8(1 + input[..offset].count(byte => byte == '\n'))
+  }
+
+  var reader = csv.named_reader(text, ',') catch e { fail :not_csv(e) }
+  columns = names.map(name => position_in(reader.names, name))
+  (installs, spend) = (position_in(reader.names, "installs"), position_in(reader.names, "spend"))
+  var lines = List<(List<Text>, Totals)>()
+  while reader.next() catch e { fail :not_csv(e) } {
+    (row, line) = (reader.row[..], reader.line)
+    figures = Totals {
+      installs: totals.parse_installs(row[installs]) else fail :bad_installs(line, row[installs]),
+      spend: totals.parse_money(row[spend]) else fail :bad_spend(line, row[spend]),
+    }
+
+    lines.push((columns.map(column => row[column]), figures))
+  }
+
+  if Sums.of(lines.map(line => line.1)) is none { fail :sums_too_large }
+  categories = List.filled_by(names.size, i => Category {
+    name: names[i],
+    values: Set.of(lines.map(line => line.0[i])).keys().sorted(),
+  })
+
+  var sums = Map<List<u32>, Totals>()
+  for (values, figures) in lines {
+    keys = List.filled_by(
+      names.size,
+      i => u32(categories[i].values.partition_point(value => value < values[i])),
+    )
+
+    sums[keys] = (sums.get(keys) else Totals {}).plus(figures) else never
+  }
+
+  facts = sums.map((keys, sum) => Fact { keys, totals: sum }).sorted_by(fact => fact.keys)
+  Rows { count: lines.size, categories, facts }
+}
+
+fn position_in(header: [Text], name: Str) -> Int fails BadRows {
+  header.find_where(column => column == name) else fail :missing_column(name)
+}
+
+// Puts what rows.stet has read in the same form.
+pub fn unpacked(source: rows.Rows) -> Rows {
+  facts = List.filled_by(source.facts.totals.size, at => Fact {
+    keys: source.layout.fields.map(
+      field => field.key_in(source.facts.labels[field.word].items()[at])
+    ),
+    totals: source.facts.totals.items()[at],
+  })
+
+  Rows { count: source.count, categories: source.categories, facts }
+}
+
+// Reads text that's in memory with rows.stet.
+pub fn read_fast(
+  text: [u8],
+  names: [Text],
+  sizes: rows.Sizes = rows.Sizes { piece: 1 << 20 },
+) -> rows.Rows {
+  rows.read(:bytes(text), names, sizes)
+}
