@@ -1,5 +1,6 @@
-// Packs a stretch of a level's cells, or of the subtotals, as a block of the file. dwarf.stet says
-// how nodes are numbered, and why most cells needn't name their child. Numbers are little-endian.
+// Packs a stretch of a level's cells, or of the subtotals, as a block of the file. builder.stet
+// says how nodes are numbered, and why most cells needn't name their child. Numbers are
+// little-endian.
 //
 // A block of cells has two sections, since most questions don't need its keys:
 //

@@ -5,10 +5,15 @@
 import parallel
 import ./ordering
 import ./shelf { Shelf }
-import ./totals { Totals }
+import ./totals { Money, Totals }
 
 pub inline fn add(edit sum: Totals, more: Totals) {
   sum = sum.plus(more) else panic("any choice of rows can be added up")
+}
+
+// Returns the sum if `flag` is 1, and zero if it's 0, without a branch.
+pub inline fn kept_if(flag: Int, sum: Totals) -> Totals {
+  Totals { installs: sum.installs & -flag, spend: Money.units(sum.spend.units & -flag) }
 }
 
 // Facts that one core works on. `labels` has a list for each word.
@@ -119,21 +124,23 @@ inline fn slot_of(label: u64) -> Int {
 // Facts in order of label, with one for each label.
 pub data Facts { labels: List<Shelf<u64>>, totals: Shelf<Totals> }
 
-// Merges sorted runs, a range of labels at a time. The shelves have room for `guess` facts.
-pub fn merge(runs: [Run], word_count: Size, guess: Size, range_size: Size = 16_384) -> Facts {
-  var facts = Facts {
+pub fn Facts.new(word_count: Size, guess: Size) -> Facts {
+  Facts {
     labels: List.filled_by(word_count, _ => Shelf.new(u64(0), guess)),
     totals: Shelf.new(Totals {}, guess),
   }
+}
 
+// A guess at how many cells a level of the cube has, if it has this many facts.
+pub fn room_for(count: Size) -> Size { count + min(6 * count, 1 << 25) }
+
+// Merges sorted runs, a range of labels at a time.
+pub fn merge(runs: [Run], word_count: Size, range_size: Size = 16_384) -> Facts {
+  var facts = Facts.new(word_count, room_for(runs.sum(run => run.totals.size)))
   for batch in ranges_of(runs, range_size).chunks(32) {
     merged = parallel.map(batch, range => range.facts_in(runs, word_count).sorted())
-    sizes = merged.map(run => run.totals.size)
-    for i, edit word in facts.labels {
-      word.add_parts(sizes, (k, edit room) => room.copy_from(merged[k].labels[i]))
-    }
-
-    facts.totals.add_parts(sizes, (k, edit room) => room.copy_from(merged[k].totals))
+    for i, edit word in facts.labels { word.add_all(merged.map(run => run.labels[i][..])) }
+    facts.totals.add_all(merged.map(run => run.totals[..]))
   }
 
   facts

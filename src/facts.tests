@@ -30,7 +30,7 @@ test "merging agrees with a Map" (pieces: List<List<List<Row>>>, range_size: u8)
     add(edit model.get_or_insert(row.label(word_count), Totals {}), row.totals())
   }
 
-  facts = merge(runs, word_count, 0, range_size % 8 + 1)
+  facts = merge(runs, word_count, range_size % 8 + 1)
   found = List.filled_by(
     facts.totals.size,
     i => (facts.labels.map(word => word.items()[i]), facts.totals.items()[i]),

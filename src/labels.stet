@@ -5,12 +5,13 @@
 // compare as their keys do. Most cubes need just one word. A list of labels is kept as a list for
 // each word, so that a loop can do one word of many labels.
 import ./bits
+import ./column
 
 // A value's position among its category's sorted values, so keys compare as their values do.
 pub type Key = u32
 
 type Shift = Int where 0 <= it < 64
-type Width = Int where 0 <= it <= 32
+pub type Width = Int where 0 <= it <= 32
 
 // The key is `width` bits, from bit `shift` up, and the flag is the bit above them.
 pub data Field { word: Size, shift: Shift, width: Width } where shift + width < 64
@@ -46,12 +47,82 @@ pub fn Layout.roomy(value_counts: [Int]) -> Layout {
   tight
 }
 
+// Returns the flags of the fields in one word, and their keys' bits.
+pub fn Layout.masks_of(self, word: Int) -> (u64, u64) {
+  var flags = u64(0), key_bits = u64(0)
+  for field in @fields {
+    if field.word == word {
+      (flags, key_bits) = (flags | field.flag(), key_bits | field.key_bits())
+    }
+  }
+
+  (flags, key_bits)
+}
+
 pub fn Layout.has_room_for(self, value_counts: [Int]) -> Bool {
   for i, field in @fields {
     if value_counts[i] > 1 << field.width { return false }
   }
 
   true
+}
+
+// Labels, as a list for each word.
+pub type Labels = List<List<u64>>
+
+pub fn Layout.no_labels(self) -> Labels { List.filled(@word_count, List<u64>()) }
+
+// A level's nodes are in order of their flags, where a later category's counts for more, and then
+// of their keys. Returns the position of each wanted label among `known`, which must have it.
+pub fn find_all(layout: Layout, known: [[u64]], wanted: Labels) -> List<u32> {
+  flags = List.filled_by(known.size, word => layout.masks_of(word).0)
+  if known.size == 1 { return find_words(known[0], wanted[0], flags[0]) }
+  List.filled_by(wanted[0].size, k => {
+    u32(column.search(0, known[0].size, at => {
+      for i in reverse 0..known.size {
+        (a, b) = (known[i][at] & flags[i], wanted[i][k] & flags[i])
+        if a != b { return is_before(a, b, flags[i]) }
+      }
+
+      for i, word in known {
+        if word[at] != wanted[i][k] { return word[at] < wanted[i][k] }
+      }
+
+      false
+    }))
+  })
+}
+
+inline fn is_before(a: u64, b: u64, flags: u64) -> Bool {
+  different = (a ^ b) & flags
+  (different & (0 -% different) & b != 0) | ((different == 0) & (a < b))
+}
+
+// The labels that have the same flags are searched for in step, so that their reads overlap.
+fn find_words(known: [u64], wanted: [u64], flags: u64) -> List<u32> {
+  var found = List.filled(wanted.size, u32(0)), groups = Map<u64, List<u32>>()
+  for k, label in wanted { groups.get_or_insert(label & flags, []).push(u32(k)) }
+  for _, members in groups {
+    var least = u64.max_value(), most = u64(0)
+    labels = members.map(k => wanted[k])
+    for label in labels { (least, most) = (min(least, label), max(most, label)) }
+    start = known.partition_point(label => is_before(label, least, flags))
+    end = known.partition_point(label => not is_before(most, label, flags))
+    for i, at in search_in_step(known[start..end], labels) { found[members[i]] = u32(start + at) }
+  }
+
+  found
+}
+
+fn search_in_step(sorted: [u64], wanted: [u64]) -> List<Int> {
+  var starts = List.filled(wanted.size, 0), size = sorted.size
+  while size > 1 {
+    half = size / 2
+    for k, edit start in starts { start += half & -Int(sorted[start + half] <= wanted[k]) }
+    size -= half
+  }
+
+  starts
 }
 
 test "fields fill a word from the top, and never cross into the next" {

@@ -24,6 +24,8 @@ pub type Rows {
   pub readonly facts: Facts,
 }
 
+pub fn Rows.into_facts(take self) -> Facts { take @facts }
+
 pub type BadRows =
   | not_utf8(line: Int)
   | not_csv(csv.ParseError)
@@ -93,7 +95,7 @@ pub fn read(source: Input, names: [Text], sizes: Sizes) -> Rows fails BadRows | 
       values: joined[i].values,
     }),
     layout,
-    facts: facts.merge(runs, layout.word_count, runs.sum(run => run.totals.size)),
+    facts: facts.merge(runs, layout.word_count),
   }
 }
 

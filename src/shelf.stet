@@ -13,6 +13,10 @@ pub fn Shelf.new<T: Plain>(zero: T, guess: Size) -> Shelf<T> {
 
 pub inline fn Shelf.items<T: Plain>(self) -> [T] { @room[..@size] }
 
+pub fn Shelf.add_all<T: Plain>(edit self, lists: [[T]]) {
+  @add_parts(lists.map(list => list.size), (k, edit room) => room.copy_from(lists[k]))
+}
+
 // Adds `sizes[k]` items for each k in turn, which `fill` writes.
 pub fn Shelf.add_parts<T: Plain>(edit self, sizes: [Int], fill: pure fn(Int, edit [T])) {
   var bounds: List<Int> = [@size]
@@ -24,9 +28,7 @@ pub fn Shelf.add_parts<T: Plain>(edit self, sizes: [Int], fill: pure fn(Int, edi
 
 test "parts are added in order, however low the guess" (batches: List<List<List<u8>>>, guess: u8) {
   var shelf = Shelf.new(u8(0), guess)
-  for parts in batches {
-    shelf.add_parts(parts.map(part => part.size), (k, edit room) => room.copy_from(parts[k]))
-  }
+  for parts in batches { shelf.add_all(parts.map(part => part[..])) }
 
   expect shelf.items() == batches.flatten().flatten()
 }

@@ -1,0 +1,319 @@
+// Makes nodes by merging others, some thousands of cells at a time. builder.stet has the plan.
+//
+// Most merges are tiny, so a loop for each would mostly be missed branches. Instead, the cells of
+// many merges' parts are copied to one list of items and sorted by merge and key. Each run of items
+// then becomes a cell, in passes that choose by arithmetic: they write a result at the end of a
+// list, and add 1 or 0 to its size.
+import sorted/numbers
+import ./blocks { ends_node, fresh }
+import ./facts { Facts }
+import ./labels { Key, Width }
+import ./shelf { Shelf }
+import ./stretches { Merges, Node, Place, Stretch }
+import ./totals { Totals }
+
+// The nodes of a level that later ones may be merged from.
+pub data Parts {
+  starts: Shelf<u32>,  // Node n has the cells `starts[n]..starts[n + 1]`.
+  cells: Shelf<u64>,   // The key is above the child.
+}
+
+pub inline fn cell_of(key: Key, child: Node) -> u64 { (u64(key) << 32) | child }
+
+// The merges `start..end` of one list, whose parts have about `cost` cells.
+pub data Span { list: Int, start: Int, end: Int, cost: Int }
+
+// Cuts a list of merges into spans of about `span_size` items.
+pub fn spans_of(
+  list: Int,
+  merges: Merges,
+  parts: Parts,
+  place: Place,
+  span_size: Size,
+) -> List<Span> {
+  // An item has room for this many merges' numbers above its key.
+  most_merges = 1 << (32 - place.field.width)
+  starts = parts.starts.items()
+  var spans = List<Span>(), start = 0, cost = 0, first_part = 0
+  for i, end in merges.ends {
+    sample = Int(merges.parts[(first_part + end) / 2])
+    cost += (end - first_part) * Int(starts[sample + 1] - starts[sample])
+    first_part = end
+    if cost >= span_size or i + 1 - start == most_merges or i + 1 == merges.ends.size {
+      spans.push(Span { list, start, end: i + 1, cost })
+      (start, cost) = (i + 1, 0)
+    }
+  }
+
+  spans
+}
+
+// `below` has the labels of the parts' children, and on the last level their totals.
+pub fn merge(spans: [Span], lists: [Merges], parts: Parts, below: Facts, place: Place) -> Stretch {
+  var stretch = Stretch.new(place.layout), merger = Merger {}
+  expected = spans.sum(span => span.cost)
+  stretch.keys.reserve(expected)
+  stretch.children.reserve(expected)
+  stretch.flags.reserve(expected)
+  for span in spans {
+    merges = lists[span.list]
+    labels = merges.labels.map(word => word[span.start..span.end])
+    merger.gather(merges, span, parts, place.field.width)
+    merger.find_runs()
+    merger.find_repeats(labels, below, place)
+    merger.add_cells(labels, place, edit stretch)
+    merger.add_repeats(below, place, edit stretch)
+    if place.is_last {
+      merger.add_totals(below.totals.items(), edit stretch)
+    } else {
+      merger.add_parts(edit stretch.merges)
+      for i, edit word in stretch.node_labels { word.extend(labels[i]) }
+    }
+  }
+
+  stretch
+}
+
+// Scratch space. Each list only grows, and has more than the counts say.
+type Merger {
+  item_count: Size = 0,
+  items: List<u64> = [],  // A merge's number in its span, then a key, and then 32 bits of child.
+  ends_run: List<u8> = [],
+  run_count: Size = 0,
+  // For each run.
+  run_ends: List<u32> = [],  // These come after a 0.
+  last_items: List<u64> = [],
+  flags: List<u8> = [],
+  closures: List<List<u64>> = [],  // By word, the flags of the categories in which its rows differ.
+  sums: List<Totals> = [],
+  fresh_runs: List<u32> = [],
+  // For each part.
+  ranges: List<(u32, u32)> = [],
+  ends_merge: List<u8> = [],
+}
+
+// The flag of a run whose rows an earlier child covers.
+const repeated = u8(4)
+
+// Cells are copied this many at a time, even if some are then overwritten.
+const burst = 8
+
+// Sorting is fastest for about this many items at once.
+const sort_size = 96
+
+simd fn Merger.gather(edit self, merges: Merges, span: Span, parts: Parts, key_width: Width) {
+  first = merges.start(span.start)
+  nodes = merges.parts[first..merges.start(span.end)]
+  (starts, cells) = (parts.starts.items(), parts.cells.items())
+  @ranges.grow_to(nodes.size, (0, 0))
+  edit ranges = @ranges[..nodes.size]
+  var total = 0
+  for i, node in nodes {
+    (start, end) = (starts[node], starts[Int(node) + 1])
+    ranges[i] = (start, end - start)
+    total += end - start
+    cells.prefetch(start)
+  }
+
+  @ends_merge.clear()
+  @ends_merge.grow_by(nodes.size, 0)
+  edit ends_merge = @ends_merge[..nodes.size]
+  for end in merges.ends[span.start..span.end] { ends_merge[end - first - 1] = 1 }
+
+  @items.grow_to(total + burst, 0)
+  edit items = @items[..]
+  step = (u64(1) << 32) <<% key_width
+  var count = 0, sorted = 0, tag = u64(0)
+  for i, (start, size) in ranges {
+    if Int(start) + size + burst <= cells.size {
+      for done in 0..Int(size) by burst {
+        from = cells[start + done..start + done + burst]
+        edit to = items[count + done..count + done + burst]
+        for k in 0..burst { to[k] = from[k] | tag }
+      }
+    } else {
+      for k in 0..Int(size) { items[count + k] = cells[start + k] | tag }
+    }
+
+    count += size
+    tag +%= step * ends_merge[i]
+    if (count - sorted >= sort_size) & (ends_merge[i] != 0) {
+      numbers.sort_u64s(edit items[sorted..count])
+      sorted = count
+    }
+  }
+
+  numbers.sort_u64s(edit items[sorted..count])
+  items[count] = ~items[count - 1]
+  @item_count = count
+}
+
+simd fn Merger.find_runs(edit self) {
+  size = @item_count
+  @ends_run.grow_to(size, 0)
+  @run_ends.grow_to(size + 1, 0)
+  @last_items.grow_to(size + 1, 0)
+  (items, next) = (@items[..size], @items[1..=size])
+  edit ends_run = @ends_run[..size]
+  for i in 0..size { ends_run[i] = u8((items[i] ^ next[i]) >> 32 != 0) }
+
+  edit run_ends = @run_ends[1..=size]
+  edit last_items = @last_items[..size]
+  var count = 0
+  for i in 0..size {
+    (run_ends[count], last_items[count]) = (u32(i + 1), items[i])
+    count += ends_run[i]
+  }
+
+  @run_count = count
+}
+
+inline fn merge_of(item: u64, place: Place) -> Int { Int((item >> 32) >> place.field.width) }
+
+inline fn key_of(item: u64, place: Place) -> Key {
+  Key((item >> 32) & ((u64(1) << place.field.width) - 1))
+}
+
+// Sets each run's flags. A run of several items is fresh, unless its rows all have the same value
+// in a category that its merge has ALL for. Then the child that has that value covers them already.
+simd fn Merger.find_repeats(edit self, labels: [[u64]], below: Facts, place: Place) {
+  count = @run_count
+  @flags.grow_to(count, 0)
+  edit flags = @flags[..count]
+  (starts, ends) = (@run_ends[..count], @run_ends[1..=count])
+  (last_items, next) = (@last_items[..count], @last_items[1..=count])
+  shift = place.field.width
+  for r in 0..count {
+    is_last = ((last_items[r] ^ next[r]) >> 32) >> shift != 0
+    flags[r] = u8(ends[r] -% starts[r] > 1) | (u8(is_last) << 1)
+  }
+
+  flags[count - 1] |= ends_node
+
+  // The parts differ in one of those categories, so if that's the only one, nothing is repeated.
+  (all_flags, _) = place.layout.masks_of(0)
+  if labels.size == 1 and labels[0].all(label => (label & all_flags).is_power_of_two()) { return }
+
+  @closures.grow_to(labels.size, [])
+  for i, edit closures in @closures {
+    closures.grow_to(count, 0)
+    (flag_bits, key_bits) = place.layout.masks_of(i)
+    items = @items[..@item_count]
+    find_differences(
+      items,
+      @ends_run[..items.size],
+      below.labels[i].items(),
+      flag_bits,
+      edit closures,
+    )
+    own = labels[i]
+    for r, edit closure in closures[..count] {
+      // Adding carries into the flag above each key that has a difference.
+      closure = (((closure & key_bits) +% key_bits) | closure) & flag_bits
+      is_narrower = u8(closure != own[merge_of(last_items[r], place)] & flag_bits) & flags[r]
+      flags[r] ^= is_narrower * (fresh | repeated)
+    }
+  }
+}
+
+// For each run of several items, finds the bits in which the children's labels differ, and the
+// flags that any of them has.
+fn find_differences(items: [u64], ends_run: [u8], labels: [u64], flag_bits: u64, edit out: [u64]) {
+  require ends_run.size == items.size
+
+  var run = 0, found = u64(0), previous = u64(0), continues = u64(0)
+  for i, item in items {
+    goes_on = u64(ends_run[i]) -% 1
+
+    // A run of one item reads label 0, which stays in the cache.
+    label = labels[u32.wrap(item & (continues | goes_on))]
+    found = ((found | (label ^ previous)) & continues) | (label & flag_bits)
+    out[run] = found
+    run += ends_run[i]
+    (previous, continues) = (label, goes_on)
+  }
+}
+
+simd fn Merger.add_cells(edit self, labels: [[u64]], place: Place, edit stretch: Stretch) {
+  (flags, last_items) = (@flags[..@run_count], @last_items[..@run_count])
+  first = stretch.keys.size
+  stretch.flags.extend(flags)
+  stretch.keys.grow_by(flags.size, 0)
+  stretch.children.grow_by(flags.size, 0)
+  edit keys = stretch.keys[first..first + flags.size]
+  edit children = stretch.children[first..first + flags.size]
+  for r, item in last_items {
+    keys[r] = key_of(item, place)
+    children[r] = u32.wrap(item) & (u32(flags[r] & fresh) -% 1)
+  }
+
+  @fresh_runs = stretches.positions_with(flags, fresh)
+  stretch.fresh_count += @fresh_runs.size
+  for i, edit word in stretch.merges.labels {
+    (own, start) = (labels[i], word.size)
+    word.grow_by(@fresh_runs.size, 0)
+    key_bits = if i == place.field.word { place.field.key_bits() } else { 0 }
+    for k, edit label in word[start..start + @fresh_runs.size] {
+      item = last_items[@fresh_runs[k]]
+      label = own[merge_of(item, place)] | (((item >> 32) <<% place.field.shift) & key_bits)
+    }
+  }
+}
+
+// A repeated child has the label of any of its parts, with ALL wherever they differ.
+simd fn Merger.add_repeats(self, below: Facts, place: Place, edit stretch: Stretch) {
+  runs = stretches.positions_with(@flags[..@run_count], repeated)
+  if runs.is_empty() { return }
+  first = stretch.keys.size - @run_count
+  for r in runs { stretch.repeats.push(u32(first + r)) }
+  for i, edit word in stretch.repeat_labels {
+    (labels, closures) = (below.labels[i].items(), @closures[i][..])
+    var found = runs.map(r => labels[u32.wrap(@last_items[r])] | closures[r])
+    for field in place.layout.fields[..place.depth] {
+      if field.word != i { continue }
+      (flag, others) = (field.flag(), ~field.key_bits())
+      for edit label in found {
+        label = if label & flag != 0 { label & others } else { label }
+      }
+    }
+
+    word.extend(found)
+  }
+}
+
+// The items of a fresh run are the parts of its child.
+fn Merger.add_parts(self, edit merges: Merges) {
+  var count = merges.parts.size, end = u32(count), run = 0
+  merges.parts.grow_by(@item_count, 0)
+  (flags, ends_run) = (@flags[..], @ends_run[..@item_count])
+  edit parts = merges.parts[..]
+  for i, item in @items[..@item_count] {
+    parts[count] = u32.wrap(item)
+    count += flags[run] & fresh
+    run += ends_run[i]
+  }
+
+  merges.parts.truncate(count)
+  for r in @fresh_runs {
+    end += @run_ends[Int(r) + 1] - @run_ends[r]
+    merges.ends.push(end)
+  }
+}
+
+fn Merger.add_totals(edit self, subtotals: [Totals], edit stretch: Stretch) {
+  @sums.grow_to(@run_count, Totals {})
+  edit sums = @sums[..@run_count]
+  (items, ends_run) = (@items[..@item_count], @ends_run[..@item_count])
+  var run = 0, sum = Totals {}, continues = 0
+  for i, item in items {
+    if i + 24 < items.size { subtotals.prefetch(u32.wrap(items[i + 24])) }
+    sum = facts.kept_if(continues, sum)
+    facts.add(edit sum, subtotals[u32.wrap(item)])
+    sums[run] = sum
+    run += ends_run[i]
+    continues = 1 - Int(ends_run[i])
+  }
+
+  for r in @fresh_runs { stretch.fresh_totals.push(sums[r]) }
+  stretches.add_up_nodes(@flags[..@run_count], sums, edit stretch.all_totals)
+}
