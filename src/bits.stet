@@ -20,6 +20,27 @@ pub inline fn running_parity(word: u64) -> u64 {
   parity ^ (parity <<% 32)
 }
 
+// Returns the bits of `word` that are under `mask`, moved together to the bottom.
+pub inline fn extract(word: u64, mask: u64) -> u64 {
+  if word & mask == mask { return low(mask.count_ones()) }
+  if mask == u64.max_value() { return word }
+  var packed = u64(0)
+  for_each(word & mask, at => { packed |= u64(1) << ((mask & low(at)).count_ones() % 64) })
+  packed
+}
+
+// The reverse of `extract`: spreads the lowest bits of `word` over the places that `mask` has.
+pub inline fn deposit(word: u64, mask: u64) -> u64 {
+  if mask == u64.max_value() { return word }
+  var spread = u64(0), places = mask, rest = word & low(mask.count_ones())
+  while rest != 0 {
+    spread |= places & (0 -% places) & (0 -% (rest & 1))
+    (places, rest) = (masks.clear_first_set_bit(places), rest >> 1)
+  }
+
+  spread
+}
+
 // Calls `visit` with the position of each set bit, from the lowest up.
 pub inline fn for_each<E>(word: u64, visit: fn(masks.Lane64) fails E) {
   var rest = word
@@ -27,4 +48,17 @@ pub inline fn for_each<E>(word: u64, visit: fn(masks.Lane64) fails E) {
     visit(masks.first_set_bit(rest))
     rest = masks.clear_first_set_bit(rest)
   }
+}
+
+test "extract and deposit agree with a loop over the bits" (word: u64, some_bits: u64) {
+  mask = each(some_bits, some_bits & word, 0, u64.max_value())
+  var packed = u64(0), spread = u64(0), count = 0
+  for at in 0..64 {
+    if (mask >> at) & 1 == 0 { continue }
+    packed |= ((word >> at) & 1) << count
+    spread |= ((word >> count) & 1) << at
+    count += 1
+  }
+
+  expect extract(word, mask) == packed and deposit(word, mask) == spread
 }

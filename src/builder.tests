@@ -1,14 +1,9 @@
-import random
 import ./blocks { Figures, Shape }
 import ./dwarf { Dwarf }
 import ./model { Row }
 import ./plain_rows
 import ./rows { Rows }
-
-// Sizes so small that a few rows make several spans, stretches, waves and blocks.
-pub fn tiny_sizes(seed: u16) -> Sizes {
-  Sizes { span: seed % 7 + 1, stretch: seed % 11 + 1, wave: seed % 3 + 1, block: seed % 5 + 1 }
-}
+import ./samples { random_rows, tiny_sizes }
 
 // Builds a cube, and spells its blocks out in the plain builder's form.
 fn built(source: Rows, sizes: Sizes) -> Dwarf {
@@ -97,24 +92,6 @@ fn expect_same_as_plain(text: Str, names: [Text], sizes: Sizes) {
 
 test "it builds the plain builder's cube" (sample: List<Row>, seed: u16) {
   expect_same_as_plain(model.csv_of(sample), model.category_names, each(Sizes {}, tiny_sizes(seed)))
-}
-
-// Each category has the given number of values, but often follows from the one before it.
-fn random_rows(seed: u16, row_count: Int, value_counts: [Int]) -> (Text, List<Text>) {
-  var rng = random.new(seed)
-  names = List.filled_by(value_counts.size, i => "c{i}")
-  var text = "{names.join(",")},installs,spend\n"
-  for _ in 0..row_count {
-    var value = 0
-    for count in value_counts {
-      value = if rng.below(3) == 0 { value % count } else { rng.below(count) }
-      text.add("{value},")
-    }
-
-    text.add("{rng.below(20)},{model.money_text(rng.below(9000) - 100)}\n")
-  }
-
-  (text, names)
 }
 
 test "so it does with from one to seven categories" (seed: u16, counts: List<model.Few>) {

@@ -8,6 +8,13 @@
 //
 // A checksum is the page's XXH64, seeded with the fingerprint plus the page's number. So it also
 // catches a page that has moved, or that's left over from another cube.
+//
+// That's the whole of a cube of version 1. In version 2 it's the index, and the file is:
+//
+//   8 bytes   "DWARF02\n"
+//   blocks    which the index lists, with their checksums (directory.stet)
+//   the index
+//   8 bytes   where the index starts
 must not panic
 
 import io
@@ -15,6 +22,7 @@ import xxh
 
 const signature = "DWARF0"
 const magic = "DWARF01\n"
+pub const blocks_magic = "DWARF02\n"
 const header_size = 24
 const page_words = 512
 
@@ -55,7 +63,8 @@ pub fn file_size(word_count: Size) -> Int {
 }
 
 pub type Pages {
-  file: io.File,
+  pub readonly file: io.File,
+  pub readonly start: Size,  // Where the header is in the file.
   pub readonly word_count: Size,
   fingerprint: u64,
   cache: List<List<u64>>,  // A page is empty until it has been read and checked.
@@ -67,13 +76,22 @@ pub type Pages {
 
 pub fn open(path: Path) -> Pages fails BadCube | io.Error {
   file = io.open(path)
-  header = file.read_exact(0, header_size) else fail BadCube.not_a_cube
+  var header = file.read_exact(0, header_size) else fail BadCube.not_a_cube
+  var start: Size = 0, end = file.size()
+  if header.starts_with(blocks_magic) {
+    end = Size.of(end - 8) else fail BadCube.damaged
+    start = Size.of((file.read_exact(end, 8) else fail BadCube.damaged).load_le64(0))
+      else fail BadCube.damaged
+    header = file.read_exact(start, header_size) else fail BadCube.damaged
+    if not header.starts_with(magic) { fail BadCube.damaged }
+  }
+
   if not header.starts_with(magic) { fail BadCube.not_a_cube }
   word_count = Size.of(header.load_le64(8)) else fail BadCube.damaged
-  if file.size() != file_size(word_count) { fail BadCube.damaged }
+  if end - start != file_size(word_count) { fail BadCube.damaged }
 
   cache = List.filled(word_count.ceil_div(page_words), List<u64>())
-  Pages { file, word_count, fingerprint: header.load_le64(16), cache }
+  Pages { file, start, word_count, fingerprint: header.load_le64(16), cache }
 }
 
 // Whether a file starts as a cube does, of this version or another, even if the rest is damaged.
@@ -93,7 +111,8 @@ fn Pages.read_page(self, number: Size) -> List<u64> fails BadCube | io.Error {
   require number * page_words < @word_count
 
   size = 8 * min(page_words, @word_count - number * page_words)
-  bytes = @file.read_exact(file_size(number * page_words), size + 8) else fail BadCube.damaged
+  bytes =
+    @file.read_exact(@start + file_size(number * page_words), size + 8) else fail BadCube.damaged
   if bytes.load_le64(size) != checksum(bytes[..size], number, @fingerprint) { fail BadCube.damaged }
 
   bytes[..size].load_le64s(word => word)

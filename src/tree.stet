@@ -1,0 +1,115 @@
+// Walks the blocks of a cube, on all cores if there are many to read.
+must not panic
+
+import cores
+import ./ascent
+import ./blocks { Figures }
+import ./descent { Choice }
+import ./directory { Directory, Sections }
+import ./marks { Marks }
+import ./pages { BadCube, Pages }
+import ./totals { Totals }
+
+pub data Tree { levels: List<Directory>, subtotals: Directory }
+
+// Finds the directories that start at word `at`, and moves `at` to the word after them.
+pub fn Tree.next(edit index: Pages, edit at: Size, level_count: Size) -> Tree {
+  claim if succeeds { result.levels.size == level_count }
+
+  levels = List.filled_by(level_count, _ => Directory.next(edit index, edit at))
+  Tree { levels, subtotals: Directory.next(edit index, edit at) }
+}
+
+// Returns the subtotals of the groups that the choices pick out. If no level is split, there's at
+// most one, and finding it reads one node of each level.
+pub fn Tree.walk(self, edit index: Pages, choices: [Choice]) -> Marks {
+  require choices.size == @levels.size
+
+  var nodes = Marks.new(1)
+  nodes.add(0)
+  for depth, level in @levels {
+    (choice, below) = (choices[depth], @levels.get(depth + 1) else @subtotals)
+    entries = level.covering(edit index, nodes).filter(entry => choice.may_follow(entry))
+    found = in_shares(entries, share => {
+      var children = Marks.new(below.node_count)
+      descent.descend(index.file, share, nodes, choice, level.fresh_count, edit children)
+      children
+    })
+
+    nodes = Marks.new(below.node_count)
+    for children in take found { nodes.add_all(children) }
+  }
+
+  nodes
+}
+
+// Returns the totals for choices that split no level. They're zero if the group has no rows.
+pub fn Tree.subtotal(self, edit index: Pages, choices: [Choice]) -> Totals {
+  require choices.size == @levels.size
+
+  marked = @walk(edit index, choices)
+  subtotal = marked.next(0) else return Totals {}
+  entry = @subtotals.covering(edit index, marked).first() else fail BadCube.damaged
+  var block = Sections.new(), figures = Figures {}
+  block.read(index.file, entry, false)
+  figures.read(block.body())
+  figures.get(Int(subtotal) - entry.first_node)
+}
+
+// Returns a list for each level, which for a split one has the key of each of these subtotals.
+pub fn Tree.keys_of(
+  self,
+  edit index: Pages,
+  choices: [Choice],
+  subtotals: [u32],
+) -> List<List<u32>> {
+  require choices.size == @levels.size
+
+  var keys = List.filled(@levels.size, List<u32>())
+  highest = choices.find_where(choice => choice is :split) else return keys
+
+  // Neighbors often have the same parent, which then goes up just once. `places` has the position
+  // among `nodes` of each subtotal's node.
+  var nodes = copy subtotals, places = List.filled_by(subtotals.size, i => u32.wrap(i))
+  for depth in reverse highest..@levels.size {
+    (level, is_split) = (@levels[depth], choices[depth] is :split)
+    found = in_shares(
+      ascent.climbs_of(level, edit index, nodes),
+      share => ascent.ascend(index.file, level, share, nodes, is_split),
+    )
+
+    if is_split {
+      keys[depth] = picked(found.flat_map(parents => parents.keys), places)
+    }
+
+    if depth == highest { break }
+    var moves = List<u32>()
+    nodes.clear()
+    for parents in found {
+      for node in parents.nodes {
+        if nodes.last() != node { nodes.push(node) }
+        moves.push(u32.wrap(nodes.size - 1))
+      }
+    }
+
+    places = picked(moves, places)
+  }
+
+  keys
+}
+
+fn picked(items: [u32], places: [u32]) -> List<u32> {
+  places.map(at => items.get(at) else fail BadCube.damaged)
+}
+
+// Starting the other cores takes about as long as reading this many blocks.
+const few_blocks = 48
+
+// Divides jobs that each read a block among the cores, and returns each share's result in order.
+pub inline fn in_shares<J: Plain, R: Copy + Owned, E: Copy>(
+  jobs: [J],
+  work: concurrent fn([J]) -> R fails E,
+) -> List<R> {
+  if jobs.size <= few_blocks { return [work(jobs)] }
+  cores.map(jobs.chunks(jobs.size.ceil_div(2 * cores.count().clamp(1, 256))).list(), work)
+}

@@ -1,0 +1,67 @@
+import io
+import system { FakeDisk }
+import ./builder { Sizes }
+import ./model { Row }
+import ./plain_rows
+import ./samples
+import ./texts { Texts }
+
+with Fs, Disk, FileInfo, FileControl = FakeDisk.new()
+
+// Checks the subtotals and the keys of every question, against the facts added up in a Map.
+fn expect_right_groups(text: Str, names: [Text], sizes: Sizes, questions: [List<Choice>]) {
+  io.save("cube", samples.cube_of(text, names, sizes))
+  var index = pages.open("cube"), at: Size = 0
+  for _ in 0..=names.size { _ = Texts.next(edit index, edit at) }
+  tree = Tree.next(edit index, edit at, names.size)
+  source = plain_rows.read(text, names)
+  for choices in questions {
+    split = List.filled_by(choices.size, depth => depth).filter(depth => choices[depth] is :split)
+    var expected = Map<List<u32>, Totals>()
+    for fact in source.facts {
+      if not is_chosen(fact.keys, choices) { continue }
+      group = split.map(depth => fact.keys[depth])
+      expected[group] = (expected.get(group) else Totals {}).plus(fact.totals) else never
+    }
+
+    marked = tree.walk(edit index, choices)
+    var subtotals = List<u32>()
+    while marked.next(if subtotals.last() is some(last) { last + 1 } else { 0 }) is some(next) {
+      subtotals.push(next)
+    }
+
+    keys = tree.keys_of(edit index, choices, subtotals)
+    groups = List.filled_by(subtotals.size, i => split.map(depth => keys[depth][i]))
+    expect groups.sorted() == expected.keys().sorted()
+    for group in groups.first_items(20) {
+      var narrowed = copy choices
+      for i, depth in split { narrowed[depth] = :only(group[i]) }
+      expect tree.subtotal(edit index, narrowed) == expected.get(group)
+    }
+  }
+}
+
+fn is_chosen(keys: [u32], choices: [Choice]) -> Bool {
+  for depth, choice in choices {
+    if choice is :only(key) and key != Int(keys[depth]) { return false }
+  }
+
+  true
+}
+
+fn all_questions(size: Int) -> List<List<Choice>> {
+  if size == 0 { return [[]] }
+  choices: List<Choice> = [:all, :only(1), :split]
+  all_questions(size - 1).flat_map(start => choices.map(choice => start + [choice]))
+}
+
+test "every question finds its groups, however the blocks are cut" (sample: List<Row>, seed: u16) {
+  sizes = if seed % 4 == 0 { Sizes {} } else { samples.tiny_sizes(seed) }
+  expect_right_groups(model.csv_of(sample), model.category_names, sizes, all_questions(4))
+}
+
+test "so it does in blocks of several words, and in enough of them for several cores" {
+  set_time_limit(120s)
+  (text, names) = samples.random_rows(2, 1500, [3, 150, 4, 12])
+  expect_right_groups(text, names, Sizes { block: each(9, 200) }, all_questions(4))
+}
