@@ -9,7 +9,6 @@ The digests that it prints are of the answers, so they should be the same for an
 import hashlib
 import os
 import random
-import subprocess
 import sys
 import time
 
@@ -90,9 +89,11 @@ def measure(label, commands, output):
     """Returns the seconds that the commands took."""
     peak = 0
     with open(output, "wb") as file:
+        redirect = [(os.POSIX_SPAWN_DUP2, file.fileno(), 1)]
         start = time.perf_counter()
         for command in commands:
-            _, status, usage = os.wait4(subprocess.Popen(command, stdout=file).pid, 0)
+            child = os.posix_spawn(command[0], command, os.environ, file_actions=redirect)
+            _, status, usage = os.wait4(child, 0)
             assert status == 0, command
             peak = max(peak, usage.ru_maxrss)
         seconds = time.perf_counter() - start

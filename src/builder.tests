@@ -1,5 +1,5 @@
 import ./blocks { Figures, Shape }
-import ./dwarf { Dwarf }
+import ./plain_dwarf { Dwarf }
 import ./model { Row }
 import ./plain_rows
 import ./rows { Rows }
@@ -30,8 +30,8 @@ fn subtotals_of(block: Packed) -> List<Totals> {
   List.filled_by(figures.count, i => figures.get(i))
 }
 
-fn level_of(packed: [Packed], all_key: u32) -> dwarf.Level {
-  var level = dwarf.Level {}, shape = Shape {}
+fn level_of(packed: [Packed], all_key: u32) -> plain_dwarf.Level {
+  var level = plain_dwarf.Level {}, shape = Shape {}
   var keys = [u32(0); frames.capacity], pointers = [u32(0); frames.capacity]
   var next_fresh = u32(0), next_all = u32(packed.sum(block => block.fresh_count))
   for block in packed {
@@ -68,7 +68,7 @@ fn has_bit(words: [u64], i: Int) -> Bool { (words[i / 64] >> (i % 64)) & 1 == 1 
 // The two must be the same graph, with their nodes numbered differently.
 fn expect_same_as_plain(text: Str, names: [Text], sizes: Sizes) {
   source = plain_rows.read_fast(text, names)
-  (fast, plain) = (built(source, sizes), dwarf.build(source))
+  (fast, plain) = (built(source, sizes), plain_dwarf.build(plain_rows.read(text, names)))
   var matches: List<u32> = if plain.subtotals.is_empty() { [] } else { [0] }
   for depth, level in fast.levels {
     other = plain.levels[depth]

@@ -1,158 +1,107 @@
-// Reads a cube's file. Its words (pages.stet) are these columns (column.stet and texts.stet), which
-// hold the lists of a Dwarf (dwarf.stet):
+// Reads a cube's file. Its blocks (blocks.stet) hold the levels and the subtotals, and its index
+// (pages.stet) has these words:
 //
-//   texts            the names of the categories
-//   2 columns        the installs and the cents of the subtotals
-//   for each level   the texts of its values, and then columns of its starts, keys and children
+//   texts            the names of the categories (texts.stet)
+//   for each level   the texts of its values
+//   for each level   a directory of its blocks (directory.stet)
+//   a directory      of the subtotals' blocks
+//
+// old_tree.stet describes version 1.
 
 // No file can crash the reader, even one whose checksums were forged.
 must not panic
 
 import ./column { Column }
+import ./descent { Choice }
+import ./old_tree { OldTree }
 import ./pages { BadCube, Pages }
 import ./texts { Texts }
-import ./totals { Installs, Money, Totals }
+import ./totals { Totals }
+import ./tree { Tree }
 
-pub type Cube { file: Pages, installs: Column, cents: Column, pub readonly levels: List<Level> }
+pub type Cube { pub index: Pages, pub readonly levels: List<Level>, pub readonly nodes: Nodes }
+  where nodes.level_count() == levels.size
 
-pub type Level {
-  pub readonly category: Text,
-  values: Texts,
-  starts: Column,
-  keys: Column,
-  children: Column,
+pub type Nodes = in_blocks(Tree) | in_columns(OldTree)
+
+pub fn Nodes.level_count(self) -> Size {
+  match self {
+    :in_blocks(tree) => tree.levels.size
+    :in_columns(tree) => tree.levels.size
+  }
 }
 
-pub fn Level.value_count(self) -> Int { @values.size }
-pub fn Level.node_count(self) -> Int { @starts.size - 1 }
+pub type Level { pub readonly category: Text, values: Texts, pub readonly node_count: Int }
+
+pub fn Level.value_count(self) -> Size { @values.size }
 
 pub fn open(path: Path) -> Cube {
-  var file = pages.open(path), at: Size = 0
-  names = Texts.next(edit file, edit at)
-  installs = Column.next(edit file, edit at)
-  cents = Column.next(edit file, edit at)
-
-  var levels = List<Level>()
-  for depth in 0..names.size {
-    levels.push(Level {
-      category: names.get(edit file, depth),
-      values: Texts.next(edit file, edit at),
-      starts: Column.next(edit file, edit at),
-      keys: Column.next(edit file, edit at),
-      children: Column.next(edit file, edit at),
-    })
+  var index = pages.open(path), at: Size = 0
+  names = Texts.next(edit index, edit at)
+  (levels, nodes) = if index.start == 0 {
+    read_version_1(edit index, edit at, names)
+  } else {
+    read_version_2(edit index, edit at, names)
   }
 
-  if levels.is_empty() or at != file.word_count { fail BadCube.damaged }
-  Cube { file, installs, cents, levels }
+  if levels.is_empty() or at != index.word_count { fail BadCube.damaged }
+  Cube { index, levels, nodes }
 }
 
-// What to do at one level of a walk.
-pub type Choice =
-  | all              // Add up every value.
-  | only(key: Int?)  // Follow one value, whose key is none if no row has it.
-  | split            // Follow each value in turn, which makes a group for each.
+fn read_version_2(edit index: Pages, edit at: Size, names: Texts) -> (List<Level>, Nodes) {
+  claim if succeeds { result.1.level_count() == result.0.size }
+
+  var values = List<Texts>()
+  for _ in 0..names.size { values.push(Texts.next(edit index, edit at)) }
+  tree = Tree.next(edit index, edit at, values.size)
+  levels = List.filled_by(values.size, depth => Level {
+    category: names.get(edit index, depth),
+    values: values[depth],
+    node_count: tree.levels[depth].node_count,
+  })
+
+  (levels, :in_blocks(tree))
+}
+
+fn read_version_1(edit index: Pages, edit at: Size, names: Texts) -> (List<Level>, Nodes) {
+  claim if succeeds { result.1.level_count() == result.0.size }
+
+  installs = Column.next(edit index, edit at)
+  cents = Column.next(edit index, edit at)
+  var levels = List<Level>(), columns = List<old_tree.Level>()
+  for depth in 0..names.size {
+    invariant columns.size == levels.size
+
+    category = names.get(edit index, depth)
+    values = Texts.next(edit index, edit at)
+    starts = Column.next(edit index, edit at)
+    keys = Column.next(edit index, edit at)
+    columns.push(old_tree.Level { starts, keys, children: Column.next(edit index, edit at) })
+    levels.push(Level { category, values, node_count: starts.size - 1 })
+  }
+
+  (levels, :in_columns(OldTree { installs, cents, levels: columns }))
+}
 
 // Returns none if no row has this value.
 pub fn Cube.key_of(edit self, depth: Size, value: Str) -> Int? {
   require depth < @levels.size
 
-  @levels[depth].values.find(edit @file, value)
+  @levels[depth].values.find(edit @index, value)
 }
 
 pub fn Cube.value_of(edit self, depth: Size, key: Int) -> Text {
   require depth < @levels.size
 
-  @levels[depth].values.get(edit @file, key)
-}
-
-// A walk through the groups that some choices pick out, with a step for each level.
-pub type Walk {
-  pub readonly steps: List<Step>,
-  depth: Int = 0,  // The deepest step that may have cells left, or -1 at the end.
-}
-
-pub type Step {
-  choice: Choice,
-  pub readonly key: Int = 0,  // If the level is split, this is the latest group's key.
-  cell: Size = 0,             // The cells that are still to be followed are `cell..end`.
-  end: Size = 0,
-}
-
-pub fn Cube.walk(edit self, choices: [Choice]) -> Walk {
-  require choices.size == @levels.size
-
-  var steps = choices.map(choice => Step { choice })
-  if @installs.size > 0 and edit steps.first() is some(root) {
-    (root.cell, root.end) = @levels[0].cells(edit @file, 0, root.choice)
-  }
-
-  Walk { steps }
-}
-
-// Returns the totals of the walk's next group that has rows. If no level is split, there's at most
-// one such group, and finding it reads one node of each level.
-pub fn Cube.next_group(edit self, edit walk: Walk) -> Totals? {
-  require walk.steps.size == @levels.size
-
-  while 0 <= walk.depth < walk.steps.size {
-    edit step = walk.steps[walk.depth]
-    if step.cell >= step.end {
-      walk.depth -= 1
-      continue
-    }
-
-    if step.choice is :split {
-      step.key = @levels[walk.depth].keys.get(edit @file, step.cell)
-    }
-
-    child = @levels[walk.depth].children.get(edit @file, step.cell)
-    step.cell += 1
-    if walk.depth + 1 == walk.steps.size { return @totals_at(child) }
-
-    walk.depth += 1
-    edit below = walk.steps[walk.depth]
-    (below.cell, below.end) = @levels[walk.depth].cells(edit @file, child, below.choice)
-  }
-
-  none
+  @levels[depth].values.get(edit @index, key)
 }
 
 // Returns the totals for choices that split no level. They're zero if the group has no rows.
 pub fn Cube.subtotal(edit self, choices: [Choice]) -> Totals {
   require choices.size == @levels.size
 
-  var walk = @walk(choices)
-  @next_group(edit walk) else Totals {}
-}
-
-// Returns the range of a node's cells that a choice follows.
-fn Level.cells(self, edit file: Pages, node: Int, choice: Choice) -> (Size, Size) {
-  (start, end) = @starts.span(edit file, node)
-  if start == end { fail BadCube.damaged }
-  match choice {
-    :all => (end - 1, end)
-    :split => (start, values_end(start, end))
-    :only(none) => (start, start)
-    :only(some(key)) => {
-      limit = values_end(start, end)
-      cell = column.search(start, limit, at => @keys.get(edit file, at) < key)
-      is_found = cell < limit and @keys.get(edit file, cell) == key
-      (cell, cell + Int(is_found))
-    }
-  }
-}
-
-// Returns where the cells for values end, in the node that has the cells `start..end`.
-pub fn values_end(start: Int, end: Int) -> Int {
-  require 0 <= start < end
-
-  if end - start == 1 { end } else { end - 1 }
-}
-
-fn Cube.totals_at(edit self, leaf: Int) -> Totals {
-  Totals {
-    installs: Installs.of(@installs.get(edit @file, leaf)) else fail BadCube.damaged,
-    spend: Money.units(@cents.get(edit @file, leaf)),
+  match @nodes {
+    :in_blocks(tree) => tree.subtotal(edit @index, choices)
+    :in_columns(tree) => tree.subtotal(edit @index, choices)
   }
 }

@@ -1,15 +1,16 @@
 import io
 import system { FakeDisk }
-import ./dwarf
+import xxh
 import ./model { Row }
-import ./plain_rows
-import ./writer
+import ./plain_dwarf
+import ./samples
+import ./totals { Money }
 
 with Fs, Disk, FileInfo, FileControl = FakeDisk.new()
 
+// Cubes of the first version must still open.
 fn contents_for(text: Str, names: [Text]) -> List<u8> {
-  source = plain_rows.read_fast(text, names)
-  writer.encode(source.categories, dwarf.build(source))
+  if each(1, 2) == 1 { plain_dwarf.old_cube_of(text, names) } else { samples.cube_of(text, names) }
 }
 
 fn opened(contents: [u8]) -> Cube {
@@ -53,13 +54,32 @@ test "the largest figures are kept exactly" {
   expect cube.subtotal([:all]) == Totals { installs: Int.max_value(), spend: Money.units(-1) }
 }
 
-// If this changes, so must the version in the file's header, or older cubes would be misread.
-test "the format, worked by hand" {
+test "version 1, worked by hand" {
   names: List<u64> = [2, 1, 0, 1, 0b1_0] + [1, 0, 'w', 0]
   figures: List<u64> = [3, 1, 1, 2, 0b10_01_00] + [3, 1, 5, 3, 0b110_001_000]
   values: List<u64> = [3, 1, 0, 2, 0b10_01_00] + [2, 1, 'a', 1, 0b1_0]
   starts: List<u64> = [2, 1, 0, 2, 0b11_00]
   counting: List<u64> = [3, 1, 0, 2, 0b10_01_00]
-  expect contents_for("w,installs,spend\nb,2,0.06\na,1,0.05\n", ["w"])
+  expect plain_dwarf.old_cube_of("w,installs,spend\nb,2,0.06\na,1,0.05\n", ["w"])
     == pages.encode(names + figures + values + starts + counting + counting)
+}
+
+// If this changes, so must the version in the file's header, or older cubes would be misread.
+test "version 2, worked by hand" {
+  zero_one = concat([[u8(0), 0, 0, 0, 1], [u8(0), 0, 0, 0, 1], [u8(0); 59]])
+  fresh =
+    concat([[u8(2), 0, 0], [u8(1), 0, 0, 0], zero_one[4..], [u8(5), 0, 0, 0x80], zero_one[4..]])
+  all: List<u8> = [1, 0, 0] + [3, 0, 0, 0, 0] + [11, 0, 0, 0x80, 0]
+  cells = concat([[u8(2), 0, 1], u64(0b10).le_bytes(), u64(0b11).le_bytes()])
+
+  names: List<u64> = [2, 1, 0, 1, 0b1_0] + [1, 0, 'w', 0]
+  values: List<u64> = [3, 1, 0, 2, 0b10_01_00] + [2, 1, 'a', 1, 0b1_0]
+  level: List<u64> = [(2 << 32) | 1, 1]
+    + [162, xxh.xxh64(cells), xxh.xxh64(zero_one), (69 << 32) | 19, 0, 0, 1 << 32]
+  subtotals: List<u64> = [3, 2]
+    + [8, xxh.xxh64(fresh), 0, 141, 1 << 32, 0, 0]
+    + [149, xxh.xxh64(all), 0, 13, (2 << 32) | 2, 0, 0]
+  index = pages.encode(names + values + level + subtotals)
+  expect samples.cube_of("w,installs,spend\nb,2,0.06\na,1,0.05\n", ["w"])
+    == concat(["DWARF02\n", fresh, all, cells, zero_one, index, u64(250).le_bytes()])
 }

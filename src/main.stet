@@ -4,11 +4,13 @@ import io
 import system
 import ./categories
 import ./cube { Cube }
-import ./dwarf
+import ./builder
+import ./drilling
+import ./listing { Listing }
 import ./input
 import ./pages { BadCube }
 import ./question { BadQuestion, Question }
-import ./ranking { Ranking }
+import ./ranking
 import ./report
 import ./rows
 import ./writer
@@ -58,19 +60,26 @@ fn build(path: Path?, input_name: Str, out: Path, category_list: Str) -> Text fa
     }
   }
 
-  tree = dwarf.build(source) catch e { fail :bad_data("{e}") }
-  contents = writer.encode(source.categories, tree)
-  io.save(out, contents) catch e { fail :write_failed("{e}") }
-  summary(source.count, tree, contents.size)
+  var written: writer.Summary? = none
+  var unwritten: rows.Rows? = source
+  io.save_with(out, add => {
+    written = writer.write(unwritten.take() else never, builder.Sizes {}, add)
+  }) catch e {
+    fail match e {
+      builder.TooLarge(problem) => Failure.bad_data("{problem}")
+      io.Error(problem) => Failure.write_failed("{problem}")
+    }
+  }
+
+  summary(written else never)
 }
 
-fn summary(row_count: Size, tree: dwarf.Dwarf, file_size: Size) -> Text {
-  nodes = tree.levels.sum(level => level.starts.size - 1)
+fn summary(written: writer.Summary) -> Text {
   counts = [
-    row_count.with_noun("row", "rows"),
-    nodes.with_noun("node", "nodes"),
-    tree.subtotals.size.with_noun("distinct subtotal", "distinct subtotals"),
-    file_size.with_noun("byte", "bytes"),
+    written.row_count.with_noun("row", "rows"),
+    written.node_count.with_noun("node", "nodes"),
+    written.subtotal_count.with_noun("distinct subtotal", "distinct subtotals"),
+    written.file_size.with_noun("byte", "bytes"),
   ]
 
   "{counts.join(", ")}\n"
@@ -88,10 +97,10 @@ fn would_lose_data(out: Path) -> Bool {
 }
 
 // Opens a cube for `answer`, and words its failures.
-fn answer_from(
+fn answer_from<T: Owned>(
   file: cli.File,
-  answer: fn(edit Cube) -> Text fails BadCube | BadQuestion | io.Error,
-) -> Text fails Failure {
+  answer: fn(edit Cube) -> T fails BadCube | BadQuestion | io.Error,
+) -> T fails Failure {
   {
     var source = cube.open(file.path())
     answer(edit source)
@@ -110,14 +119,22 @@ fn total(edit source: Cube, filters: [Text]) -> Text {
   report.subtotal(source.subtotal(asked.choices))
 }
 
-fn drill(file: cli.File, filters: [Text], options: Drill) -> Text fails Failure {
+// Returns the table, and the lines below it.
+fn drill(file: cli.File, filters: [Text], options: Drill) -> (Listing, Text) fails Failure {
   split_by = category_names(options.by)
   answer_from(file, (edit source) => {
     asked = question.ask(edit source, filters, split_by)
     warn_of_absent_values(asked)
-    var groups = Ranking.new(options.min_installs, options.top)
-    asked.rank(edit source, edit groups)
-    report.drill_down(edit source, asked.listed, groups)
+    found = drilling.drill(edit source, asked, options.min_installs, options.top)
+    footer = report.footer(found)
+    value_counts = asked.listed.map(depth => source.levels[depth].value_count())
+    table = Listing.new(
+      take found.leaders,
+      split_by,
+      value_counts,
+      (i, key) => source.value_of(asked.listed[i], key),
+    )
+    (table, footer)
   })
 }
 
@@ -130,16 +147,26 @@ fn warn_of_absent_values(asked: Question) {
 }
 
 fn run(command: Command) fails Failure {
+  var table: Listing? = none
   output = match command {
     :build(file, options) => {
       build(file.path(), file.text(), options.out.path(), options.categories)
     }
     :total(file, filters) => answer_from(file, (edit source) => total(edit source, filters))
-    :drill(file, filters, options) => drill(file, filters, options)
+    :drill(file, filters, options) => {
+      (lines, footer) = drill(file, filters, options)
+      table = lines
+      footer
+    }
     :info(file) => answer_from(file, (edit source) => report.levels(source))
   }
 
-  io.with_stdout(add => add(output)) catch e { fail :write_failed("the output is incomplete: {e}") }
+  io.with_stdout(add => {
+    if table is some(lines) { lines.print(add) }
+    add(output)
+  }) catch e {
+    fail :write_failed("the output is incomplete: {e}")
+  }
 }
 
 // Prints the message on standard error, with any control characters escaped, and returns the code.

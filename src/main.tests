@@ -6,6 +6,8 @@ import server/scenarios {
 }
 
 import ./model
+import ./plain_dwarf
+import ./samples
 
 const sample = """
   country,campaign,device,week,installs,spend
@@ -31,7 +33,7 @@ fn failure(exit_code: u8, message: Str) -> CommandResult {
 test "a build says what it stored, from a file or from standard input" with scenarios {
   with_cube(() => {
     expect run_command("build - -o piped", input: sample)
-      == CommandResult { stdout: "5 rows, 26 nodes, 15 distinct subtotals, 1,072 bytes\n" }
+      == CommandResult { stdout: "5 rows, 26 nodes, 15 distinct subtotals, 3,058 bytes\n" }
     expect read_file_bytes("piped") == read_file_bytes("cube")
   })
 }
@@ -124,7 +126,7 @@ test "a question that can't be answered is refused" with scenarios {
       == failure(1, "rows.csv: it isn't a cube that this version can read")
 
     var contents = read_file_bytes("cube") else never
-    contents[100] ^= 1
+    contents[contents.size - 100] ^= 1
     write_file("cube", contents)
     expect run_command("total cube") == failure(1, "cube: the cube is damaged, so build it again")
   })
@@ -211,7 +213,7 @@ test "a value can't send control codes to the terminal" with scenarios {
 type Use = add_up | filter(model.Value) | list
 
 // Each row has so few cents that costs often tie.
-test "answers match the model, whatever the order of the categories" (
+test "answers match the model, whatever the file's version or the order of the categories" (
   generated: List<model.Row>,
   uses: [Use; 4],
   minimum: model.Few,
@@ -244,6 +246,9 @@ test "answers match the model, whatever the order of the categories" (
         "{values} {line.installs} {model.money_text(line.cents)}"
       })
     }
+
+    write_file("cube", plain_dwarf.old_cube_of(model.csv_of(sample_rows), model.category_names))
+    expect questions.map(line => run_command(line)) == answers
 
     var order = copy model.category_names
     rng.shuffle(edit order)
@@ -283,15 +288,12 @@ fn orders_of(names: [Text]) -> List<List<Text>> {
 
 // A forged cube can say anything, so all that's asked is that the program ends in one of its own
 // ways.
-test "a changed word with valid checksums doesn't crash or hang the program" (
-  position: u16,
-  bit: u8,
-) with scenarios {
+test "a changed bit with valid checksums doesn't crash or hang the program" (position: u16, bit: u8)
+    with scenarios {
   with_cube(() => {
     contents = read_file_bytes("cube") else never
-    var words = contents[pages.file_size(0)..contents.size - 8].load_le64s(word => word)
-    words[position % words.size] ^= u64(1) << (bit % 64)
-    write_file("cube", pages.encode(words))
+    old_contents = plain_dwarf.old_cube_of(sample, model.category_names)
+    write_file("cube", samples.forged(each(contents, old_contents), position, bit))
     expect run_command("drill cube country=US --by week,campaign").exit_code <= 2
   })
 }

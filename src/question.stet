@@ -1,6 +1,6 @@
 // Turns what the user asks, by the names of categories, into a choice for each level of a cube.
-import ./cube { Choice, Cube }
-import ./ranking { Ranking }
+import ./cube { Cube }
+import ./descent { Choice }
 
 pub data Question {
   choices: List<Choice>,
@@ -41,16 +41,6 @@ pub fn ask(edit source: Cube, filters: [Text], split_by: [Text] = []) -> Questio
   }
 
   question
-}
-
-// Offers each of the question's groups to the ranking.
-pub fn Question.rank(self, edit source: Cube, edit groups: Ranking) {
-  var listed_keys = List.filled(@listed.size, 0)
-  var walk = source.walk(@choices)
-  while source.next_group(edit walk) is some(figures) {
-    for i, depth in @listed { listed_keys[i] = walk.steps[depth].key }
-    groups.offer(listed_keys, figures)
-  }
 }
 
 // Returns the level of a category that the question hasn't named yet.

@@ -4,13 +4,17 @@ import ./totals { Money }
 fn ranking_of(figures: [(Int, Int)], minimum: Minimum, top: Top) -> Ranking {
   var ranking = Ranking.new(minimum, top)
   for key, (installs, cents) in figures {
-    ranking.offer([key], Totals { installs, spend: Money.units(cents) })
+    ranking.offer(u32(key), Totals { installs, spend: Money.units(cents) })
   }
 
   ranking
 }
 
-fn Ranking.keys(self) -> List<Int> { @leaders().map(group => group.keys[0]) }
+// Each group's one key is its id.
+fn Ranking.keys(self) -> List<Int> {
+  leaders = @leaders(ids => [ids])
+  leaders.groups.map(group => Int(leaders.keys[0][group.id]))
+}
 
 test "ties go to more installs, and then to the lower key" {
   expect ranking_of([(3, 100), (6, 200), (3, 100), (3, 101), (1, -5), (1, 0)], 1, 9).keys()
@@ -43,10 +47,21 @@ test "it agrees with sorting all the groups" (seed: u16, minimum: Few, top: Few)
 
   var order = List.filled_by(400, key => key), ranking = Ranking.new(minimum, top * top)
   rng.shuffle(edit order)
-  for key in order {
-    ranking.offer([key], Totals { installs: figures[key].0, spend: Money.units(figures[key].1) })
+  for share in order.chunks(each(400, 180)) {
+    var own = Ranking.new(minimum, top * top)
+    for key in share {
+      own.offer(u32(key), Totals { installs: figures[key].0, spend: Money.units(figures[key].1) })
+    }
+
+    ranking.join(own)
   }
 
   expect ranking.keys() == expected.first_items(top * top)
   expect ranking.ranked_count == expected.size
+}
+
+test "names decide among any number of groups that tie" {
+  var ranking = Ranking.new(1, 2)
+  for key in reverse u32(0)..1000 { ranking.offer(key, Totals { installs: 1 }) }
+  expect ranking.keys() == [0, 1]
 }

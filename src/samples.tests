@@ -1,7 +1,9 @@
 // Inputs and cubes that several modules' tests use.
 import random
+import ./blocks
 import ./builder { Sizes }
 import ./model
+import ./pages
 import ./plain_rows
 import ./writer
 
@@ -34,4 +36,29 @@ pub fn cube_of(text: Str, names: [Text], sizes: Sizes = Sizes {}) -> List<u8> {
   summary = writer.write(plain_rows.read_fast(text, names), sizes, bytes => contents.extend(bytes))
   expect summary.file_size == contents.size
   contents
+}
+
+// Flips a bit of a cube whose index is one page, and mends the checksums.
+pub fn forged(contents: [u8], position: u16, bit: u8) -> List<u8> {
+  is_old = not contents.starts_with(pages.blocks_magic)
+  start = if is_old { 0 } else { Int(contents.load_le64(contents.size - 8)) }
+  end = contents.size - if is_old { 8 } else { 16 }
+  var changed = copy contents
+  changed[8 + position % (end - 8)] ^= u8(1) << (bit % 8)
+  var words = changed[start + pages.file_size(0)..end].load_le64s(word => word)
+
+  // A directory's entry is recognized by its body's checksum.
+  for at in 0..words.size - 3 {
+    if words[at] >= start or words[at + 3] >> 48 != 0 { continue }
+    keys_start = Int(words[at]) + u32.wrap(words[at + 3])
+    keys_end = keys_start + Int(words[at + 3] >> 32)
+    if keys_end > start or words[at + 1] != blocks.checksum(contents[Int(words[at])..keys_start]) {
+      continue
+    }
+
+    words[at + 1] = blocks.checksum(changed[Int(words[at])..keys_start])
+    words[at + 2] = blocks.checksum(changed[keys_start..keys_end])
+  }
+
+  concat([changed[..start], pages.encode(words), changed[end + 8..]])
 }

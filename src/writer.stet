@@ -1,11 +1,9 @@
 // Builds a cube, and writes it in the format that cube.stet describes.
 import ./blocks { Packed }
 import ./builder
-import ./column
-import ./dwarf { Dwarf }
 import ./directory { Entry }
 import ./pages
-import ./rows { Category, Rows }
+import ./rows { Rows }
 import ./texts
 
 pub data Summary { row_count: Size, node_count: Int, subtotal_count: Int, file_size: Int }
@@ -80,22 +78,4 @@ fn Listing.add(edit self, offset: Size, block: Packed) {
   @node_count += block.node_count
   @fresh_count += block.fresh_count
   @all_count += block.all_count
-}
-
-// Returns the contents of a file of version 1.
-pub fn encode(categories: [Category], tree: Dwarf) -> List<u8> {
-  require categories.size == tree.levels.size
-
-  var words = List<u64>()
-  texts.pack(edit words, categories.map(category => category.name))
-  column.pack(edit words, tree.subtotals, subtotal => subtotal.installs)
-  column.pack(edit words, tree.subtotals, subtotal => subtotal.spend.units)
-  for depth, level in tree.levels {
-    texts.pack(edit words, categories[depth].values)
-    column.pack(edit words, level.starts, start => Int(start))
-    column.pack(edit words, level.keys, key => Int(key))
-    column.pack(edit words, level.children, child => Int(child))
-  }
-
-  pages.encode(words)
 }

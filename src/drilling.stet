@@ -1,0 +1,140 @@
+// Ranks the groups of a drill-down.
+import io
+import masks
+import ./bits
+import ./blocks { Figures }
+import ./cube { Cube }
+import ./directory { Entry, Sections }
+import ./marks { Marks }
+import ./old_tree { OldTree }
+import ./pages { BadCube, Pages }
+import ./question { Question }
+import ./ranking { Leaders, Ranking }
+import ./totals { Money, Totals }
+import ./tree { Tree }
+
+pub data Drilled {
+  leaders: Leaders,
+  ranked_count: Size,
+  minimum: ranking.Minimum,
+  unranked_count: Size,
+  unranked: Totals,
+}
+
+pub fn drill(
+  edit source: Cube,
+  asked: Question,
+  minimum: ranking.Minimum,
+  top: ranking.Top,
+) -> Drilled {
+  empty = Ranking.new(minimum, top)
+  match source.nodes {
+    :in_blocks(tree) => drill_blocks(tree, edit source.index, asked, empty)
+    :in_columns(tree) => drill_columns(tree, edit source.index, asked, empty)
+  }
+}
+
+fn finish<E>(take groups: Ranking, keys_of: fn([u32]) -> ranking.Keys fails E) -> Drilled {
+  // A build refuses rows whose sums could overflow.
+  unranked = groups.unranked else fail BadCube.damaged
+  (ranked_count, minimum, unranked_count) =
+    (groups.ranked_count, groups.minimum, groups.unranked_count)
+  Drilled { leaders: groups.leaders(keys_of), ranked_count, minimum, unranked_count, unranked }
+}
+
+fn drill_columns(
+  source: OldTree,
+  edit file: Pages,
+  asked: Question,
+  take groups: Ranking,
+) -> Drilled {
+  var keys = List.filled(asked.listed.size, List<u32>())
+  var walk = source.walk(edit file, asked.choices)
+  while source.next_group(edit file, edit walk) is some(figures) {
+    if not groups.offer(u32.of(keys[0].size) else fail BadCube.damaged, figures) { continue }
+    for i, depth in asked.listed {
+      keys[i].push(u32.of(walk.steps[depth].key) else fail BadCube.damaged)
+    }
+  }
+
+  finish(groups, ids => keys.map(category => ids.map(id => category[id])))
+}
+
+// A group's id is the number of its subtotal, and only the leaders' keys are looked up.
+fn drill_blocks(source: Tree, edit index: Pages, asked: Question, take groups: Ranking) -> Drilled {
+  marked = source.walk(edit index, asked.choices)
+  shares = tree.in_shares(
+    source.subtotals.covering(edit index, marked),
+    entries => rank_blocks(index.file, entries, marked, groups),
+  )
+
+  for share in take shares { groups.join(share) }
+  finish(groups, ids => {
+    var keys = source.keys_of(edit index, asked.choices, ids)
+    asked.listed.map(depth => keys[depth].take())
+  })
+}
+
+fn rank_blocks(file: io.File, entries: [Entry], marked: Marks, take groups: Ranking) -> Ranking {
+  var block = Sections.new(), figures = Figures {}
+  for entry in entries {
+    block.read(file, entry, false)
+    figures.read(block.body())
+    rank_block(figures, entry.first_node, marked, edit groups)
+  }
+
+  groups
+}
+
+// Fewer groups than this among 64 subtotals are quicker to offer one at a time.
+const few_groups = 4
+
+simd fn rank_block(figures: Figures, first: u32, marked: Marks, edit groups: Ranking) {
+  for word in 0..figures.count.ceil_div(64) {
+    start = 64 * word
+    var chosen = marked.bits_from(first + start) & blocks.present(figures.count, word)
+    if chosen.count_ones() >= few_groups and not figures.is_wide {
+      (installs, cents) = (figures.installs[start..start + 64], figures.cents[start..start + 64])
+      chosen = count_losers(installs, cents, chosen, edit groups)
+    }
+
+    bits.for_each(chosen, k => { groups.offer(u32(first + start + k), figures.get(start + k)) })
+  }
+}
+
+// Counts the chosen groups that are below the minimum or the bar, and returns the others.
+inline fn count_losers(installs: [u32], cents: [u32], chosen: u64, edit groups: Ranking) -> u64 {
+  require installs.size == 64, cents.size == 64
+
+  most_unranked = u32.of(groups.minimum - 1) else u32.max_value()
+  unranked = chosen & masks.bitmask_x64(k => installs[k] <= most_unranked)
+  if unranked != 0 {
+    count = unranked.count_ones()
+    spend = Money.units(sum_of(cents, unranked) - count * Int(blocks.cents_bias))
+    groups.count_unranked(count, Totals { installs: sum_of(installs, unranked), spend })
+  }
+
+  ranked = chosen & ~unranked
+  bar = groups.bar else return ranked
+  bar_installs = i32.of(bar.installs) else return ranked
+  bar_cents = i32.of(bar.spend.units) else return ranked
+
+  // This is `costs_more_than`, for figures whose products fit in 64 bits.
+  cheaper = ranked & masks.bitmask_x64(k => {
+    Int(bar_cents) * installs[k] > (Int(cents[k]) - Int(blocks.cents_bias)) * bar_installs
+  })
+
+  groups.count_cheaper(cheaper.count_ones())
+  ranked & ~cheaper
+}
+
+inline fn sum_of(numbers: [u32], chosen: u64) -> Int {
+  require numbers.size == 64
+
+  var sum = 0
+  for k in 0..64 {
+    sum += if (chosen >> k) & 1 == 1 { Int(numbers[k]) } else { 0 }
+  }
+
+  sum
+}

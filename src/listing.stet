@@ -1,0 +1,173 @@
+// Prints a drill-down's table as `unicode.format_table` would, but on all cores, and without a Text
+// for each cell. It can have millions of lines.
+import parallel
+import unicode
+import ./pages { BadCube }
+import ./ranking { Group, Leaders }
+import ./report
+import ./totals { Totals }
+
+pub type Listing {
+  leaders: Leaders,
+  columns: List<Column>,
+  // The widths of the three figures. The last two include the gap before them.
+  widths: [Int; 3],
+}
+
+// A category's header and each of its values that's listed, padded and followed by a gap.
+pub type Column {
+  text: List<u8>,
+  starts: List<Int>,   // Cell n is `text[starts[n]..starts[n + 1]]`, and the header is cell 0.
+  cell_of: List<u32>,  // By key.
+  longest: Int,
+}
+
+const gap = 2
+
+// A cell is copied this many bytes at a time, even if some are then overwritten.
+const burst = 16
+
+// `value_of` takes the position of a listed category, and a key below its `value_counts`.
+pub fn Listing.new<E>(
+  take leaders: Leaders,
+  names: [Text],
+  value_counts: [Size],
+  value_of: fn(Int, u32) -> Text fails E,
+) -> Listing fails BadCube | E {
+  // There are keys for groups that tied with the last but weren't listed.
+  var is_listed = List.filled(leaders.keys[0].size, leaders.groups.size == leaders.keys[0].size)
+  if leaders.groups.size < is_listed.size {
+    for group in leaders.groups { is_listed[group.id] = true }
+  }
+
+  columns = List.filled_by(names.size, i => {
+    var cell_of = List.filled(value_counts[i], u32(0)), values: List<Text> = [names[i]]
+    for id, key in leaders.keys[i] {
+      if not is_listed[id] or (cell_of.get(key) else fail BadCube.damaged) != 0 { continue }
+      cell_of[key] = u32(values.size)
+      values.push(value_of(i, key))
+    }
+
+    Column.new(values, cell_of)
+  })
+
+  Listing { widths: widths_of(leaders.groups), leaders, columns }
+}
+
+// The library pads the values and makes them safe to show, as a table with a mark after each.
+fn Column.new(values: [Text], take cell_of: List<u32>) -> Column {
+  table = unicode.format_table(values.map(value => [value, "|"].list()), [])
+  var text = List<u8>(), starts: List<Int> = [0], longest = 0
+  for line in table.split('\n').list()[..values.size] {
+    text.extend(line[..line.size - 1])
+    starts.push(text.size)
+    longest = max(longest, line.size)
+  }
+
+  text.grow_by(burst, 0)
+  Column { text, starts, cell_of, longest }
+}
+
+// The longest figures are the largest and the smallest, and the groups are in order of cost.
+fn widths_of(groups: [Group]) -> [Int; 3] {
+  var most = Totals {}, least = Totals {}
+  for group in groups {
+    most = Totals {
+      installs: max(most.installs, group.totals.installs),
+      spend: max(most.spend, group.totals.spend),
+    }
+
+    least.spend = min(least.spend, group.totals.spend)
+  }
+
+  var costs = report.figure_names[2].size
+  for group in groups.first_items(1) + groups.last_items(1) {
+    costs = max(costs, group.totals.cost_text().size)
+  }
+
+  [
+    max(report.figure_names[0].size, "{most.installs}".size),
+    gap + max(report.figure_names[1].size, max("{most.spend}".size, "{least.spend}".size)),
+    gap + costs,
+  ]
+}
+
+// Passes the table to `add`, a piece at a time.
+pub fn Listing.print<E>(self, add: fn([u8]) fails E, piece_size: Size = 2048) {
+  for column in @columns { add(column.text[..column.starts[1]]) }
+  for i, name in report.figure_names { add(name.pad_start(@widths[i])) }
+  add("\n")
+  for batch in @leaders.groups.chunks(32 * piece_size) {
+    for piece in parallel.map(batch.chunks(piece_size).list(), groups => @lines_of(groups)) {
+      add(piece)
+    }
+  }
+}
+
+fn Listing.lines_of(self, groups: [Group]) -> List<u8> {
+  figures_size = @widths.sum()
+  most = @columns.sum(column => column.longest) + figures_size + 1
+  var text = List.filled(groups.size * most + figures_size + burst, u8(' ')), at = 0
+
+  // Looking the cells up first lets their reads overlap.
+  cells = List.filled_by(@columns.size, i => {
+    (keys, cell_of) = (@leaders.keys[i][..], @columns[i].cell_of[..])
+    groups.map(group => cell_of[keys[group.id]])
+  })
+
+  edit out = text[..]
+  for line, group in groups {
+    for i, column in @columns {
+      cell = Int(cells[i][line])
+      (start, size) = (column.starts[cell], column.starts[cell + 1] - column.starts[cell])
+      for done in 0..size by burst {
+        out[at + done..at + done + burst].copy_from(column.text[start + done..start + done + burst])
+      }
+
+      at += size
+    }
+
+    out[at..at + burst].fill(' ')
+    put_figures(edit out[at..at + figures_size], @widths, group.totals)
+    out[at + figures_size] = '\n'
+    at += figures_size + 1
+  }
+
+  text.truncate(at)
+  text
+}
+
+// Writes over spaces.
+inline fn put_figures(edit out: [u8], widths: [Int; 3], figures: Totals) {
+  (installs, cents) = (figures.installs, figures.spend.units)
+  ends = [widths[0], widths[0] + widths[1], out.size]
+  if 1 <= installs < 1 << 50 and 0 <= cents < 1 << 50 {
+    put_number(edit out[..ends[0]], u64(installs))
+    put_decimal(edit out[..ends[1]], u64(cents), 2)
+    put_decimal(edit out, u64((200 * cents + installs) / (2 * installs)), 4)
+  } else {
+    for i, text in report.figures(figures) { out[ends[i] - text.size..ends[i]].copy_from(text) }
+  }
+}
+
+// These two write at the end of `out`.
+inline fn put_decimal(edit out: [u8], units: u64, places: Int) {
+  var rest = units
+  for place in 1..=places {
+    out[out.size - place] = '0' + u8(rest % 10)
+    rest /= 10
+  }
+
+  out[out.size - places - 1] = '.'
+  put_number(edit out[..out.size - places - 1], rest)
+}
+
+inline fn put_number(edit out: [u8], number: u64) {
+  var rest = number, at = out.size
+  loop {
+    at -= 1
+    out[at] = '0' + u8(rest % 10)
+    rest /= 10
+    if rest == 0 { return }
+  }
+}

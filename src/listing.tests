@@ -1,0 +1,64 @@
+import ./ranking { Ranking }
+import ./totals { Money }
+
+const odd_values: List<Text> = [
+  "",
+  " ",
+  "US ",
+  "a|",
+  "日本語",
+  "e\u{301}",
+  "\u{1b}[2J\n",
+  "\u{200e}x\u{2028}",
+  "👩\u{200d}👧",
+  "a value that's longer than two bursts of sixteen bytes",
+]
+
+data Line { keys: [u8; 2], installs: u64, cents: Int, scale: u8 }
+
+fn Line.totals(self) -> Totals {
+  Totals {
+    installs: max(Int(@installs >> 1) >> (@scale % 64), 1),
+    spend: Money.units(@cents >> (@scale / 4)),
+  }
+}
+
+fn expect_plain_table(lines: [(List<u32>, Totals)], top: ranking.Top) {
+  var groups = Ranking.new(1, top)
+  for id, (_, figures) in lines { groups.offer(u32(id), figures) }
+  leaders = groups.leaders(ids => List.filled_by(2, i => ids.map(id => lines[id].0[i])))
+
+  names: List<Text> = ["país", "ad set"]
+  var rows: List<List<Text>> = [names + report.figure_names]
+  for group in leaders.groups {
+    rows.push(leaders.keys.map(keys => odd_values[keys[group.id]]) + report.figures(group.totals))
+  }
+
+  var printed = List<u8>()
+  listing = Listing.new(leaders, names, [odd_values.size; 2], (_, key) => odd_values[key])
+  listing.print(bytes => printed.extend(bytes), 3)
+  expect printed.into_text()
+    == unicode.format_table(rows, List.filled(2, unicode.Align.left) + report.figure_alignments)
+}
+
+test "it prints what the library's table does" (lines: List<Line>, top: u8) {
+  expect_plain_table(
+    lines.map(line => (line.keys.map(key => u32(key % odd_values.size)), line.totals())),
+    Int(top) + 1,
+  )
+}
+
+test "so it does for small figures, whose costs round in every way" {
+  var lines = List<(List<u32>, Totals)>()
+  for installs in [1, 3, 8, 200, 201, 400] {
+    for cents in -3..12 {
+      lines.push(([2, 4], Totals { installs, spend: Money.units(cents) }))
+    }
+  }
+
+  expect_plain_table(lines, 1000)
+}
+
+test "a group that tied but wasn't listed doesn't widen a column" {
+  expect_plain_table([([2, 2], Totals { installs: 1 }), ([9, 9], Totals { installs: 1 })], 1)
+}
