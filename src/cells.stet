@@ -12,59 +12,68 @@ pub const padding = 64
 const usual_ends = 12
 
 pub type Cells {
-  pub readonly width: Size,
-  pub readonly row_count: Size = 0,
-  // Where each comma and LF outside quotes is, after a -1 for the line before the first.
-  ends: List<Int> = [-1],
+  pub readonly width: u32,
+  pub readonly row_count: u32 = 0,
+  // Where each cell starts, which for all but the first is just after a comma or an LF.
+  starts: List<u32> = [0],
 }
 
-pub fn Cells.new(width: Size) -> Cells { Cells { width } }
+pub fn Cells.new(width: u32) -> Cells { Cells { width } }
 
 // How many bytes the rows take. A row that's cut off isn't counted.
-pub fn Cells.size(self) -> Int { @ends[@row_count * @width] + 1 }
+pub fn Cells.size(self) -> Int { @starts[Int(@row_count) * @width] }
+
+// The size of a text that's searched at once.
+pub type TextSize = Int where 0 <= it <= 1 << 30
 
 // Finds the rows in `padded[..size]`, which starts at a row and ends with an LF. Returns false if
 // the text isn't regular.
-pub fn Cells.find(edit self, padded: [u8], size: Size) -> Bool {
-  if @ends.size <= size + padding {
-    @ends = List.filled(2 * size + padding + 1, 0)
-    @ends[0] = -1
-  }
-
+pub fn Cells.find(edit self, padded: [u8], size: TextSize) -> Bool {
+  if @starts.size <= size + padding { @starts = List.filled(size + size / 8 + padding + 1, u32(0)) }
   @row_count = 0
-  (end_count, line_count) = find_ends(padded, size, edit @ends[1..]) else return false
+  (end_count, line_count) = find_ends(padded, size, edit @starts[1..]) else return false
   if line_count * @width > end_count { return false }
-  for row in 1..=line_count {
-    if padded[@ends[row * @width]] != '\n' { return false }
+  (starts, step) = (@starts[..], Int(@width))
+  for next in step..=line_count * step by step {
+    if padded[Int(starts[next]) - 1] != '\n' { return false }
   }
 
-  @row_count = line_count
+  @row_count = u32(line_count)
   true
 }
 
-// Calls `visit` with each row's number, and the start and end of its cell in one column. A quoted
-// cell still has its quotes.
-pub inline fn Cells.for_each<E>(self, text: [u8], column: Int, visit: fn(Int, Int, Int) fails E) {
-  (ends, width) = (@ends[..], @width)
-  is_last = column == width - 1
-  var at = column
-  for row in 0..@row_count {
-    var end = ends[at + 1]
-    if is_last { end -= Int(text[end - 1] == '\r') }
-    visit(row, ends[at] + 1, end)
-    at += width
+// Calls `visit` with the start and end of one column's cell in each row from `first` on, until it
+// returns false. Returns that row, or else the number of rows. A cell still has its quotes, and the
+// comma or line ending after it.
+pub inline fn Cells.visit(self, column: u32, first: u32, visit: fn(u32, u32, u32) -> Bool) -> u32 {
+  (starts, ends) = (@starts[..@starts.size - 1], @starts[1..])
+  (step, count) = (Int(@width), @row_count)
+  var at = Int(first) * step + column
+  for row in first..count {
+    if not visit(row, starts[at], ends[at]) { return row }
+    at += step
   }
+
+  count
 }
 
-// Returns the value of a cell that `for_each` found.
-pub fn value_of(cell: [u8]) -> Text {
-  text = cell.utf8() else panic("the rows were checked for UTF-8")
-  if text.starts_with("\"") { text[1..text.size - 1].replace("\"\"", "\"") } else { text }
+pub fn Cells.cell(self, text: [u8], column: u32, row: u32) -> [u8] {
+  from text
+
+  at = Int(row) * @width + column
+  text[@starts[at]..@starts[at + 1]]
+}
+
+// Calls `use` with the value of a cell that was found in UTF-8.
+pub inline fn with_value<T: Owned>(cell: [u8], use: fn(Str) -> T) -> T {
+  ending = if cell.ends_with("\r\n") { 2 } else { 1 }
+  text = cell[..cell.size - ending].utf8() else panic("the rows were checked for UTF-8")
+  if text.starts_with("\"") { use(text[1..text.size - 1].replace("\"\"", "\"")) } else { use(text) }
 }
 
 // Returns how many cells and how many lines end in the text, or none if a quote or a CR is out of
 // place.
-simd fn find_ends(padded: [u8], size: Size, edit ends: [Int]) -> (Size, Size)? {
+simd fn find_ends(padded: [u8], size: TextSize, edit ends: [u32]) -> (Size, Size)? {
   var end_count: Size = 0, line_count: Size = 0, quoting = Quoting {}
   for at in 0..size by 64 {
     word = padded[at..at + 64]
@@ -80,12 +89,12 @@ simd fn find_ends(padded: [u8], size: Size, edit ends: [Int]) -> (Size, Size)? {
     edit room = ends[end_count..end_count + 64]
     count = found.count_ones()
     for k in 0..usual_ends {
-      room[k] = at + found.trailing_zeros()
+      room[k] = u32(at + 1 + found.trailing_zeros())
       found = masks.clear_first_set_bit(found)
     }
 
     for k in usual_ends..count {
-      room[k] = at + found.trailing_zeros()
+      room[k] = u32(at + 1 + found.trailing_zeros())
       found = masks.clear_first_set_bit(found)
     }
 

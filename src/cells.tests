@@ -1,14 +1,15 @@
 import csv
 
 // Returns the rows and the bytes that they take, or none if the text isn't regular.
-fn rows_of(text: Str, width: Size) -> (List<List<Text>>, Int)? {
+fn rows_of(text: Str, width: u32) -> (List<List<Text>>, Int)? {
   padded = concat([text, [u8(0); padding]])
   var cells = Cells.new(width)
   if not cells.find(padded, text.size) { return none }
   var rows = List.filled(cells.row_count, List<Text>())
   for column in 0..width {
-    cells.for_each(padded, column, (row, start, end) => {
-      rows[row].push(value_of(padded[start..end]))
+    _ = cells.visit(column, 0, (row, start, end) => {
+      rows[row].push(with_value(padded[start..end], value => Text(value)))
+      true
     })
   }
 

@@ -2,6 +2,7 @@
 //
 // A fact is a label (labels.stet) with the totals of some rows that have it. The caller must have
 // checked that any choice of the rows can be added up.
+import hint
 import parallel
 import ./ordering
 import ./shelf { Shelf }
@@ -58,67 +59,85 @@ pub fn Run.sorted(self) -> Run {
 // are near each other, so this leaves far fewer facts to keep and to sort.
 pub type Gatherer {
   run: Run,
-  // By hash, the positions of two facts, modulo 2^16.
-  recent: List<[u16; 2]>,
-}
-
-pub fn Gatherer.new(word_count: Size) -> Gatherer {
-  Gatherer { run: Run.new(word_count), recent: List.filled(1 << recent_bits, [u16(0); 2]) }
+  // By hash, hints at two facts, with the newer one below. A hint is some more bits of the hash,
+  // above the fact's position.
+  recent: List<u64>,
+  hashes: List<u32> = [],
 }
 
 const recent_bits = 17
+const position_bits = 22
+const position_mask = (u32(1) << position_bits) - 1
 
-pub fn Gatherer.add(edit self, rows: Run) {
-  if rows.totals.is_empty() { return }
-  if rows.labels.size > 1 {
+pub fn Gatherer.new(word_count: Size) -> Gatherer {
+  Gatherer { run: Run.new(word_count), recent: List.filled(1 << recent_bits, u64(0)) }
+}
+
+pub simd fn Gatherer.add(edit self, rows: Run) {
+  size = @run.totals.size
+  if rows.labels.size > 1 or size + rows.totals.size > position_mask {
     for i, edit word in @run.labels { word.extend(rows.labels[i]) }
     @run.totals.extend(rows.totals)
     return
   }
 
+  @hashes.grow_to(rows.totals.size + lookahead, 0)
+  edit hashes = @hashes[..rows.labels[0].size]
+  for row, label in rows.labels[0] {
+    hashes[row] = u32(((label ^ (label >> 32)) *% 0x9e37_79b9_7f4a_7c15) >> 32)
+  }
+
   edit labels = @run.labels[0]
-  if labels.is_empty() { labels.push(rows.labels[0][0]) }
-  size = labels.size
   labels.grow_by(rows.totals.size, 0)
   @run.totals.grow_to(labels.size, Totals {})
-  new_size = gather(rows.labels[0], rows.totals, edit @recent, edit labels, edit @run.totals, size)
+  new_size = find_places(rows.labels[0], edit @hashes, edit @recent, edit labels, u32(size))
   labels.truncate(new_size)
   @run.totals.truncate(new_size)
+  add_at(@hashes[..rows.totals.size], rows.totals, edit @run.totals)
 }
 
 pub fn Gatherer.finish(take self) -> Run { take @run }
 
-// Returns how many facts there then are. No branch here depends on whether a label is new.
-fn gather(
-  row_labels: [u64],
-  row_totals: [Totals],
-  edit recent: [[u16; 2]],
-  edit labels: [u64],
-  edit totals: [Totals],
-  old_size: Int,
-) -> Int {
-  require row_labels.size == row_totals.size, recent.size == 1 << recent_bits
+// How many rows ahead a slot is fetched.
+const lookahead = 16
 
+// Replaces each row's hash by the position of its fact, and returns how many facts there then are.
+// No branch here depends on whether a label is new.
+simd fn find_places(
+  row_labels: [u64],
+  edit hashes: [u32],
+  edit recent: [u64],
+  edit labels: [u64],
+  old_size: u32,
+) -> u32 {
+  require hashes.size >= row_labels.size + lookahead, recent.size == 1 << recent_bits
+
+  hint.no_inline()
   var size = old_size
   for row, label in row_labels {
-    if row + 16 < row_labels.size { recent.prefetch(slot_of(row_labels[row + 16])) }
-    edit pair = recent[slot_of(label)]
-    newer = size - 1 - Int(u16.wrap(size - 1) -% pair[0])
-    older = size - 1 - Int(u16.wrap(size - 1) -% pair[1])
-    (is_newer, is_older) = (Int(labels[newer] == label), Int(labels[older] == label))
-    is_new = 1 - (is_newer | is_older)
-    at = max(newer & -is_newer, older & -is_older) | (size & -is_new)
-    pair = [u16.wrap(at), u16.wrap((older & -is_newer) | (newer & (is_newer - 1)))]
+    recent.prefetch(hashes[row + lookahead] % (1 << recent_bits))
+    hash = hashes[row]
+    pair = recent[hash % (1 << recent_bits)]
+    is_older = u32(pair >> 32) ^ hash <= position_mask
+    ordered = pair.rotate_left(32 * Int(is_older))
+    is_hinted = u32.wrap(ordered) ^ hash <= position_mask
+    hinted = if is_hinted { u32.wrap(ordered) & position_mask } else { size }
     labels[size] = label
-    add(edit totals[at], row_totals[row])
-    size += is_new
+    at = if labels[hinted] == label { hinted } else { size }
+    other = if is_hinted { ordered >> 32 } else { ordered }
+    recent[hash % (1 << recent_bits)] = (other <<% 32) | (hash & ~position_mask) | at
+    hashes[row] = at
+    size += u32(at == size)
   }
 
   size
 }
 
-inline fn slot_of(label: u64) -> Int {
-  Int(((label ^ (label >> 32)) *% 0x9e37_79b9_7f4a_7c15) >> (64 - recent_bits))
+fn add_at(places: [u32], rows: [Totals], edit sums: [Totals]) {
+  require places.size == rows.size
+
+  hint.no_inline()
+  for row, at in places { add(edit sums[at], rows[row]) }
 }
 
 // Facts in order of label, with one for each label.

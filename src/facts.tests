@@ -39,7 +39,7 @@ test "merging agrees with a Map" (pieces: List<List<List<Row>>>, range_size: u8)
   expect found == model.map((label, sum) => (label, sum)).sorted_by(fact => fact.0)
 }
 
-test "repeats are gathered, even after positions have passed 2^16" {
+test "nearly all nearby repeats are gathered" {
   var gatherer = Gatherer.new(1)
   for batch in 0..7 {
     labels = List.filled_by(20_000, i => u64(batch * 10_000 + i % 10_000) << 30)

@@ -10,10 +10,10 @@ import ./figures
 import ./input { Input }
 import ./labels { Layout }
 import ./rows { BadRows }
-import ./totals { Sums, Totals }
+import ./totals { Money, Sums, Totals }
 
 // Where the cells that matter are in a row.
-pub data Columns { width: Size, categories: List<Int>, installs: Int, spend: Int }
+pub data Columns { width: u32, categories: List<u32>, installs: u32, spend: u32 }
 
 pub data Piece {
   start: Int,
@@ -48,7 +48,7 @@ pub fn read(source: Input, columns: Columns, start: Int, end: Int, block_size: S
     problem,
     row_count: reader.row_count,
     sums: reader.sums,
-    values: reader.dictionaries.map(known => known.cells.map(cell => cells.value_of(cell))),
+    values: reader.dictionaries.map(known => known.numbers.keys()),
     runs: take reader.runs,
   }
 }
@@ -60,6 +60,8 @@ type Reader {
   row_count: Size = 0,
   sums: Sums? = Sums {},
   // The latest block's rows.
+  installs: List<Int> = [],
+  cents: List<Int> = [],
   numbers: List<List<u32>>,
   rows: Run = Run.new(0),
   // When a category outgrows the layout, another run begins.
@@ -90,97 +92,74 @@ fn Reader.read_block(edit self, source: Input, at: Int, edit buffer: [u8]) -> In
 
   wanted = max(size - 1, 1)
   text = source.read_until(at, bytes => split.split_offsets(bytes, wanted).first())
-  regular = @columns.rewrite(text)
-  if not @add_regular(concat([regular, [u8(0); cells.padding]]), regular.size) {
-    panic("rewritten rows are regular")
-  }
-
+  @add_any(text)
   text.size
 }
 
-// Checks whole rows as the csv library reads them, and writes them again as regular text.
-fn Columns.rewrite(self, bytes: [u8]) -> Text fails BadRows {
+// Adds whole rows as the csv library reads them.
+fn Reader.add_any(edit self, bytes: [u8]) fails BadRows {
   // The LF keeps a value that begins with U+FEFF from being taken for a byte-order mark.
   text = "\n{bytes.utf8() else fail :not_utf8(1)}"
-  var reader = csv.reader(text, ','), regular = ""
+  var reader = csv.reader(text, ',')
+  @rows.totals.clear()
+  for edit numbers in @numbers { numbers.clear() }
   while reader.next() catch e { fail :not_csv(csv.ParseError { ..e, line: e.line - 1 }) } {
     (row, line) = (reader.row[..], reader.line - 1)
-    if row.size != @width {
+    if row.size != @columns.width {
       fail :not_csv(csv.ParseError { line, kind: :wrong_cell_count })
     }
 
-    _ = totals.parse_installs(row[@installs]) else fail :bad_installs(line, row[@installs])
-    _ = totals.parse_money(row[@spend]) else fail :bad_spend(line, row[@spend])
-    for i, cell in row {
-      if cell.find_in(special) is none {
-        regular.add(cell)
-      } else {
-        regular.add("\"{cell.replace("\"", "\"\"")}\"")
-      }
+    (installs, spend) = (row[@columns.installs][..], row[@columns.spend][..])
+    @rows.totals.push(Totals {
+      installs: totals.parse_installs(installs) else fail :bad_installs(line, installs),
+      spend: totals.parse_money(spend) else fail :bad_spend(line, spend),
+    })
 
-      regular.push(if i == @width - 1 { '\n' } else { ',' })
-    }
+    for i, column in @columns.categories { @numbers[i].push(@dictionaries[i].number(row[column])) }
   }
 
-  regular
+  @gather_rows()
 }
-
-const special = ascii_set(",\"\r\n")
 
 // Adds the whole rows in `padded[..size]`. If they aren't regular, or a figure is bad, it adds none
 // of them and returns false.
-fn Reader.add_regular(edit self, padded: [u8], size: Size) -> Bool {
+fn Reader.add_regular(edit self, padded: [u8], size: cells.TextSize) -> Bool {
   if not @cells.find(padded, size) { return false }
-  resize(edit @rows.totals, @cells.row_count, Totals {})
-  if not read_figures(@cells, padded, @columns, edit @rows.totals) { return false }
-
-  @row_count += @cells.row_count
-  @sums = if Sums.of(@rows.totals) is some(more) { @sums?.plus(more) } else { none }
-  if @sums is none { return true }
-  for i, edit numbers in @numbers {
-    resize(edit numbers, @cells.row_count, 0)
-    read_numbers(@cells, padded, @columns.categories[i], edit @dictionaries[i], edit numbers)
+  count = @cells.row_count
+  resize(edit @installs, count, 0)
+  resize(edit @cents, count, 0)
+  if not figures.read_all(@cells, padded, @columns.installs, :installs, edit @installs) {
+    return false
   }
 
-  @label_rows()
-  edit gatherer = @gatherer else never
-  gatherer.add(@rows)
+  if not figures.read_all(@cells, padded, @columns.spend, :cents, edit @cents) { return false }
+
+  resize(edit @rows.totals, count, Totals {})
+  (installs, cents) = (@installs[..count], @cents[..count])
+  for row, edit both in @rows.totals[..count] {
+    both = Totals { installs: installs[row], spend: Money.units(cents[row]) }
+  }
+
+  for i, edit numbers in @numbers {
+    resize(edit numbers, count, 0)
+    @dictionaries[i].number_all(@cells, padded, @columns.categories[i], edit numbers)
+  }
+
+  @gather_rows()
   true
 }
 
-simd fn read_figures(found: Cells, text: [u8], columns: Columns, edit rows: [Totals]) -> Bool {
-  var are_good = true
-  found.for_each(text, columns.installs, (row, start, end) => {
-    rows[row].installs = figures.installs(text, start, end) else {
-      are_good = false
-      0
-    }
-  })
-
-  found.for_each(text, columns.spend, (row, start, end) => {
-    rows[row].spend = figures.spend(text, start, end) else {
-      are_good = false
-      0
-    }
-  })
-
-  are_good
-}
-
-simd fn read_numbers(
-  found: Cells,
-  text: [u8],
-  column: Int,
-  edit known: Dictionary,
-  edit numbers: [u32],
-) {
-  found.for_each(text, column, (row, start, end) => {
-    numbers[row] = known.number(text, start, end)
-  })
+fn Reader.gather_rows(edit self) {
+  @row_count += @rows.totals.size
+  @sums = if Sums.of(@rows.totals) is some(more) { @sums?.plus(more) } else { none }
+  if @sums is none { return }
+  @label_rows()
+  edit gatherer = @gatherer else never
+  gatherer.add(@rows)
 }
 
 simd fn Reader.label_rows(edit self) {
-  value_counts = @dictionaries.map(known => known.cells.size)
+  value_counts = @dictionaries.map(known => known.numbers.size)
   if @gatherer is none or not @layout.has_room_for(value_counts) {
     @start_run()
     @layout = Layout.roomy(value_counts)

@@ -51,7 +51,7 @@ pub BadRows is Shown {
 }
 
 // How many bytes a core takes at once, and how many of those it holds at once.
-pub data Sizes { piece: Size, block: Size = 1 << 17 }
+pub data Sizes { piece: Size, block: Size = 1 << 16 }
 
 // Repeats in different pieces aren't gathered, so there are just enough to keep the cores busy.
 pub fn Sizes.usual(source: Input) -> Sizes {
@@ -111,15 +111,15 @@ fn columns_of(header: [u8], names: [Text]) -> Columns fails BadRows {
   text = header.utf8() else fail :not_utf8(1)
   reader = csv.named_reader(text, ',') catch e { fail :not_csv(e) }
   Columns {
-    width: reader.names.size,
+    width: u32(reader.names.size),
     categories: names.map(name => position_in(reader.names, name)),
     installs: position_in(reader.names, installs_column),
     spend: position_in(reader.names, spend_column),
   }
 }
 
-fn position_in(header: [Text], name: Str) -> Int fails BadRows {
-  header.find_where(column => column == name) else fail :missing_column(name)
+fn position_in(header: [Text], name: Str) -> u32 fails BadRows {
+  u32(header.find_where(column => column == name) else fail :missing_column(name))
 }
 
 // Each piece is read on the guess that the LF before it ends a row. If that was inside quotes, the
