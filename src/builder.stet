@@ -42,7 +42,7 @@ pub type Kind = cells(depth: Size) | fresh_subtotals | all_subtotals
 // A span is sorted in the cache, a stretch is one core's job, and a wave is kept in memory at once.
 // The first two are in cells, and the third in stretches.
 pub data Sizes {
-  span: Size = 2048,
+  span: Size = 4096,
   stretch: Size = 1 << 15,
   wave: Size = 32,
   block: frames.Count = frames.capacity,

@@ -23,33 +23,37 @@ pub data Run { labels: List<List<u64>>, totals: List<Totals> = [] }
 pub fn Run.new(word_count: Size) -> Run { Run { labels: List.filled(word_count, List<u64>()) } }
 
 // Returns the facts in order of label, with one for each label.
-pub fn Run.sorted(self) -> Run {
-  order = ordering.positions(@labels[0], (a, b) => {
+pub simd fn Run.sorted(self) -> Run {
+  order = ordering.positions(@labels[0], @labels.size == 1, (a, b) => {
     word = @labels.first_where(word => word[a] != word[b]) else return false
     word[a] < word[b]
   })
 
-  var labels = @labels.map(word => order.map(at => word[Int(at)]))
-  var is_first = List.filled(order.size, false)
+  if order.is_empty() { return self }
+  var labels = @labels.map(word => order.map(at => word[at]))
+  var is_first = List.filled(order.size, u8(0))
   for word in labels {
-    for i in 1..word.size { is_first[i] |= word[i] != word[i - 1] }
+    (before, these) = (word[..order.size - 1], word[1..order.size])
+    for i, edit flag in is_first[1..order.size] { flag |= u8(these[i] != before[i]) }
   }
 
-  var totals = List.filled(order.size, Totals {}), last = 0
+  count = 1 + is_first.count(flag => flag != 0)
+  if count == order.size { return Run { labels, totals: order.map(at => @totals[at]) } }
+
+  var totals = List.filled(count, Totals {}), last = 0
   for i, at in order {
-    last += Int(is_first[i])
-    add(edit totals[last], @totals[Int(at)])
+    last += is_first[i]
+    add(edit totals[last], @totals[at])
   }
 
-  totals.truncate(last + 1)
   for edit word in labels {
     last = 0
-    for i in 0..word.size {
-      last += Int(is_first[i])
+    for i, flag in is_first[..word.size] {
+      last += flag
       word[last] = word[i]
     }
 
-    word.truncate(last + 1)
+    word.truncate(count)
   }
 
   Run { labels, totals }
@@ -153,11 +157,19 @@ pub fn Facts.new(word_count: Size, guess: Size) -> Facts {
 // A guess at how many cells a level of the cube has, if it has this many facts.
 pub fn room_for(count: Size) -> Size { count + min(6 * count, 1 << 25) }
 
-// Merges sorted runs, a range of labels at a time.
-pub fn merge(runs: [Run], word_count: Size, range_size: Size = 16_384) -> Facts {
-  var facts = Facts.new(word_count, room_for(runs.sum(run => run.totals.size)))
-  for batch in ranges_of(runs, range_size).chunks(32) {
-    merged = parallel.map(batch, range => range.facts_in(runs, word_count).sorted())
+// Deals each run's facts out to ranges of labels, and then sorts each range in the cache.
+pub fn merge(take runs: List<Run>, word_count: Size, range_size: Size = 16_384) -> Facts {
+  ranges = Ranges.of(runs, range_size)
+  var dealt = List<Dealt>()
+  for run in take runs { dealt.push(Dealt { run }) }
+  dealt.parallel_each((_, edit own) => own.deal(ranges))
+
+  var facts = Facts.new(word_count, room_for(dealt.sum(own => own.run.totals.size)))
+  for first in 0..ranges.count by 32 {
+    merged = parallel.filled_by(
+      min(32, ranges.count - first),
+      k => facts_in(first + k, dealt, word_count).sorted(),
+    )
     for i, edit word in facts.labels { word.add_all(merged.map(run => run.labels[i][..])) }
     facts.totals.add_all(merged.map(run => run.totals[..]))
   }
@@ -165,37 +177,98 @@ pub fn merge(runs: [Run], word_count: Size, range_size: Size = 16_384) -> Facts 
   facts
 }
 
-// The labels whose first word is in `least..=most`.
-data Range { least: u64, most: u64 }
+// A label's range goes by its prefix: the first 16 bits in which the labels differ.
+data Ranges { count: Size, shift: Int, by_prefix: List<u16> } where 0 <= shift <= 48
+
+inline fn Ranges.prefix(self, label: u64) -> u16 { u16.wrap(label >> @shift) }
 
 // Chooses ranges that have about `size` facts each, from a sample.
-fn ranges_of(runs: [Run], size: Size) -> List<Range> {
-  samples_per_range = 32
+fn Ranges.of(runs: [Run], size: Size) -> Ranges {
+  if runs.sum(run => run.totals.size) <= size {
+    return Ranges { count: 1, shift: 0, by_prefix: [] }
+  }
 
-  step = max(size / samples_per_range, 1)
-  var sample = List<u64>()
+  used = parallel.map(runs, run => bits_used(run.labels[0]))
+  var any_label = u64(0), every_label = u64.max_value()
+  for (some_have, all_have) in used {
+    (any_label, every_label) = (any_label | some_have, every_label & all_have)
+  }
+
+  var ranges = Ranges {
+    count: 1,
+    shift: max((any_label ^ every_label).bit_width() - 16, 0),
+    by_prefix: [],
+  }
+
+  step = max(size / 64, 1)
+  var counts = List.filled(1 << 16, 0)
   for run in runs {
-    for i in 0..run.totals.size / step { sample.push(run.labels[0][i * step]) }
+    for i in 0..run.totals.size by step { counts[ranges.prefix(run.labels[0][i])] += step }
   }
 
-  sample.sort()
-  var ranges = List<Range>(), least = u64(0)
-  for i in 1..=(sample.size - 1) * step / size {
-    next = sample[i * size / step]
-    if next > least { ranges.push(Range { least, most: next - 1 }) }
-    least = next
+  var filled = 0
+  for count in counts {
+    if filled > 0 and filled + count > size + size / 2 {
+      ranges.count += 1
+      filled = 0
+    }
+
+    ranges.by_prefix.push(u16(ranges.count - 1))
+    filled += count
   }
 
-  ranges + [Range { least, most: u64.max_value() }]
+  ranges
 }
 
-fn Range.facts_in(self, runs: [Run], word_count: Size) -> Run {
+// Returns the bits that any word has, and those that every word has.
+simd fn bits_used(words: [u64]) -> (u64, u64) {
+  var some_have = u64(0), all_have = u64.max_value()
+  for word in words { (some_have, all_have) = (some_have | word, all_have & word) }
+  (some_have, all_have)
+}
+
+// Range n has the run's facts `starts[n]..starts[n + 1]`.
+data Dealt { run: Run, starts: List<u32> = [] }
+
+fn Dealt.deal(edit self, ranges: Ranges) {
+  if ranges.count == 1 {
+    @starts = [0, u32(@run.totals.size)]
+    return
+  }
+
+  by_prefix = ranges.by_prefix[..1 << 16]
+  var places = @run.labels[0].map(label => u32(by_prefix[ranges.prefix(label)]))
+  var next = List.filled(ranges.count + 1, u32(0)), total = u32(0)
+  for range in places { next[range] += 1 }
+  for edit start in next { total += replace(edit start, total) }
+  @starts = copy next
+  for edit place in places {
+    edit start = next[place]
+    place = start
+    start += 1
+  }
+
+  for edit word in @run.labels { word = moved(word, places, 0) }
+  @run.totals = moved(@run.totals, places, Totals {})
+}
+
+fn moved<T: Plain>(items: [T], places: [u32], zero: T) -> List<T> {
+  require items.size == places.size
+
+  var out = List.filled(items.size, zero)
+  for i, place in places { out[place] = items[i] }
+  out
+}
+
+fn facts_in(range: Int, dealt: [Dealt], word_count: Size) -> Run {
   var found = Run.new(word_count)
-  for run in runs {
-    start = run.labels[0].partition_point(word => word < @least)
-    end = run.labels[0].partition_point(word => word <= @most)
-    for i, edit word in found.labels { word.extend(run.labels[i][start..end]) }
-    found.totals.extend(run.totals[start..end])
+  size = dealt.sum(own => Int(own.starts[range + 1] - own.starts[range]))
+  for edit word in found.labels { word.reserve(size) }
+  found.totals.reserve(size)
+  for own in dealt {
+    (start, end) = (own.starts[range], own.starts[range + 1])
+    for i, edit word in found.labels { word.extend(own.run.labels[i][start..end]) }
+    found.totals.extend(own.run.totals[start..end])
   }
 
   found

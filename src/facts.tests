@@ -22,7 +22,7 @@ test "merging agrees with a Map" (pieces: List<List<List<Row>>>, range_size: u8)
   runs = pieces.map(batches => {
     var gatherer = Gatherer.new(word_count)
     for rows in batches { gatherer.add(run_of(rows, word_count)) }
-    gatherer.finish().sorted()
+    gatherer.finish()
   })
 
   var model = Map<List<u64>, Totals>()

@@ -4,7 +4,9 @@
 // many merges' parts are copied to one list of items and sorted by merge and key. Each run of items
 // then becomes a cell, in passes that choose by arithmetic: they write a result at the end of a
 // list, and add 1 or 0 to its size.
+import hint
 import sorted/numbers
+import ./bits
 import ./blocks { ends_node, fresh }
 import ./facts { Facts }
 import ./labels { Key, Width }
@@ -55,10 +57,13 @@ pub fn merge(spans: [Span], lists: [Merges], parts: Parts, below: Facts, place: 
   stretch.keys.reserve(expected)
   stretch.children.reserve(expected)
   stretch.flags.reserve(expected)
+  for edit word in stretch.merges.labels { word.reserve(expected / 2) }
+  if place.is_last { stretch.fresh_totals.reserve(expected / 2) }
   for span in spans {
     merges = lists[span.list]
     labels = merges.labels.map(word => word[span.start..span.end])
     merger.gather(merges, span, parts, place.field.width)
+    merger.sort(place.field.width)
     merger.find_runs()
     merger.find_repeats(labels, below, place)
     merger.add_cells(labels, place, edit stretch)
@@ -88,64 +93,124 @@ type Merger {
   sums: List<Totals> = [],
   fresh_runs: List<u32> = [],
   // For each part.
-  ranges: List<(u32, u32)> = [],
-  ends_merge: List<u8> = [],
+  ranges: List<Range> = [],
+  // For sorting.
+  merge_count: Size = 0,
+  merge_starts: List<u32> = [],
+  key_starts: List<u32> = [],
+  spare: List<u64> = [],
 }
 
 // The flag of a run whose rows an earlier child covers.
 const repeated = u8(4)
 
-// Cells are copied this many at a time, even if some are then overwritten.
-const burst = 8
+// How many items or parts ahead a label, a total or a cell is fetched.
+const lookahead = 32
 
-// Sorting is fastest for about this many items at once.
-const sort_size = 96
-
+// Copies the cells of a span's parts to `items`.
 simd fn Merger.gather(edit self, merges: Merges, span: Span, parts: Parts, key_width: Width) {
   first = merges.start(span.start)
   nodes = merges.parts[first..merges.start(span.end)]
-  (starts, cells) = (parts.starts.items(), parts.cells.items())
-  @ranges.grow_to(nodes.size, (0, 0))
+  (starts, ends) = (parts.starts.items()[..parts.starts.size - 1], parts.starts.items()[1..])
+  @ranges.grow_to(nodes.size + lookahead, Range {})
   edit ranges = @ranges[..nodes.size]
-  var total = 0
+  var total = u32(0)
   for i, node in nodes {
-    (start, end) = (starts[node], starts[Int(node) + 1])
-    ranges[i] = (start, end - start)
-    total += end - start
-    cells.prefetch(start)
+    if i + lookahead < nodes.size { starts.prefetch(nodes[i + lookahead]) }
+    ranges[i] = Range { start: starts[node], size: ends[node] - starts[node], first_item: total }
+    total += ranges[i].size
   }
 
-  @ends_merge.clear()
-  @ends_merge.grow_by(nodes.size, 0)
-  edit ends_merge = @ends_merge[..nodes.size]
-  for end in merges.ends[span.start..span.end] { ends_merge[end - first - 1] = 1 }
+  @merge_count = span.end - span.start
+  @merge_starts.grow_to(@merge_count, 0)
+  edit merge_starts = @merge_starts[1..@merge_count]
+  for i, end in merges.ends[span.start..span.end - 1] {
+    edit range = ranges[end - first]
+    (merge_starts[i], range.starts_merge) = (range.first_item, 1)
+  }
 
-  @items.grow_to(total + burst, 0)
-  edit items = @items[..]
+  @merge_starts[0] = 0
+  @item_count = total
+  @items.grow_to(Int(total) + 8, 0)
   step = (u64(1) << 32) <<% key_width
-  var count = 0, sorted = 0, tag = u64(0)
-  for i, (start, size) in ranges {
-    if Int(start) + size + burst <= cells.size {
-      for done in 0..Int(size) by burst {
-        from = cells[start + done..start + done + burst]
-        edit to = items[count + done..count + done + burst]
-        for k in 0..burst { to[k] = from[k] | tag }
-      }
-    } else {
-      for k in 0..Int(size) { items[count + k] = cells[start + k] | tag }
-    }
+  all_ranges = @ranges[..nodes.size + lookahead]
+  if total == nodes.size {
+    copy_cells<1>(all_ranges, parts.cells.items(), step, edit @items)
+  } else if total < 4 * nodes.size {
+    copy_cells<4>(all_ranges, parts.cells.items(), step, edit @items)
+  } else {
+    copy_cells<8>(all_ranges, parts.cells.items(), step, edit @items)
+  }
+}
 
-    count += size
-    tag +%= step * ends_merge[i]
-    if (count - sorted >= sort_size) & (ends_merge[i] != 0) {
-      numbers.sort_u64s(edit items[sorted..count])
-      sorted = count
+// A part's cells, and where they go among the items. `starts_merge` is 0 for a span's first part.
+data Range { start: u32 = 0, size: u32 = 0, first_item: u32 = 0, starts_merge: u32 = 0 }
+
+// The first `burst` cells are copied at once, even if some are then overwritten.
+simd fn copy_cells<burst>(ranges: [Range], cells: [u64], step: u64, edit items: [u64]) {
+  hint.no_inline()
+  var tag = u64(0)
+  for i in 0..ranges.size - lookahead {
+    cells.prefetch(ranges[i + lookahead].start)
+    cells.prefetch(Int(ranges[i + lookahead].start) + burst - 1)
+    (start, size, first) = (Int(ranges[i].start), Int(ranges[i].size), Int(ranges[i].first_item))
+    tag +%= step *% ranges[i].starts_merge
+    if size <= burst and start + burst <= cells.size {
+      from = cells[start..start + burst]
+      edit to = items[first..first + burst]
+      for k in 0..burst { to[k] = from[k] | tag }
+    } else {
+      from = cells[start..start + size]
+      for k, edit item in items[first..first + size] { item = from[k] | tag }
+    }
+  }
+}
+
+// Sorts each merge's items by key. If there aren't too many possible keys, it deals all the items
+// out by key, and then back by merge.
+simd fn Merger.sort(edit self, key_width: Width) {
+  size = @item_count
+  var descents = u64(0)
+  (items, next) = (@items[..size - 1], @items[1..size])
+  for i, item in items { descents |= u64(item >> 32 > next[i] >> 32) }
+  key_count = 1 << key_width
+  if descents != 0 and key_count > 4 * size {
+    numbers.sort_u64s(edit @items[..size])
+  } else if descents != 0 {
+    @spare.grow_to(@items.size, 0)
+    @key_starts.grow_to(key_count, 0)
+    find_starts(@items[..size], edit @key_starts[..key_count])
+    deal(@items[..size], 32, key_count - 1, edit @key_starts, edit @spare)
+    if @merge_count == 1 {
+      swap(edit @items, edit @spare)
+    } else {
+      deal(@spare[..size], 32 + key_width, u32.max_value(), edit @merge_starts, edit @items)
     }
   }
 
-  numbers.sort_u64s(edit items[sorted..count])
-  items[count] = ~items[count - 1]
-  @item_count = count
+  @items[size] = ~@items[size - 1]
+}
+
+// Finds where each key's items will start. The number of keys is a power of two.
+fn find_starts(items: [u64], edit starts: [u32]) {
+  require starts.size > 0
+
+  hint.no_inline()
+  starts.fill(0)
+  for item in items { starts[Int(item >> 32) & (starts.size - 1)] += 1 }
+  var total = u32(0)
+  for edit start in starts { total += replace(edit start, total) }
+}
+
+simd fn deal(items: [u64], shift: Int, mask: Int, edit starts: [u32], edit out: [u64]) {
+  require 32 <= shift < 64, mask >= 0
+
+  hint.no_inline()
+  for item in items {
+    edit next = starts[Int(item >> shift) & mask]
+    out[next] = item
+    next += 1
+  }
 }
 
 simd fn Merger.find_runs(edit self) {
@@ -169,10 +234,6 @@ simd fn Merger.find_runs(edit self) {
 }
 
 inline fn merge_of(item: u64, place: Place) -> Int { Int((item >> 32) >> place.field.width) }
-
-inline fn key_of(item: u64, place: Place) -> Key {
-  Key((item >> 32) & ((u64(1) << place.field.width) - 1))
-}
 
 // Sets each run's flags. A run of several items is fresh, unless its rows all have the same value
 // in a category that its merge has ALL for. Then the child that has that value covers them already.
@@ -216,17 +277,17 @@ simd fn Merger.find_repeats(edit self, labels: [[u64]], below: Facts, place: Pla
   }
 }
 
-// For each run of several items, finds the bits in which the children's labels differ, and the
+// For each run, finds the bits in which the children's labels differ, and the
 // flags that any of them has.
 fn find_differences(items: [u64], ends_run: [u8], labels: [u64], flag_bits: u64, edit out: [u64]) {
   require ends_run.size == items.size
 
+  hint.no_inline()
   var run = 0, found = u64(0), previous = u64(0), continues = u64(0)
   for i, item in items {
+    if i + lookahead < items.size { labels.prefetch(u32.wrap(items[i + lookahead])) }
     goes_on = u64(ends_run[i]) -% 1
-
-    // A run of one item reads label 0, which stays in the cache.
-    label = labels[u32.wrap(item & (continues | goes_on))]
+    label = labels[u32.wrap(item)]
     found = ((found | (label ^ previous)) & continues) | (label & flag_bits)
     out[run] = found
     run += ends_run[i]
@@ -236,15 +297,11 @@ fn find_differences(items: [u64], ends_run: [u8], labels: [u64], flag_bits: u64,
 
 simd fn Merger.add_cells(edit self, labels: [[u64]], place: Place, edit stretch: Stretch) {
   (flags, last_items) = (@flags[..@run_count], @last_items[..@run_count])
-  first = stretch.keys.size
   stretch.flags.extend(flags)
-  stretch.keys.grow_by(flags.size, 0)
-  stretch.children.grow_by(flags.size, 0)
-  edit keys = stretch.keys[first..first + flags.size]
-  edit children = stretch.children[first..first + flags.size]
+  key_mask = u32(bits.low(place.field.width))
+  for item in last_items { stretch.keys.push(u32(item >> 32) & key_mask) }
   for r, item in last_items {
-    keys[r] = key_of(item, place)
-    children[r] = u32.wrap(item) & (u32(flags[r] & fresh) -% 1)
+    stretch.children.push(u32.wrap(item) & (u32(flags[r] & fresh) -% 1))
   }
 
   @fresh_runs = stretches.positions_with(flags, fresh)
@@ -301,12 +358,13 @@ fn Merger.add_parts(self, edit merges: Merges) {
 }
 
 fn Merger.add_totals(edit self, subtotals: [Totals], edit stretch: Stretch) {
+  hint.no_inline()
   @sums.grow_to(@run_count, Totals {})
   edit sums = @sums[..@run_count]
   (items, ends_run) = (@items[..@item_count], @ends_run[..@item_count])
   var run = 0, sum = Totals {}, continues = 0
   for i, item in items {
-    if i + 24 < items.size { subtotals.prefetch(u32.wrap(items[i + 24])) }
+    if i + lookahead < items.size { subtotals.prefetch(u32.wrap(items[i + lookahead])) }
     sum = facts.kept_if(continues, sum)
     facts.add(edit sum, subtotals[u32.wrap(item)])
     sums[run] = sum

@@ -79,7 +79,6 @@ pub fn read(source: Input, names: [Text], sizes: Sizes) -> Rows fails BadRows | 
   parts.parallel_each((number, edit part) => {
     for edit (own_layout, run) in part.runs {
       relabel(edit run, own_layout, layout, joined.map(category => category.keys[number][..]))
-      run = run.sorted()
     }
   })
 
