@@ -28,8 +28,12 @@ pub fn climbs_of(level: Directory, edit index: Pages, children: [u32]) -> List<C
   climbs
 }
 
-// The node above each child, and if they're wanted, the keys of the cells that lead to them.
-pub data Parents { nodes: List<u32> = [], keys: List<u32> = [] }
+// Neighbors often have the same parent, which is then listed just once.
+pub data Parents {
+  nodes: List<u32> = [],
+  places: List<u32> = [],  // For each child, the position of its parent among `nodes`.
+  keys: List<u32> = [],  // For each child, the key of the cell that leads to it, if that's wanted.
+}
 
 pub fn ascend(
   file: io.File,
@@ -56,7 +60,8 @@ pub fn ascend(
     }
 
     find_cells(shape, is_fresh, first, climb.entry.first_node, own, (node, cell) => {
-      parents.nodes.push(node)
+      if parents.nodes.last() != node { parents.nodes.push(node) }
+      parents.places.push(u32.of(parents.nodes.size - 1) else fail BadCube.damaged)
       if with_keys { parents.keys.push(keys[cell]) }
     })
   }
@@ -73,7 +78,7 @@ simd fn find_cells(
   first_child: Int,
   first_node: u32,
   children: [u32],
-  found: fn(u32, Cell),
+  found: fn(u32, Cell) fails BadCube,
 ) {
   require 0 <= first_child <= 1 << 33
 

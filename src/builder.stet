@@ -49,8 +49,12 @@ pub data Sizes {
 }
 
 // Passes each block of the cube to `emit`.
-pub fn build<E>(layout: Layout, take source: Facts, sizes: Sizes, emit: fn(Kind, Packed) fails E)
-    fails TooLarge | E {
+pub fn build<E>(
+  layout: Layout,
+  take source: Facts,
+  sizes: Sizes,
+  emit: nonblocking fn(Kind, Packed) fails E,
+) fails TooLarge | E {
   var rounds = List<List<Merges>>()
   room = facts.room_for(source.totals.size)
   for depth, field in layout.fields {
@@ -69,6 +73,7 @@ pub fn build<E>(layout: Layout, take source: Facts, sizes: Sizes, emit: fn(Kind,
     level.parts.starts.add_all([[u32(0)]])
     level.add_facts(source, has_more: depth > 0, emit)
     for number, edit round in rounds { level.add_round(round.take(), number + 1 < depth, emit) }
+    for (kind, block) in level.unwritten { emit(kind, block) }
     rounds = take level.next_rounds
     rounds.push(take level.alls)
   }
@@ -84,11 +89,16 @@ type Level {
   // The next level's merges.
   next_rounds: List<List<Merges>> = [],
   alls: List<Merges> = [],
+  unwritten: List<(Kind, Packed)> = [],
 }
 
 // In these two, `has_more` says whether another round follows, and so needs the nodes as parts.
-fn Level.add_facts<E>(edit self, source: Facts, has_more: Bool, emit: fn(Kind, Packed) fails E)
-    fails TooLarge | E {
+fn Level.add_facts<E>(
+  edit self,
+  source: Facts,
+  has_more: Bool,
+  emit: nonblocking fn(Kind, Packed) fails E,
+) fails TooLarge | E {
   var ranges = List<(Int, Int)>(), start = 0
   while start < @facts_in(source).totals.size {
     end = stretches.next_node_start(@place, @facts_in(source), start + @sizes.stretch)
@@ -97,13 +107,13 @@ fn Level.add_facts<E>(edit self, source: Facts, has_more: Bool, emit: fn(Kind, P
   }
 
   for wave in ranges.chunks(@sizes.wave) {
-    var made = parallel.map(wave, range => {
-      known = @facts_in(source)
-      subtotals = if @place.is_last { known.totals.items()[range.0..range.1] } else { [] }
-      @work(stretches.of_facts(@place, known, range.0, range.1), subtotals)
+    var made = @make(wave, emit, (level, range) => {
+      known = level.facts_in(source)
+      subtotals = if level.place.is_last { known.totals.items()[range.0..range.1] } else { [] }
+      level.work(stretches.of_facts(level.place, known, range.0, range.1), subtotals)
     })
 
-    @add_wave(edit made, has_more, emit)
+    @add_wave(edit made, has_more)
   }
 }
 
@@ -117,18 +127,17 @@ fn Level.add_round<E>(
   edit self,
   take round: List<Merges>,
   has_more: Bool,
-  emit: fn(Kind, Packed) fails E,
+  emit: nonblocking fn(Kind, Packed) fails E,
 ) fails TooLarge | E {
   spans =
     parallel.filled_by(round.size, i => merging.spans_of(i, round[i], @parts, @place, @sizes.span))
   var next_round = List<Merges>()
   for wave in jobs_of(spans.flatten(), @sizes.stretch).chunks(@sizes.wave) {
-    var made = parallel.map(wave, job => {
-      stretch = merging.merge(job, round, @parts, @below, @place)
-      @work(stretch, none)
+    var made = @make(wave, emit, (level, job) => {
+      level.work(merging.merge(job, round, level.parts, level.below, level.place), none)
     })
 
-    @add_wave(edit made, has_more, emit)
+    @add_wave(edit made, has_more)
     if @place.is_last { continue }
     for edit work in made {
       next_round.push(replace(edit work.stretch.merges, Merges { labels: [] }))
@@ -170,8 +179,25 @@ fn Level.work(self, take stretch: Stretch, own_facts: [Totals]?) -> Work {
   Work { stretch, packed }
 }
 
-fn Level.add_wave<E>(edit self, edit made: [Work], has_more: Bool, emit: fn(Kind, Packed) fails E)
-    fails TooLarge | E {
+// Makes a wave's stretches, while one core emits the blocks of the wave before.
+fn Level.make<J, E>(
+  edit self,
+  jobs: [J],
+  emit: nonblocking fn(Kind, Packed) fails E,
+  make: pure fn(Level, J) -> Work,
+) -> List<Work> {
+  earlier = @unwritten.take()
+  (_, made) = parallel.both_complete(
+    () => {
+      for (kind, block) in earlier { emit(kind, block) }
+    },
+    () => parallel.map(jobs, job => make(self, job)),
+  )
+
+  made
+}
+
+fn Level.add_wave(edit self, edit made: [Work], has_more: Bool) fails TooLarge {
   var first_fresh = List<Int>()
   for work in made {
     first_fresh.push(@fresh_count)
@@ -192,11 +218,8 @@ fn Level.add_wave<E>(edit self, edit made: [Work], has_more: Bool, emit: fn(Kind
 
   if has_more { @keep_as_parts(made) }
   for edit work in made {
-    for (kind, block) in work.packed {
-      @cell_count += block.all_count
-      emit(kind, block)
-    }
-
+    @cell_count += work.packed.sum(packed => packed.1.all_count)
+    @unwritten.append(work.packed.take())
     if not @place.is_last {
       @alls.push(replace(edit work.stretch.alls, Merges { labels: [] }))
     }

@@ -34,16 +34,9 @@ pub fn Listing.new<E>(
   value_counts: [Size],
   value_of: fn(Int, u32) -> Text fails E,
 ) -> Listing fails BadCube | E {
-  // There are keys for groups that tied with the last but weren't listed.
-  var is_listed = List.filled(leaders.keys[0].size, leaders.groups.size == leaders.keys[0].size)
-  if leaders.groups.size < is_listed.size {
-    for group in leaders.groups { is_listed[group.id] = true }
-  }
-
   columns = List.filled_by(names.size, i => {
     var cell_of = List.filled(value_counts[i], u32(0)), values: List<Text> = [names[i]]
-    for id, key in leaders.keys[i] {
-      if not is_listed[id] or (cell_of.get(key) else fail BadCube.damaged) != 0 { continue }
+    for key in listed_keys(leaders, i, value_counts[i]) {
       cell_of[key] = u32(values.size)
       values.push(value_of(i, key))
     }
@@ -52,6 +45,27 @@ pub fn Listing.new<E>(
   })
 
   Listing { widths: widths_of(leaders.groups), leaders, columns }
+}
+
+// Returns each key that a leader has in one category.
+fn listed_keys(leaders: Leaders, category: Int, value_count: Size) -> List<u32> fails BadCube {
+  keys = leaders.keys[category][..]
+  var is_listed = List.filled(value_count, false), found = List<u32>()
+
+  // There are also keys for any groups that tied with the last but weren't listed.
+  own = if leaders.groups.size < keys.size {
+    leaders.groups.map(group => keys[group.id])
+  } else {
+    []
+  }
+
+  for key in if leaders.groups.size < keys.size { own[..] } else { keys } {
+    edit is_known = is_listed.get(key) else fail :damaged
+    if not is_known { found.push(key) }
+    is_known = true
+  }
+
+  found
 }
 
 // The library pads the values and makes them safe to show, as a table with a mark after each.
@@ -93,15 +107,27 @@ fn widths_of(groups: [Group]) -> [Int; 3] {
 }
 
 // Passes the table to `add`, a piece at a time.
-pub fn Listing.print<E>(self, add: fn([u8]) fails E, piece_size: Size = 2048) {
+pub fn Listing.print<E>(self, add: nonblocking fn([u8]) fails E, piece_size: Size = 2048) {
   for column in @columns { add(column.text[..column.starts[1]]) }
   for i, name in report.figure_names { add(name.pad_start(@widths[i])) }
   add("\n")
-  for batch in @leaders.groups.chunks(32 * piece_size) {
-    for piece in parallel.map(batch.chunks(piece_size).list(), groups => @lines_of(groups)) {
-      add(piece)
-    }
+  if @leaders.groups.size <= piece_size {
+    add(@lines_of(@leaders.groups))
+    return
   }
+
+  // One core prints a batch while the others lay out the next.
+  var ready = List<List<u8>>()
+  for batch in @leaders.groups.chunks(32 * piece_size) {
+    (_, ready) = parallel.both_complete(
+      () => {
+        for piece in ready { add(piece) }
+      },
+      () => parallel.map(batch.chunks(piece_size).list(), groups => @lines_of(groups)),
+    )
+  }
+
+  for piece in ready { add(piece) }
 }
 
 fn Listing.lines_of(self, groups: [Group]) -> List<u8> {

@@ -1,5 +1,6 @@
 // The command line, and the files that it names.
 import cli
+import file_changes
 import io
 import system
 import ./categories
@@ -60,18 +61,30 @@ fn build(path: Path?, input_name: Str, out: Path, category_list: Str) -> Text fa
     }
   }
 
-  var written: writer.Summary? = none
-  var unwritten: rows.Rows? = source
-  io.save_with(out, add => {
-    written = writer.write(unwritten.take() else never, builder.Sizes {}, add)
-  }) catch e {
+  written = save(out, source) catch e {
     fail match e {
       builder.TooLarge(problem) => Failure.bad_data("{problem}")
       io.Error(problem) => Failure.write_failed("{problem}")
     }
   }
 
-  summary(written else never)
+  summary(written)
+}
+
+// The cube is written as it's built, to a hidden file that then replaces `out`.
+fn save(out: Path, take source: rows.Rows) -> writer.Summary {
+  var unused: rows.Rows? = source, written: writer.Summary? = none
+  file_changes.save_by_writer(out, (edit file) => {
+    written = writer.write(unused.take() else never, builder.Sizes {}, bytes => file.add(bytes))
+  }) catch io.Error(e) {
+    // A device such as /dev/null can't be replaced, and so is written directly.
+    whole = unused.take() else fail e
+    var contents = List<u8>()
+    written = writer.write(whole, builder.Sizes {}, bytes => contents.extend(bytes))
+    io.save(out, contents)
+  }
+
+  written else never
 }
 
 fn summary(written: writer.Summary) -> Text {
@@ -162,7 +175,7 @@ fn run(command: Command) fails Failure {
   }
 
   io.with_stdout(add => {
-    if table is some(lines) { lines.print(add) }
+    if table is some(lines) { lines.print(bytes => Stdout.write(bytes)) }
     add(output)
   }) catch e {
     fail :write_failed("the output is incomplete: {e}")

@@ -1,10 +1,14 @@
 // Keeps the groups with the costliest installs, out of any number that are offered.
 import parallel
+import ./ordering
 import ./totals { Totals }
 
 // A group with no installs has no cost per install, so the minimum can't be 0.
 pub type Minimum = Int where it >= 1, "must be at least 1"
 pub type Top = Int where it >= 1, "must be at least 1"
+
+// How many groups a core sorts at once.
+pub type PieceSize = Size where it >= 1
 
 pub data Group { id: u32, totals: Totals } where totals.installs >= 1
 
@@ -29,7 +33,8 @@ spec fn costs_at_least(a: Group, b: Group) -> Bool {
   a.totals.spend.units * b.totals.installs >= b.totals.spend.units * a.totals.installs
 }
 
-fn costliest(take groups: List<Group>, top: Top, keys: Keys) -> List<Group> {
+// A list that's longer than a piece has been `arranged`, and so is usually in order.
+fn costliest(take groups: List<Group>, top: Top, keys: Keys, piece_size: PieceSize) -> List<Group> {
   tested claim result.size == min(top, (old groups).size)
   tested claim every group in result { (old groups).has(group) }
   tested claim every i in 1..result.size { costs_at_least(result[i - 1], result[i]) }
@@ -39,12 +44,47 @@ fn costliest(take groups: List<Group>, top: Top, keys: Keys) -> List<Group> {
     result.has(group) or every listed in result { costs_at_least(listed, group) }
   }
 
-  parallel.sort_with(edit groups, (a, b) => ranks_before(a, b, keys))
+  if groups.size <= piece_size or not is_in_order(groups, keys) {
+    groups.sort_with((a, b) => ranks_before(a, b, keys))
+  }
+
   groups.truncate(top)
   groups
 }
 
-// The same before the groups' names are known, so it also keeps those that tie with the last.
+fn is_in_order(groups: [Group], keys: Keys) -> Bool {
+  tested claim if result {
+    every i in 1..groups.size { costs_at_least(groups[i - 1], groups[i]) }
+  }
+
+  if groups.is_empty() { return true }
+  swapped = parallel.filled_by(groups.size - 1, i => ranks_before(groups[i + 1], groups[i], keys))
+  not swapped.has(true)
+}
+
+// Sorts a long list on all cores, by costs that are rounded. That only proposes an order, which
+// `costliest` then checks.
+fn arranged(groups: [Group], keys: Keys, piece_size: PieceSize) -> List<Group> {
+  tested claim result.size == groups.size
+  tested claim every group in result { groups.has(group) }
+
+  rough_ranks = parallel.map(groups, group => {
+    cost = F64(group.totals.spend.units) / F64(group.totals.installs)
+    if cost < 0.0 { cost.bits() } else { cost.bits() ^ (u64.max_value() >> 1) }
+  })
+
+  order = ordering
+    .positions_on_all_cores(
+      rough_ranks,
+      piece_size,
+      (a, b) => ranks_before(groups[a], groups[b], keys),
+    )
+    .flatten()
+  parallel.filled_by(groups.size, i => groups[order[i]])
+}
+
+// Does what `costliest` does before the groups' names are known, so it also keeps those that tie
+// with the last.
 fn contenders(take groups: List<Group>, top: Top) -> List<Group> {
   require top <= groups.size
 
@@ -126,14 +166,18 @@ pub fn Ranking.join(edit self, take other: Ranking) {
 
   @count_unranked(other.unranked_count, other.unranked)
   @ranked_count += other.ranked_count
-  @kept.append(take other.kept)
+  if @kept.is_empty() { @kept = take other.kept } else { @kept.append(take other.kept) }
 }
 
 pub data Leaders { groups: List<Group>, keys: Keys }
 
 // `keys_of` returns the keys of the groups that have these ids. The leaders get new ids, which are
 // positions in those lists.
-pub fn Ranking.leaders<E>(take self, keys_of: fn([u32]) -> Keys fails E) -> Leaders {
+pub fn Ranking.leaders<E>(
+  take self,
+  keys_of: fn([u32]) -> Keys fails E,
+  piece_size: PieceSize = 1 << 15,
+) -> Leaders {
   tested claim if succeeds { result.groups.size == min(old @top, old @ranked_count) }
   tested claim if succeeds {
     every group in result.groups { group.totals.installs >= old @minimum }
@@ -143,13 +187,15 @@ pub fn Ranking.leaders<E>(take self, keys_of: fn([u32]) -> Keys fails E) -> Lead
     every i in 1..result.groups.size { costs_at_least(result.groups[i - 1], result.groups[i]) }
   }
 
-  top = @top
+  (top, was_cut) = (@top, @kept.size > @top or @kept.size < @ranked_count)
   var groups = take @kept
   if groups.size > top { groups = contenders(groups, top) }
 
   // Names are quickest to find in order of id.
-  if not groups.is_sorted_by(group => group.id) { groups.sort_by_int(group => Int(group.id)) }
-  keys = keys_of(groups.map(group => group.id))
-  for i, edit group in groups { group.id = u32(i) }
-  Leaders { groups: costliest(groups, top, keys), keys }
+  if was_cut { groups.sort_by_int(group => Int(group.id)) }
+  var ids = List.filled(groups.size, u32(0))
+  for i, edit group in groups { ids[i] = replace(edit group.id, u32(i)) }
+  keys = keys_of(ids)
+  if groups.size > piece_size { groups = arranged(groups, keys, piece_size) }
+  Leaders { groups: costliest(groups, top, keys, piece_size), keys }
 }

@@ -13,6 +13,7 @@ fn ranking_of(figures: [(Int, Int)], minimum: Minimum, top: Top) -> Ranking {
 // Each group's one key is its id.
 fn Ranking.keys(self) -> List<Int> {
   leaders = @leaders(ids => [ids])
+  expect @leaders(ids => [ids], piece_size: 7).groups == leaders.groups
   leaders.groups.map(group => Int(leaders.keys[0][group.id]))
 }
 

@@ -2,6 +2,7 @@
 must not panic
 
 import cores
+import parallel
 import ./ascent
 import ./blocks { Figures }
 import ./descent { Choice }
@@ -68,9 +69,8 @@ pub fn Tree.keys_of(
   var keys = List.filled(@levels.size, List<u32>())
   highest = choices.find_where(choice => choice is :split) else return keys
 
-  // Neighbors often have the same parent, which then goes up just once. `places` has the position
-  // among `nodes` of each subtotal's node.
-  var nodes = copy subtotals, places = List.filled_by(subtotals.size, i => u32.wrap(i))
+  // `places` has the position among `nodes` of each subtotal's node.
+  var nodes = copy subtotals, places: List<u32>? = none
   for depth in reverse highest..@levels.size {
     (level, is_split) = (@levels[depth], choices[depth] is :split)
     found = in_shares(
@@ -78,28 +78,33 @@ pub fn Tree.keys_of(
       share => ascent.ascend(index.file, level, share, nodes, is_split),
     )
 
-    if is_split {
-      keys[depth] = picked(found.flat_map(parents => parents.keys), places)
-    }
-
-    if depth == highest { break }
-    var moves = List<u32>()
+    var own_keys = List<u32>(), moves = List<u32>()
     nodes.clear()
     for parents in found {
-      for node in parents.nodes {
-        if nodes.last() != node { nodes.push(node) }
-        moves.push(u32.wrap(nodes.size - 1))
+      own_keys.extend(parents.keys)
+      first = u32.of(nodes.size) else fail BadCube.damaged
+      for place in parents.places {
+        moves.push(first.checked_add(place) else fail BadCube.damaged)
       }
+
+      nodes.extend(parents.nodes)
     }
 
-    places = picked(moves, places)
+    if is_split { keys[depth] = picked(own_keys, places) }
+    if depth > highest { places = picked(moves, places) }
   }
 
   keys
 }
 
-fn picked(items: [u32], places: [u32]) -> List<u32> {
-  places.map(at => items.get(at) else fail BadCube.damaged)
+// With no places, it picks every item.
+fn picked(take items: List<u32>, places: List<u32>?) -> List<u32> {
+  some(chosen) = places else return items
+  if chosen.size < 1 << 16 {
+    return chosen.map(at => items.get(at) else fail BadCube.damaged)
+  }
+
+  parallel.map(chosen, at => items.get(at) else fail BadCube.damaged)
 }
 
 // Starting the other cores takes about as long as reading this many blocks.

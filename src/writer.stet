@@ -9,8 +9,11 @@ import ./texts
 pub data Summary { row_count: Size, node_count: Int, subtotal_count: Int, file_size: Int }
 
 // Passes the contents of the file to `add`, a piece at a time.
-pub fn write<E>(take source: Rows, sizes: builder.Sizes, add: fn([u8]) fails E) -> Summary
-    fails builder.TooLarge | E {
+pub fn write<E>(
+  take source: Rows,
+  sizes: builder.Sizes,
+  add: nonblocking fn([u8]) fails E,
+) -> Summary fails builder.TooLarge | E {
   (row_count, categories, layout) = (source.count, copy source.categories, copy source.layout)
   var levels = List.filled(categories.size, Listing {}), fresh = Listing {}, alls = Listing {}
   var offset: Size = pages.blocks_magic.size
