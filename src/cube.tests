@@ -74,9 +74,9 @@ test "version 2, worked by hand" {
 
   names: List<u64> = [2, 1, 0, 1, 0b1_0] + [1, 0, 'w', 0]
   values: List<u64> = [3, 1, 0, 2, 0b10_01_00] + [2, 1, 'a', 1, 0b1_0]
-  level: List<u64> = [(2 << 32) | 1, 1]
+  level: List<u64> = [(2 << 32) | 1, 1, 0]
     + [162, xxh.xxh64(cells), xxh.xxh64(zero_one), (69 << 32) | 19, 0, 0, 1 << 32]
-  subtotals: List<u64> = [3, 2]
+  subtotals: List<u64> = [3, 2, 2]
     + [8, xxh.xxh64(fresh), 0, 141, 1 << 32, 0, 0]
     + [149, xxh.xxh64(all), 0, 13, (2 << 32) | 2, 0, 0]
   index = pages.encode(names + values + level + subtotals)

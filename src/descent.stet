@@ -127,7 +127,14 @@ simd fn follow_cells(
     invariant 0 <= first <= 64 * word
 
     pointing = ~shape.fresh[word]
-    bits.for_each(bits.extract(chosen[word], pointing), k => children.add(pointers[first + k]))
+    if chosen[word] == u64.max_value() {
+      for pointer in pointers[first..first + pointing.count_ones()] { children.add(pointer) }
+    } else {
+      bits.for_each(chosen[word] & pointing, k => {
+        children.add(pointers[first + (pointing & bits.low(k)).count_ones()])
+      })
+    }
+
     first += pointing.count_ones()
   }
 }

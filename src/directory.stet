@@ -2,6 +2,7 @@
 //
 //   1 word           the number of nodes, and above it the number of fresh children
 //   1 word           the number of blocks
+//   1 word per 64    the last node of those blocks, so that a search reads few pages
 //   7 words a block  its offset in the file, the checksums of its body and of its keys, and then
 //                    the other fields of an Entry, two to a word, with the first one below
 must not panic
@@ -28,9 +29,11 @@ pub data Entry {
 }
 
 const entry_words = 7
+const group_size = 64
 
 pub fn pack(edit words: List<u64>, node_count: u32, fresh_count: u32, entries: [Entry]) {
   words.extend([joined(node_count, fresh_count), u64(entries.size)])
+  for group in entries.chunks(group_size) { words.push(group.last()?.last_node else 0) }
   for entry in entries {
     words.extend([
       u64(entry.offset),
@@ -51,6 +54,7 @@ pub type Directory {
   pub readonly node_count: u32,
   pub readonly fresh_count: u32,
   size: u32,
+  groups: Size,
   entries: Size,
 }
 
@@ -58,12 +62,13 @@ pub type Directory {
 pub fn Directory.next(edit index: Pages, edit at: Size) -> Directory {
   (node_count, fresh_count) = halves(index.word(at))
   size = u32.of(index.word(at + 1)) else fail BadCube.damaged
-  entries = at + 2
+  groups = at + 2
+  entries = groups + Int(size).ceil_div(group_size)
   end = entries + Int(size) * entry_words
   if end > index.word_count { fail BadCube.damaged }
 
   at = end
-  Directory { node_count, fresh_count, size, entries }
+  Directory { node_count, fresh_count, size, groups, entries }
 }
 
 fn Directory.word(self, edit index: Pages, block: Int, word: u8) -> u64 {
@@ -101,11 +106,19 @@ pub fn Directory.covering(self, edit index: Pages, nodes: Marks) -> List<Entry> 
       found.push(entry)
       block += 1
     } else {
-      block = column.search(block + 1, @size, at => halves(@word(edit index, at, 4)).1 < node)
+      block = @first_reaching(edit index, u32(block + 1), node)
     }
   }
 
   found
+}
+
+// Returns the first block from `start` on whose last node is at least `node`, or else the size.
+fn Directory.first_reaching(self, edit index: Pages, start: u32, node: u32) -> Size {
+  group_count = Int(@size).ceil_div(group_size)
+  group = column.search(start / group_size, group_count, at => index.word(@groups + at) < node)
+  (low, high) = (max(Int(start), group * group_size), min(Int(@size), (group + 1) * group_size))
+  column.search(low, high, at => halves(@word(edit index, at, 4)).1 < node)
 }
 
 // Returns the block that leads to a child by a fresh cell or by ALL, and a bound on the children of

@@ -90,51 +90,59 @@ fn rank_blocks(file: io.File, entries: [Entry], marked: Marks, take groups: Rank
 const few_groups = 4
 
 simd fn rank_block(figures: Figures, first: u32, marked: Marks, edit groups: Ranking) {
+  most_unranked = u32.of(groups.minimum - 1) else u32.max_value()
+  var unranked_count = 0, installs_sum = [0; lanes], cents_sum = [0; lanes]
   for word in 0..figures.count.ceil_div(64) {
     start = 64 * word
     var chosen = marked.bits_from(first + start) & blocks.present(figures.count, word)
     if chosen.count_ones() >= few_groups and not figures.is_wide {
       (installs, cents) = (figures.installs[start..start + 64], figures.cents[start..start + 64])
-      chosen = count_losers(installs, cents, chosen, edit groups)
+      unranked = chosen & masks.bitmask_x64(k => installs[k] <= most_unranked)
+      if unranked != 0 {
+        unranked_count += unranked.count_ones()
+        add_chosen(installs, unranked, edit installs_sum)
+        add_chosen(cents, unranked, edit cents_sum)
+      }
+
+      chosen &= ~unranked
+      if chosen != 0 and groups.bar is some(bar) {
+        cheaper = chosen & cheaper_than(bar, installs, cents)
+        groups.count_cheaper(cheaper.count_ones())
+        chosen &= ~cheaper
+      }
     }
 
     bits.for_each(chosen, k => { groups.offer(u32(first + start + k), figures.get(start + k)) })
   }
+
+  spend = Money.units(cents_sum.sum() - unranked_count * Int(blocks.cents_bias))
+  groups.count_unranked(unranked_count, Totals { installs: installs_sum.sum(), spend })
 }
 
-// Counts the chosen groups that are below the minimum or the bar, and returns the others.
-inline fn count_losers(installs: [u32], cents: [u32], chosen: u64, edit groups: Ranking) -> u64 {
-  require installs.size == 64, cents.size == 64
+const lanes = 8
+const lane_bits: [u64; lanes] = [1, 2, 4, 8, 16, 32, 64, 128]
 
-  most_unranked = u32.of(groups.minimum - 1) else u32.max_value()
-  unranked = chosen & masks.bitmask_x64(k => installs[k] <= most_unranked)
-  if unranked != 0 {
-    count = unranked.count_ones()
-    spend = Money.units(sum_of(cents, unranked) - count * Int(blocks.cents_bias))
-    groups.count_unranked(count, Totals { installs: sum_of(installs, unranked), spend })
-  }
-
-  ranked = chosen & ~unranked
-  bar = groups.bar else return ranked
-  bar_installs = i32.of(bar.installs) else return ranked
-  bar_cents = i32.of(bar.spend.units) else return ranked
-
-  // This is `costs_more_than`, for figures whose products fit in 64 bits.
-  cheaper = ranked & masks.bitmask_x64(k => {
-    Int(bar_cents) * installs[k] > (Int(cents[k]) - Int(blocks.cents_bias)) * bar_installs
-  })
-
-  groups.count_cheaper(cheaper.count_ones())
-  ranked & ~cheaper
-}
-
-inline fn sum_of(numbers: [u32], chosen: u64) -> Int {
+// A block has too few numbers for these sums to wrap.
+inline fn add_chosen(numbers: [u32], chosen: u64, edit sums: [Int; lanes]) {
   require numbers.size == 64
 
-  var sum = 0
-  for k in 0..64 {
-    sum += if (chosen >> k) & 1 == 1 { Int(numbers[k]) } else { 0 }
+  for row in 0..64 / lanes {
+    own = chosen >> (lanes * row)
+    var wide = [0; lanes]
+    for k in 0..lanes { wide[k] = numbers[lanes * row + k] }
+    for k in 0..lanes {
+      sums[k] +%= if own & lane_bits[k] != 0 { wide[k] } else { 0 }
+    }
   }
+}
 
-  sum
+// This is `costs_more_than` for 64 groups. It finds none unless the products fit in 64 bits.
+inline fn cheaper_than(bar: Totals, installs: [u32], cents: [u32]) -> u64 {
+  require installs.size == 64, cents.size == 64
+
+  bar_installs = i32.of(bar.installs) else return 0
+  bar_cents = i32.of(bar.spend.units) else return 0
+  masks.bitmask_x64(k => {
+    Int(bar_cents) * installs[k] > (Int(cents[k]) - Int(blocks.cents_bias)) * bar_installs
+  })
 }

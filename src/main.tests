@@ -33,7 +33,7 @@ fn failure(exit_code: u8, message: Str) -> CommandResult {
 test "a build says what it stored, from a file or from standard input" with scenarios {
   with_cube(() => {
     expect run_command("build - -o piped", input: sample)
-      == CommandResult { stdout: "5 rows, 26 nodes, 15 distinct subtotals, 3,058 bytes\n" }
+      == CommandResult { stdout: "5 rows, 26 nodes, 15 distinct subtotals, 3,098 bytes\n" }
     expect read_file_bytes("piped") == read_file_bytes("cube")
   })
 }
