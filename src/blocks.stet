@@ -132,28 +132,21 @@ fn read_header(body: [u8]) -> (Count, Bool) fails BadCube {
 // Adding this makes small amounts of either sign neighbors.
 pub const cents_bias = u64(1) << 31
 
-pub simd fn pack_subtotals(subtotals: [Totals]) -> Packed {
-  require subtotals.size <= capacity
+pub simd fn pack_subtotals(installs: [Int], cents: [Int]) -> Packed {
+  require installs.size <= capacity, cents.size == installs.size
 
-  var installs = [u32(0); capacity], cents = [u32(0); capacity], excess = u64(0)
-  for i, subtotal in subtotals {
-    biased = u64.wrap(subtotal.spend.units) +% cents_bias
-    (installs[i], cents[i]) = (u32.wrap(subtotal.installs), u32.wrap(biased))
-    excess |= (u64(subtotal.installs) >> 31) | (biased >> 32)
-  }
+  var excess = u64(0)
+  for i, count in installs { excess |= (u64.wrap(count) >> 31) | (biased(cents[i]) >> 32) }
 
   var bytes = List<u8>()
-  bytes.reserve(256 + 8 * subtotals.size)
-  bytes.put_le16(u16(subtotals.size))
+  bytes.reserve(256 + 8 * installs.size)
+  bytes.put_le16(u16(installs.size))
   bytes.push(u8(excess != 0))
-  frames.pack(edit bytes, installs[..subtotals.size])
-  frames.pack(edit bytes, cents[..subtotals.size])
+  frames.pack(edit bytes, installs.map(count => u32.wrap(count)))
+  frames.pack(edit bytes, cents.map(amount => u32.wrap(biased(amount))))
   if excess != 0 {
-    frames.pack(edit bytes, subtotals.map(subtotal => u32(subtotal.installs >> 32)))
-    frames.pack(
-      edit bytes,
-      subtotals.map(subtotal => u32((u64.wrap(subtotal.spend.units) +% cents_bias) >> 32)),
-    )
+    frames.pack(edit bytes, installs.map(count => u32.wrap(count >> 32)))
+    frames.pack(edit bytes, cents.map(amount => u32(biased(amount) >> 32)))
   }
 
   Packed {
@@ -161,9 +154,11 @@ pub simd fn pack_subtotals(subtotals: [Totals]) -> Packed {
     body_checksum: checksum(bytes),
     keys_checksum: 0,
     bytes,
-    node_count: subtotals.size,
+    node_count: installs.size,
   }
 }
+
+inline fn biased(cents: Int) -> u64 { u64.wrap(cents) +% cents_bias }
 
 // A block of subtotals.
 pub data Figures {

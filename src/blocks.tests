@@ -36,7 +36,12 @@ test "a shape reads back" (pattern: List<Flags>, starts_node: Bool, size: u16) {
 
 fn read_back(subtotals: [Totals]) -> List<Totals> {
   var figures = Figures {}
-  figures.read(pack_subtotals(subtotals).bytes)
+  figures.read(
+    pack_subtotals(
+      subtotals.map(both => Int(both.installs)),
+      subtotals.map(both => both.spend.units),
+    ).bytes
+  )
   List.filled_by(figures.count, i => figures.get(i))
 }
 

@@ -28,7 +28,6 @@ import ./labels { Layout }
 import ./merging { Parts, Span }
 import ./shelf { Shelf }
 import ./stretches { Merges, Place, Stretch }
-import ./totals { Totals }
 
 pub data TooLarge {}
 
@@ -56,7 +55,7 @@ pub fn build<E>(
   emit: nonblocking fn(Kind, Packed) fails E,
 ) fails TooLarge | E {
   var rounds = List<List<Merges>>()
-  room = facts.room_for(source.totals.size)
+  room = facts.room_for(source.size())
   for depth, field in layout.fields {
     is_last = depth + 1 == layout.fields.size
     var level = Level {
@@ -64,9 +63,9 @@ pub fn build<E>(
       sizes,
       parts: Parts { starts: Shelf.new(u32(0), room), cells: Shelf.new(u64(0), room) },
       below: if is_last {
-        replace(edit source, Facts.new(0, 0))
+        replace(edit source, Facts.new(0, :two_words, 0))
       } else {
-        Facts { ..Facts.new(layout.word_count, room), totals: Shelf.new(Totals {}, 0) }
+        Facts.new(layout.word_count, source.form, room)
       },
     }
 
@@ -83,7 +82,7 @@ type Level {
   place: Place,
   sizes: Sizes,
   parts: Parts,
-  below: Facts,  // The fresh children so far. Only those on the last level have totals.
+  below: Facts,  // The fresh children so far. Only those on the last level have amounts.
   fresh_count: Size = 0,
   cell_count: Size = 0,  // With one for each child for ALL.
   // The next level's merges.
@@ -100,7 +99,7 @@ fn Level.add_facts<E>(
   emit: nonblocking fn(Kind, Packed) fails E,
 ) fails TooLarge | E {
   var ranges = List<(Int, Int)>(), start = 0
-  while start < @facts_in(source).totals.size {
+  while start < @facts_in(source).size() {
     end = stretches.next_node_start(@place, @facts_in(source), start + @sizes.stretch)
     ranges.push((start, end))
     start = end
@@ -109,8 +108,13 @@ fn Level.add_facts<E>(
   for wave in ranges.chunks(@sizes.wave) {
     var made = @make(wave, emit, (level, range) => {
       known = level.facts_in(source)
-      subtotals = if level.place.is_last { known.totals.items()[range.0..range.1] } else { [] }
-      level.work(stretches.of_facts(level.place, known, range.0, range.1), subtotals)
+      var work = level.work(stretches.of_facts(level.place, known, range.0, range.1))
+      if level.place.is_last {
+        own = known.words().map(word => word[range.0..range.1])
+        work.packed = level.pack_subtotals(:fresh_subtotals, own) + work.packed.take()
+      }
+
+      work
     })
 
     @add_wave(edit made, has_more)
@@ -134,7 +138,7 @@ fn Level.add_round<E>(
   var next_round = List<Merges>()
   for wave in jobs_of(spans.flatten(), @sizes.stretch).chunks(@sizes.wave) {
     var made = @make(wave, emit, (level, job) => {
-      level.work(merging.merge(job, round, level.parts, level.below, level.place), none)
+      level.work(merging.merge(job, round, level.parts, level.below, level.place))
     })
 
     @add_wave(edit made, has_more)
@@ -166,17 +170,20 @@ fn jobs_of(spans: [Span], size: Size) -> List<List<Span>> {
 // A stretch, and its blocks so far.
 type Work { stretch: Stretch, packed: List<(Kind, Packed)> = [] }
 
-fn Level.work(self, take stretch: Stretch, own_facts: [Totals]?) -> Work {
-  var packed = List<(Kind, Packed)>()
-  for block in (own_facts else stretch.fresh_totals[..]).chunks(@sizes.block) {
-    packed.push((:fresh_subtotals, blocks.pack_subtotals(block)))
-  }
-
-  for block in stretch.all_totals.chunks(@sizes.block) {
-    packed.push((:all_subtotals, blocks.pack_subtotals(block)))
-  }
-
+fn Level.work(self, take stretch: Stretch) -> Work {
+  var packed = @pack_subtotals(:fresh_subtotals, stretch.fresh_amounts.map(word => word[..]))
+  packed.append(@pack_subtotals(:all_subtotals, stretch.all_amounts.map(word => word[..])))
   Work { stretch, packed }
+}
+
+fn Level.pack_subtotals(self, kind: Kind, words: [[Int]]) -> List<(Kind, Packed)> {
+  var packed = List<(Kind, Packed)>()
+  for start in 0..words[0].size by @sizes.block {
+    end = min(start + @sizes.block, words[0].size)
+    packed.push((kind, @below.form.with_figures(words, start, end, blocks.pack_subtotals)))
+  }
+
+  packed
 }
 
 // Makes a wave's stretches, while one core emits the blocks of the wave before.
@@ -212,7 +219,7 @@ fn Level.add_wave(edit self, edit made: [Work], has_more: Bool) fails TooLarge {
 
   known = @below.labels.map(word => word.items())
   made.parallel_each((k, edit work) => {
-    work.stretch.link(@place, first_fresh[k], known)
+    work.stretch.link(@place, first_fresh[k], known, has_more)
     for block in work.stretch.pack(@sizes.block) { work.packed.push((:cells(@place.depth), block)) }
   })
 
@@ -241,5 +248,7 @@ fn Level.keep_as_parts(edit self, made: [Work]) {
     for i, edit cell in cells { cell = merging.cell_of(keys[i], children[i]) }
   })
 
-  @below.totals.add_all(made.map(work => work.stretch.fresh_totals[..]))
+  for i, edit word in @below.amounts {
+    word.add_all(made.map(work => work.stretch.fresh_amounts[i][..]))
+  }
 }

@@ -3,6 +3,7 @@ import ./plain_dwarf { Dwarf }
 import ./model { Row }
 import ./plain_rows
 import ./rows { Rows }
+import ./totals { Totals }
 import ./samples { random_rows, tiny_sizes }
 
 // Builds a cube, and spells its blocks out in the plain builder's form.

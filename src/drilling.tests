@@ -27,7 +27,7 @@ fn answer(
 // Version 1 is walked a group at a time, and every group is offered.
 test "counting 64 groups at a time changes no answer" {
   set_time_limit(120s)
-  (rows, names) = samples.random_rows(3, 1200, [4, 60, 3, 9])
+  (rows, names) = samples.random_rows(7, 1200, [4, 60, 3, 9])
   text = rows + each("", "0,0,0,0,3000000000,90000000000.00\n", "0,0,0,0,1,-21474000.00\n")
   io.save("old", plain_dwarf.old_cube_of(text, names))
   io.save("new", samples.cube_of(text, names, Sizes { block: each(20, 4096) }))

@@ -1,26 +1,25 @@
 // Adds up the rows that have the same label, and sorts them, on all cores.
 //
-// A fact is a label (labels.stet) with the totals of some rows that have it. The caller must have
-// checked that any choice of the rows can be added up.
+// A fact is a label (labels.stet) with the totals (amounts.stet) of some rows that have it. The
+// caller must have checked that any choice of the rows can be added up.
 import hint
 import parallel
+import ./amounts { Amounts, Form }
+import ./labels { Labels }
 import ./ordering
 import ./shelf { Shelf }
-import ./totals { Money, Totals }
 
-pub inline fn add(edit sum: Totals, more: Totals) {
-  sum = sum.plus(more) else panic("any choice of rows can be added up")
+// Facts that one core works on.
+pub data Run { labels: Labels, amounts: Amounts }
+
+pub fn Run.new(label_words: Size, amount_words: Size) -> Run {
+  Run {
+    labels: List.filled(label_words, List<u64>()),
+    amounts: List.filled(amount_words, List<Int>()),
+  }
 }
 
-// Returns the sum if `flag` is 1, and zero if it's 0, without a branch.
-pub inline fn kept_if(flag: Int, sum: Totals) -> Totals {
-  Totals { installs: sum.installs & -flag, spend: Money.units(sum.spend.units & -flag) }
-}
-
-// Facts that one core works on. `labels` has a list for each word.
-pub data Run { labels: List<List<u64>>, totals: List<Totals> = [] }
-
-pub fn Run.new(word_count: Size) -> Run { Run { labels: List.filled(word_count, List<u64>()) } }
+pub fn Run.size(self) -> Size { @amounts[0].size }
 
 // Returns the facts in order of label, with one for each label.
 pub simd fn Run.sorted(self) -> Run {
@@ -38,16 +37,22 @@ pub simd fn Run.sorted(self) -> Run {
   }
 
   count = 1 + is_first.count(flag => flag != 0)
-  if count == order.size { return Run { labels, totals: order.map(at => @totals[at]) } }
-
-  var totals = List.filled(count, Totals {}), last = 0
-  for i, at in order {
-    last += is_first[i]
-    add(edit totals[last], @totals[at])
+  if count == order.size {
+    return Run { labels, amounts: @amounts.map(word => order.map(at => word[at])) }
   }
 
+  amounts = @amounts.map(word => {
+    var sums = List.filled(count, 0), last = 0
+    for i, at in order {
+      last += is_first[i]
+      sums[last] += word[at]
+    }
+
+    sums
+  })
+
   for edit word in labels {
-    last = 0
+    var last = 0
     for i, flag in is_first[..word.size] {
       last += flag
       word[last] = word[i]
@@ -56,13 +61,13 @@ pub simd fn Run.sorted(self) -> Run {
     word.truncate(count)
   }
 
-  Run { labels, totals }
+  Run { labels, amounts }
 }
 
 // Adds a fact to an earlier one with the same label, if it finds one among the latest. Most repeats
 // are near each other, so this leaves far fewer facts to keep and to sort.
 pub type Gatherer {
-  run: Run,
+  run: Run,  // Its amounts have two words.
   // By hash, hints at two facts, with the newer one below. A hint is some more bits of the hash,
   // above the fact's position.
   recent: List<u64>,
@@ -74,30 +79,31 @@ const position_bits = 22
 const position_mask = (u32(1) << position_bits) - 1
 
 pub fn Gatherer.new(word_count: Size) -> Gatherer {
-  Gatherer { run: Run.new(word_count), recent: List.filled(1 << recent_bits, u64(0)) }
+  Gatherer { run: Run.new(word_count, 2), recent: List.filled(1 << recent_bits, u64(0)) }
 }
 
 pub simd fn Gatherer.add(edit self, rows: Run) {
-  size = @run.totals.size
-  if rows.labels.size > 1 or size + rows.totals.size > position_mask {
+  size = @run.size()
+  if rows.labels.size > 1 or size + rows.size() > position_mask {
     for i, edit word in @run.labels { word.extend(rows.labels[i]) }
-    @run.totals.extend(rows.totals)
+    for i, edit word in @run.amounts { word.extend(rows.amounts[i]) }
     return
   }
 
-  @hashes.grow_to(rows.totals.size + lookahead, 0)
+  @hashes.grow_to(rows.size() + lookahead, 0)
   edit hashes = @hashes[..rows.labels[0].size]
   for row, label in rows.labels[0] {
     hashes[row] = u32(((label ^ (label >> 32)) *% 0x9e37_79b9_7f4a_7c15) >> 32)
   }
 
   edit labels = @run.labels[0]
-  labels.grow_by(rows.totals.size, 0)
-  @run.totals.grow_to(labels.size, Totals {})
+  labels.grow_by(rows.size(), 0)
   new_size = find_places(rows.labels[0], edit @hashes, edit @recent, edit labels, u32(size))
   labels.truncate(new_size)
-  @run.totals.truncate(new_size)
-  add_at(@hashes[..rows.totals.size], rows.totals, edit @run.totals)
+  for i, edit word in @run.amounts {
+    word.grow_to(new_size, 0)
+    add_at(@hashes[..rows.size()], rows.amounts[i], edit word)
+  }
 }
 
 pub fn Gatherer.finish(take self) -> Run { take @run }
@@ -137,41 +143,50 @@ simd fn find_places(
   size
 }
 
-fn add_at(places: [u32], rows: [Totals], edit sums: [Totals]) {
+fn add_at(places: [u32], rows: [Int], edit sums: [Int]) {
   require places.size == rows.size
 
   hint.no_inline()
-  for row, at in places { add(edit sums[at], rows[row]) }
+  for row, at in places { sums[at] += rows[row] }
 }
 
 // Facts in order of label, with one for each label.
-pub data Facts { labels: List<Shelf<u64>>, totals: Shelf<Totals> }
+pub data Facts { labels: List<Shelf<u64>>, form: Form, amounts: List<Shelf<Int>> }
 
-pub fn Facts.new(word_count: Size, guess: Size) -> Facts {
+pub fn Facts.new(word_count: Size, form: Form, guess: Size) -> Facts {
   Facts {
     labels: List.filled_by(word_count, _ => Shelf.new(u64(0), guess)),
-    totals: Shelf.new(Totals {}, guess),
+    form,
+    amounts: List.filled_by(form.word_count(), _ => Shelf.new(0, guess)),
   }
 }
+
+pub fn Facts.size(self) -> Size { @labels[0].size }
+pub fn Facts.words(self) -> List<[Int]> { @amounts.map(word => word.items()) }
 
 // A guess at how many cells a level of the cube has, if it has this many facts.
 pub fn room_for(count: Size) -> Size { count + min(6 * count, 1 << 25) }
 
 // Deals each run's facts out to ranges of labels, and then sorts each range in the cache.
-pub fn merge(take runs: List<Run>, word_count: Size, range_size: Size = 16_384) -> Facts {
+pub fn merge(
+  take runs: List<Run>,
+  word_count: Size,
+  form: Form,
+  range_size: Size = 16_384,
+) -> Facts {
   ranges = Ranges.of(runs, range_size)
   var dealt = List<Dealt>()
   for run in take runs { dealt.push(Dealt { run }) }
   dealt.parallel_each((_, edit own) => own.deal(ranges))
 
-  var facts = Facts.new(word_count, room_for(dealt.sum(own => own.run.totals.size)))
+  var facts = Facts.new(word_count, form, room_for(dealt.sum(own => own.run.size())))
   for first in 0..ranges.count by 32 {
     merged = parallel.filled_by(
       min(32, ranges.count - first),
-      k => facts_in(first + k, dealt, word_count).sorted(),
+      k => facts_in(first + k, dealt, Run.new(word_count, form.word_count())).sorted(),
     )
     for i, edit word in facts.labels { word.add_all(merged.map(run => run.labels[i][..])) }
-    facts.totals.add_all(merged.map(run => run.totals[..]))
+    for i, edit word in facts.amounts { word.add_all(merged.map(run => run.amounts[i][..])) }
   }
 
   facts
@@ -184,9 +199,7 @@ inline fn Ranges.prefix(self, label: u64) -> u16 { u16.wrap(label >> @shift) }
 
 // Chooses ranges that have about `size` facts each, from a sample.
 fn Ranges.of(runs: [Run], size: Size) -> Ranges {
-  if runs.sum(run => run.totals.size) <= size {
-    return Ranges { count: 1, shift: 0, by_prefix: [] }
-  }
+  if runs.sum(run => run.size()) <= size { return Ranges { count: 1, shift: 0, by_prefix: [] } }
 
   used = parallel.map(runs, run => bits_used(run.labels[0]))
   var any_label = u64(0), every_label = u64.max_value()
@@ -203,7 +216,7 @@ fn Ranges.of(runs: [Run], size: Size) -> Ranges {
   step = max(size / 64, 1)
   var counts = List.filled(1 << 16, 0)
   for run in runs {
-    for i in 0..run.totals.size by step { counts[ranges.prefix(run.labels[0][i])] += step }
+    for i in 0..run.size() by step { counts[ranges.prefix(run.labels[0][i])] += step }
   }
 
   var filled = 0
@@ -232,7 +245,7 @@ data Dealt { run: Run, starts: List<u32> = [] }
 
 fn Dealt.deal(edit self, ranges: Ranges) {
   if ranges.count == 1 {
-    @starts = [0, u32(@run.totals.size)]
+    @starts = [0, u32(@run.size())]
     return
   }
 
@@ -249,7 +262,7 @@ fn Dealt.deal(edit self, ranges: Ranges) {
   }
 
   for edit word in @run.labels { word = moved(word, places, 0) }
-  @run.totals = moved(@run.totals, places, Totals {})
+  for edit word in @run.amounts { word = moved(word, places, 0) }
 }
 
 fn moved<T: Plain>(items: [T], places: [u32], zero: T) -> List<T> {
@@ -260,15 +273,14 @@ fn moved<T: Plain>(items: [T], places: [u32], zero: T) -> List<T> {
   out
 }
 
-fn facts_in(range: Int, dealt: [Dealt], word_count: Size) -> Run {
-  var found = Run.new(word_count)
+fn facts_in(range: Int, dealt: [Dealt], take found: Run) -> Run {
   size = dealt.sum(own => Int(own.starts[range + 1] - own.starts[range]))
   for edit word in found.labels { word.reserve(size) }
-  found.totals.reserve(size)
+  for edit word in found.amounts { word.reserve(size) }
   for own in dealt {
     (start, end) = (own.starts[range], own.starts[range + 1])
     for i, edit word in found.labels { word.extend(own.run.labels[i][start..end]) }
-    found.totals.extend(own.run.totals[start..end])
+    for i, edit word in found.amounts { word.extend(own.run.amounts[i][start..end]) }
   }
 
   found

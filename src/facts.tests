@@ -1,5 +1,3 @@
-import ./totals { Money }
-
 type Word = Int where 0 <= it <= 3
 data Row { words: [Word; 2], installs: u8, cents: i8 }
 
@@ -8,12 +6,10 @@ fn Row.label(self, word_count: Size) -> List<u64> {
   @words[..word_count].map(word => (u64(word / 2) << 63) | u64(word % 2))
 }
 
-fn Row.totals(self) -> Totals { Totals { installs: @installs, spend: Money.units(@cents) } }
-
 fn run_of(rows: [Row], word_count: Size) -> Run {
   Run {
     labels: List.filled_by(word_count, i => rows.map(row => row.label(word_count)[i])),
-    totals: rows.map(row => row.totals()),
+    amounts: [rows.map(row => Int(row.installs)), rows.map(row => Int(row.cents))],
   }
 }
 
@@ -25,28 +21,33 @@ test "merging agrees with a Map" (pieces: List<List<List<Row>>>, range_size: u8)
     gatherer.finish()
   })
 
-  var model = Map<List<u64>, Totals>()
+  var model = Map<List<u64>, List<Int>>()
   for row in pieces.flatten().flatten() {
-    add(edit model.get_or_insert(row.label(word_count), Totals {}), row.totals())
+    edit sums = model.get_or_insert(row.label(word_count), [0, 0])
+    sums[0] += row.installs
+    sums[1] += row.cents
   }
 
-  facts = merge(runs, word_count, range_size % 8 + 1)
+  facts = merge(runs, word_count, :two_words, range_size % 8 + 1)
   found = List.filled_by(
-    facts.totals.size,
-    i => (facts.labels.map(word => word.items()[i]), facts.totals.items()[i]),
+    facts.size(),
+    i => (facts.labels.map(word => word.items()[i]), facts.words().map(word => word[i])),
   )
 
-  expect found == model.map((label, sum) => (label, sum)).sorted_by(fact => fact.0)
+  expect found == model.map((label, sums) => (label, sums)).sorted_by(fact => fact.0)
 }
 
 test "nearly all nearby repeats are gathered" {
   var gatherer = Gatherer.new(1)
   for batch in 0..7 {
     labels = List.filled_by(20_000, i => u64(batch * 10_000 + i % 10_000) << 30)
-    gatherer.add(Run { labels: [labels], totals: List.filled(20_000, Totals { installs: 1 }) })
+    gatherer.add(Run {
+      labels: [labels],
+      amounts: [List.filled(20_000, 1), List.filled(20_000, -3)],
+    })
   }
 
   run = gatherer.finish()
-  expect run.totals.size < 71_000
-  expect run.sorted().totals == List.filled(70_000, Totals { installs: 2 })
+  expect run.size() < 71_000
+  expect run.sorted().amounts == [List.filled(70_000, 2), List.filled(70_000, -6)]
 }

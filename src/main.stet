@@ -99,8 +99,7 @@ fn summary(written: writer.Summary) -> Text {
 }
 
 fn read_rows(path: Path?, names: [Text]) -> rows.Rows {
-  source = input.open(path)
-  rows.read(source, names, rows.Sizes.usual(source))
+  rows.read(input.open(path), names, rows.Sizes.usual())
 }
 
 // This goes by what the file holds and not by its name, since the rows may come through a pipe.

@@ -5,6 +5,7 @@
 // then becomes a cell, in passes that choose by arithmetic: they write a result at the end of a
 // list, and add 1 or 0 to its size.
 import hint
+import masks
 import sorted/numbers
 import ./bits
 import ./blocks { ends_node, fresh }
@@ -12,7 +13,6 @@ import ./facts { Facts }
 import ./labels { Key, Width }
 import ./shelf { Shelf }
 import ./stretches { Merges, Node, Place, Stretch }
-import ./totals { Totals }
 
 // The nodes of a level that later ones may be merged from.
 pub data Parts {
@@ -50,15 +50,14 @@ pub fn spans_of(
   spans
 }
 
-// `below` has the labels of the parts' children, and on the last level their totals.
+// `below` has the labels of the parts' children, and on the last level their amounts.
 pub fn merge(spans: [Span], lists: [Merges], parts: Parts, below: Facts, place: Place) -> Stretch {
-  var stretch = Stretch.new(place.layout), merger = Merger {}
+  var stretch = Stretch.new(place.layout, below.form), merger = Merger {}
   expected = spans.sum(span => span.cost)
   stretch.keys.reserve(expected)
   stretch.children.reserve(expected)
   stretch.flags.reserve(expected)
   for edit word in stretch.merges.labels { word.reserve(expected / 2) }
-  if place.is_last { stretch.fresh_totals.reserve(expected / 2) }
   for span in spans {
     merges = lists[span.list]
     labels = merges.labels.map(word => word[span.start..span.end])
@@ -69,7 +68,9 @@ pub fn merge(spans: [Span], lists: [Merges], parts: Parts, below: Facts, place: 
     merger.add_cells(labels, place, edit stretch)
     merger.add_repeats(below, place, edit stretch)
     if place.is_last {
-      merger.add_totals(below.totals.items(), edit stretch)
+      for i, word in below.amounts {
+        merger.add_amounts(word.items(), edit stretch.fresh_amounts[i], edit stretch.all_amounts[i])
+      }
     } else {
       merger.add_parts(edit stretch.merges)
       for i, edit word in stretch.node_labels { word.extend(labels[i]) }
@@ -90,7 +91,7 @@ type Merger {
   last_items: List<u64> = [],
   flags: List<u8> = [],
   closures: List<List<u64>> = [],  // By word, the flags of the categories in which its rows differ.
-  sums: List<Totals> = [],
+  sums: List<Int> = [],
   fresh_runs: List<u32> = [],
   // For each part.
   ranges: List<Range> = [],
@@ -104,8 +105,11 @@ type Merger {
 // The flag of a run whose rows an earlier child covers.
 const repeated = u8(4)
 
-// How many items or parts ahead a label, a total or a cell is fetched.
+// How many items or parts ahead a label, an amount or a cell is fetched.
 const lookahead = 32
+
+// The items are followed by this many more, so that they can be read ahead and in whole words.
+const padding = 65
 
 // Copies the cells of a span's parts to `items`.
 simd fn Merger.gather(edit self, merges: Merges, span: Span, parts: Parts, key_width: Width) {
@@ -131,7 +135,7 @@ simd fn Merger.gather(edit self, merges: Merges, span: Span, parts: Parts, key_w
 
   @merge_starts[0] = 0
   @item_count = total
-  @items.grow_to(Int(total) + 8, 0)
+  @items.grow_to(Int(total) + padding, 0)
   step = (u64(1) << 32) <<% key_width
   all_ranges = @ranges[..nodes.size + lookahead]
   if total == nodes.size {
@@ -225,9 +229,14 @@ simd fn Merger.find_runs(edit self) {
   edit run_ends = @run_ends[1..=size]
   edit last_items = @last_items[..size]
   var count = 0
-  for i in 0..size {
-    (run_ends[count], last_items[count]) = (u32(i + 1), items[i])
-    count += ends_run[i]
+  for first in 0..size by 64 {
+    (these, after) = (@items[first..first + 64], @items[first + 1..first + 65])
+    ends =
+      masks.bitmask_x64(k => (these[k] ^ after[k]) >> 32 != 0) & bits.low(min(size - first, 64))
+    bits.for_each(ends, k => {
+      (run_ends[count], last_items[count]) = (u32(first + k + 1), these[k])
+      count += 1
+    })
   }
 
   @run_count = count
@@ -259,10 +268,10 @@ simd fn Merger.find_repeats(edit self, labels: [[u64]], below: Facts, place: Pla
   for i, edit closures in @closures {
     closures.grow_to(count, 0)
     (flag_bits, key_bits) = place.layout.masks_of(i)
-    items = @items[..@item_count]
+    items = @items[..@item_count + lookahead]
     find_differences(
       items,
-      @ends_run[..items.size],
+      @ends_run[..@item_count],
       below.labels[i].items(),
       flag_bits,
       edit closures,
@@ -280,18 +289,17 @@ simd fn Merger.find_repeats(edit self, labels: [[u64]], below: Facts, place: Pla
 // For each run, finds the bits in which the children's labels differ, and the
 // flags that any of them has.
 fn find_differences(items: [u64], ends_run: [u8], labels: [u64], flag_bits: u64, edit out: [u64]) {
-  require ends_run.size == items.size
+  require items.size == ends_run.size + lookahead
 
   hint.no_inline()
   var run = 0, found = u64(0), previous = u64(0), continues = u64(0)
-  for i, item in items {
-    if i + lookahead < items.size { labels.prefetch(u32.wrap(items[i + lookahead])) }
-    goes_on = u64(ends_run[i]) -% 1
-    label = labels[u32.wrap(item)]
+  for i, is_end in ends_run {
+    labels.prefetch(u32.wrap(items[i + lookahead]))
+    label = labels[u32.wrap(items[i])]
     found = ((found | (label ^ previous)) & continues) | (label & flag_bits)
     out[run] = found
-    run += ends_run[i]
-    (previous, continues) = (label, goes_on)
+    run += is_end
+    (previous, continues) = (label, u64(is_end) -% 1)
   }
 }
 
@@ -357,21 +365,25 @@ fn Merger.add_parts(self, edit merges: Merges) {
   }
 }
 
-fn Merger.add_totals(edit self, subtotals: [Totals], edit stretch: Stretch) {
-  hint.no_inline()
-  @sums.grow_to(@run_count, Totals {})
+// Adds one word of the amounts of the fresh children, and of the children for ALL.
+fn Merger.add_amounts(edit self, known: [Int], edit fresh_ones: List<Int>, edit alls: List<Int>) {
+  @sums.grow_to(@run_count, 0)
   edit sums = @sums[..@run_count]
-  (items, ends_run) = (@items[..@item_count], @ends_run[..@item_count])
-  var run = 0, sum = Totals {}, continues = 0
-  for i, item in items {
-    if i + lookahead < items.size { subtotals.prefetch(u32.wrap(items[i + lookahead])) }
-    sum = facts.kept_if(continues, sum)
-    facts.add(edit sum, subtotals[u32.wrap(item)])
-    sums[run] = sum
-    run += ends_run[i]
-    continues = 1 - Int(ends_run[i])
-  }
+  add_up_runs(@items[..@item_count + lookahead], @ends_run[..@item_count], known, edit sums)
+  for r in @fresh_runs { fresh_ones.push(sums[r]) }
+  stretches.add_up_nodes(@flags[..@run_count], sums, edit alls)
+}
 
-  for r in @fresh_runs { stretch.fresh_totals.push(sums[r]) }
-  stretches.add_up_nodes(@flags[..@run_count], sums, edit stretch.all_totals)
+fn add_up_runs(items: [u64], ends_run: [u8], known: [Int], edit sums: [Int]) {
+  require items.size == ends_run.size + lookahead
+
+  hint.no_inline()
+  var run = 0, sum = 0, continues = 0
+  for i, is_end in ends_run {
+    known.prefetch(u32.wrap(items[i + lookahead]))
+    sum = (sum & continues) + known[u32.wrap(items[i])]
+    sums[run] = sum
+    run += is_end
+    continues = Int(is_end) - 1
+  }
 }

@@ -10,7 +10,7 @@ import ./figures
 import ./input { Input }
 import ./labels { Layout }
 import ./rows { BadRows }
-import ./totals { Money, Sums, Totals }
+import ./totals { Sums }
 
 // Where the cells that matter are in a row.
 pub data Columns { width: u32, categories: List<u32>, installs: u32, spend: u32 }
@@ -60,10 +60,8 @@ type Reader {
   row_count: Size = 0,
   sums: Sums? = Sums {},
   // The latest block's rows.
-  installs: List<Int> = [],
-  cents: List<Int> = [],
   numbers: List<List<u32>>,
-  rows: Run = Run.new(0),
+  rows: Run = Run.new(0, 2),
   // When a category outgrows the layout, another run begins.
   layout: Layout,
   gatherer: Gatherer? = none,
@@ -101,7 +99,7 @@ fn Reader.add_any(edit self, bytes: [u8]) fails BadRows {
   // The LF keeps a value that begins with U+FEFF from being taken for a byte-order mark.
   text = "\n{bytes.utf8() else fail :not_utf8(1)}"
   var reader = csv.reader(text, ',')
-  @rows.totals.clear()
+  for edit word in @rows.amounts { word.clear() }
   for edit numbers in @numbers { numbers.clear() }
   while reader.next() catch e { fail :not_csv(csv.ParseError { ..e, line: e.line - 1 }) } {
     (row, line) = (reader.row[..], reader.line - 1)
@@ -110,11 +108,8 @@ fn Reader.add_any(edit self, bytes: [u8]) fails BadRows {
     }
 
     (installs, spend) = (row[@columns.installs][..], row[@columns.spend][..])
-    @rows.totals.push(Totals {
-      installs: totals.parse_installs(installs) else fail :bad_installs(line, installs),
-      spend: totals.parse_money(spend) else fail :bad_spend(line, spend),
-    })
-
+    @rows.amounts[0].push(totals.parse_installs(installs) else fail :bad_installs(line, installs))
+    @rows.amounts[1].push((totals.parse_money(spend) else fail :bad_spend(line, spend)).units)
     for i, column in @columns.categories { @numbers[i].push(@dictionaries[i].number(row[column])) }
   }
 
@@ -126,20 +121,10 @@ fn Reader.add_any(edit self, bytes: [u8]) fails BadRows {
 fn Reader.add_regular(edit self, padded: [u8], size: cells.TextSize) -> Bool {
   if not @cells.find(padded, size) { return false }
   count = @cells.row_count
-  resize(edit @installs, count, 0)
-  resize(edit @cents, count, 0)
-  if not figures.read_all(@cells, padded, @columns.installs, :installs, edit @installs) {
-    return false
-  }
-
-  if not figures.read_all(@cells, padded, @columns.spend, :cents, edit @cents) { return false }
-
-  resize(edit @rows.totals, count, Totals {})
-  (installs, cents) = (@installs[..count], @cents[..count])
-  for row, edit both in @rows.totals[..count] {
-    both = Totals { installs: installs[row], spend: Money.units(cents[row]) }
-  }
-
+  for edit word in @rows.amounts { resize(edit word, count, 0) }
+  are_good = figures.read_all(@cells, padded, @columns.installs, :installs, edit @rows.amounts[0])
+    and figures.read_all(@cells, padded, @columns.spend, :cents, edit @rows.amounts[1])
+  if not are_good { return false }
   for i, edit numbers in @numbers {
     resize(edit numbers, count, 0)
     @dictionaries[i].number_all(@cells, padded, @columns.categories[i], edit numbers)
@@ -150,8 +135,13 @@ fn Reader.add_regular(edit self, padded: [u8], size: cells.TextSize) -> Bool {
 }
 
 fn Reader.gather_rows(edit self) {
-  @row_count += @rows.totals.size
-  @sums = if Sums.of(@rows.totals) is some(more) { @sums?.plus(more) } else { none }
+  @row_count += @rows.size()
+  @sums = if Sums.of(@rows.amounts[0], @rows.amounts[1]) is some(more) {
+    @sums?.plus(more)
+  } else {
+    none
+  }
+
   if @sums is none { return }
   @label_rows()
   edit gatherer = @gatherer else never
@@ -167,9 +157,10 @@ simd fn Reader.label_rows(edit self) {
     resize(edit @rows.labels, @layout.word_count, [])
   }
 
+  row_count = @rows.size()
   for edit word in @rows.labels {
     word.clear()
-    word.grow_by(@rows.totals.size, 0)
+    word.grow_by(row_count, 0)
   }
 
   for i, field in @layout.fields {

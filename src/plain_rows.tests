@@ -1,7 +1,7 @@
 // The plain way to read the CSV: all of it at once, a row at a time, through the csv library.
 import csv
 import ./rows { BadRows, Category }
-import ./totals { Sums, Totals }
+import ./totals { Money, Totals }
 
 // A row's key in each category, and its totals.
 pub data Fact { keys: List<u32>, totals: Totals }
@@ -29,7 +29,13 @@ pub fn read(input: [u8], names: [Text]) -> Rows fails BadRows {
     lines.push((columns.map(column => row[column]), figures))
   }
 
-  if Sums.of(lines.map(line => line.1)) is none { fail :sums_too_large }
+  installs_sum = lines.sum(line => i128(line.1.installs))
+  charges = lines.sum(line => i128(max(line.1.spend.units, 0)))
+  credits = lines.sum(line => i128(min(line.1.spend.units, 0)))
+  if max(installs_sum, charges) > Int.max_value() or credits < Int.min_value() {
+    fail :sums_too_large
+  }
+
   categories = List.filled_by(names.size, i => Category {
     name: names[i],
     values: Set.of(lines.map(line => line.0[i])).keys().sorted(),
@@ -55,11 +61,13 @@ fn position_in(header: [Text], name: Str) -> Int fails BadRows {
 
 // Puts what rows.stet has read in the same form.
 pub fn unpacked(source: rows.Rows) -> Rows {
-  facts = List.filled_by(source.facts.totals.size, at => Fact {
+  facts = List.filled_by(source.facts.size(), at => Fact {
     keys: source.layout.fields.map(
       field => field.key_in(source.facts.labels[field.word].items()[at])
     ),
-    totals: source.facts.totals.items()[at],
+    totals: source.facts.form.with_figures(source.facts.words(), at, at + 1, (installs, cents) => {
+      Totals { installs: installs[0], spend: Money.units(cents[0]) }
+    }),
   })
 
   Rows { count: source.count, categories: source.categories, facts }

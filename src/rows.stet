@@ -4,6 +4,7 @@ import csv
 import io
 import parallel
 import csv/split
+import ./amounts { Form }
 import ./facts { Facts, Run }
 import ./input { Input }
 import ./labels { Key, Layout }
@@ -50,13 +51,12 @@ pub BadRows is Shown {
   }
 }
 
-// How many bytes a core takes at once, and how many of those it holds at once.
-pub data Sizes { piece: Size, block: Size = 1 << 16 }
+// A core takes one of `shares` parts of what's left to read, so that the cores finish together, but
+// from 1 to 32 times `piece` bytes. It holds `block` bytes at once.
+pub data Sizes { shares: Size = 1 << 16, piece: Size = 1 << 20, block: Size = 1 << 16 }
 
 // Repeats in different pieces aren't gathered, so there are just enough to keep the cores busy.
-pub fn Sizes.usual(source: Input) -> Sizes {
-  Sizes { piece: (source.size() / (12 * cores.count())).clamp(1 << 20, 1 << 25) }
-}
+pub fn Sizes.usual() -> Sizes { Sizes { shares: 3 * cores.count() } }
 
 // Reads CSV that has a header. The categories come out in the order of `names`, and the columns
 // that aren't named are ignored.
@@ -72,13 +72,14 @@ pub fn read(source: Input, names: [Text], sizes: Sizes) -> Rows fails BadRows | 
     sums = if part.sums is some(more) { sums?.plus(more) } else { none }
   }
 
-  if sums is none { fail :sums_too_large }
+  form = Form.of(sums else fail :sums_too_large)
 
   joined = parallel.filled_by(names.size, i => Joined.of(parts, i))
   layout = Layout.of(joined.map(category => category.values.size))
   parts.parallel_each((number, edit part) => {
     for edit (own_layout, run) in part.runs {
       relabel(edit run, own_layout, layout, joined.map(category => category.keys[number][..]))
+      form.convert(edit run.amounts)
     }
   })
 
@@ -94,7 +95,7 @@ pub fn read(source: Input, names: [Text], sizes: Sizes) -> Rows fails BadRows | 
       values: joined[i].values,
     }),
     layout,
-    facts: facts.merge(runs, layout.word_count),
+    facts: facts.merge(runs, layout.word_count, form),
   }
 }
 
@@ -127,7 +128,8 @@ fn read_pieces(source: Input, columns: Columns, start: Int, sizes: Sizes) -> Lis
     fails BadRows | io.Error {
   var spans = List<(Int, Int)>(), at = start
   while at < source.size() {
-    end = source.next_line(min(at + sizes.piece, source.size()))
+    size = ((source.size() - at) / sizes.shares).clamp(sizes.piece, 32 * sizes.piece)
+    end = source.next_line(min(at + size, source.size()))
     spans.push((at, end))
     at = end
   }
@@ -180,7 +182,7 @@ fn Joined.of(parts: [Piece], category: Int) -> Joined {
 
 // Replaces a piece's own numbers by keys.
 simd fn relabel(edit run: Run, from: Layout, to: Layout, keys: [[Key]]) {
-  var labels = List.filled_by(to.word_count, _ => List.filled(run.totals.size, u64(0)))
+  var labels = List.filled_by(to.word_count, _ => List.filled(run.size(), u64(0)))
   for i, field in to.fields {
     (own, key_of) = (from.fields[i], keys[i])
     edit word = labels[field.word][..run.labels[own.word].size]

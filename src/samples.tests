@@ -27,6 +27,11 @@ pub fn random_rows(seed: u16, row_count: Int, value_counts: [Int]) -> (Text, Lis
     text.add("{rng.below(20)},{model.money_text(rng.below(9000) - 100)}\n")
   }
 
+  // With these figures, the sums of all the rows don't fit in one word.
+  if seed % 3 == 0 {
+    text.add("{"0,".repeat(names.size)}5000000000,-90000000.01\n")
+  }
+
   (text, names)
 }
 

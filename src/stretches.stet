@@ -1,11 +1,11 @@
 // A stretch is some consecutive nodes of a level, which one core makes. builder.stet has the plan.
 import masks
+import ./amounts { Amounts, Form }
 import ./bits
 import ./blocks { Packed, ends_node, fresh }
 import ./facts { Facts }
 import ./frames
 import ./labels { Field, Key, Labels, Layout }
-import ./totals { Totals }
 
 // A position among a level's nodes, or among the subtotals.
 pub type Node = u32
@@ -27,13 +27,13 @@ pub data Stretch {
   children: List<Node> = [],
   // For each node, except on the last level.
   node_labels: Labels,
-  // The fresh children. On the last level, they have totals and no parts.
+  // The fresh children. On the last level, they have amounts and no parts.
   merges: Merges,
   fresh_count: Size = 0,
-  fresh_totals: List<Totals> = [],
-  // The children for ALL. On the last level, they have only totals.
+  fresh_amounts: Amounts,
+  // The children for ALL. On the last level, they have only amounts.
   alls: Merges,
-  all_totals: List<Totals> = [],
+  all_amounts: Amounts,
   // The cells whose child is an earlier cell's, with that child's label.
   repeats: List<u32> = [],
   repeat_labels: Labels,
@@ -41,8 +41,10 @@ pub data Stretch {
   node_ends: List<u32> = [],
 }
 
-pub fn Stretch.new(layout: Layout) -> Stretch {
+pub fn Stretch.new(layout: Layout, form: Form) -> Stretch {
   Stretch {
+    fresh_amounts: form.no_amounts(),
+    all_amounts: form.no_amounts(),
     node_labels: layout.no_labels(),
     merges: Merges { labels: layout.no_labels() },
     alls: Merges { labels: layout.no_labels() },
@@ -52,8 +54,8 @@ pub fn Stretch.new(layout: Layout) -> Stretch {
 
 // Returns the first fact from `at` on that starts a node, or else the number of facts.
 pub fn next_node_start(place: Place, source: Facts, at: Int) -> Int {
-  if at >= source.totals.size { return source.totals.size }
-  var end = source.totals.size
+  if at >= source.size() { return source.size() }
+  var end = source.size()
   for i, word in source.labels[..=place.field.word] {
     above = if i < place.field.word { bits.low(64) } else { bits_above(place.field) }
     labels = word.items()
@@ -77,17 +79,27 @@ pub simd fn of_facts(place: Place, source: Facts, start: Int, end: Int) -> Stret
   for i, word in source.labels[..=field.word] {
     (node_bits, cell_bits) = if i < field.word { (~u64(0), ~u64(0)) } else { (above, through) }
     (these, next) = (word.items()[start..end - 1], word.items()[start + 1..end])
-    for at, edit flag in flags[..these.size] {
-      change = these[at] ^ next[at]
-      flag |= u8(change & cell_bits != 0) | (u8(change & node_bits != 0) << 1)
+    for first in 0..these.size by 256 {
+      last = min(first + 256, these.size) - 1
+
+      // The first word is sorted, so a long cell can be skipped.
+      if i == 0 and (these[first] ^ next[last]) & cell_bits == 0 { continue }
+      (before, after) = (these[first..=last], next[first..=last])
+      for at, edit flag in flags[first..=last] {
+        change = before[at] ^ after[at]
+        flag |= u8(change & cell_bits != 0) | (u8(change & node_bits != 0) << 1)
+      }
     }
   }
 
-  var stretch = Stretch.new(place.layout)
+  var stretch = Stretch.new(place.layout, source.form)
   if place.is_last {
     flags.truncate(end - start)
     stretch.keys = source.labels[field.word].items()[start..end].map(label => field.key_in(label))
-    add_up_nodes(flags, source.totals.items()[start..end], edit stretch.all_totals)
+    for i, word in source.words() {
+      add_up_nodes(flags, word[start..end], edit stretch.all_amounts[i])
+    }
+
     stretch.flags = flags
   } else {
     (cells, nodes) = (positions_with(flags, fresh), positions_with(flags, ends_node))
@@ -136,20 +148,19 @@ pub simd fn positions_with(flags: [u8], flag: u8) -> List<u32> {
   found
 }
 
-// Adds the totals of each node that has several cells to `sums`, given the totals of the cells.
-pub fn add_up_nodes(flags: [u8], cells: [Totals], edit sums: List<Totals>) {
+// Adds the amount of each node that has several cells to `sums`, given the amounts of the cells.
+pub fn add_up_nodes(flags: [u8], cells: [Int], edit sums: List<Int>) {
   require flags.size == cells.size
 
-  var count = sums.size, sum = Totals {}, continues = 0
-  sums.grow_by(cells.size / 2 + 1, Totals {})
+  var count = sums.size, sum = 0, continues = 0
+  sums.grow_by(cells.size / 2 + 1, 0)
   edit room = sums[..]
   for i, cell in cells {
-    sum = facts.kept_if(continues, sum)
-    facts.add(edit sum, cell)
+    sum = (sum & continues) + cell
     room[count] = sum
-    is_last = Int(flags[i] & ends_node != 0)
+    is_last = Int((flags[i] / ends_node) & 1)
     count += is_last & continues
-    continues = 1 - is_last
+    continues = is_last - 1
   }
 
   sums.truncate(count)
@@ -157,11 +168,13 @@ pub fn add_up_nodes(flags: [u8], cells: [Totals], edit sums: List<Totals>) {
 
 // Numbers the fresh children from `first_fresh`, finds the repeated ones among `known`, which has
 // the labels of all the fresh children so far, and lists the merges for ALL.
-pub simd fn Stretch.link(edit self, place: Place, first_fresh: Int, known: [[u64]]) {
+pub simd fn Stretch.link(edit self, place: Place, first_fresh: Int, known: [[u64]], is_part: Bool) {
   for i, child in labels.find_all(place.layout, known, @repeat_labels) {
     @children[@repeats[i]] = child
   }
 
+  // The file needs no more than that.
+  if place.is_last and not is_part { return }
   var next = u32(first_fresh)
   for i, edit child in @children[..@flags.size] {
     is_fresh = u32(@flags[i] & fresh)

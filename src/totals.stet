@@ -59,31 +59,64 @@ pub fn parse_money(text: Str) -> Money? {
 // of the rows can be added up, in any order.
 pub data Sums { installs: Int = 0, charges: Int = 0, credits: Int = 0 }
 
-// Returns none if a sum is too large to hold.
-pub fn Sums.of(rows: [Totals]) -> Sums? {
-  claim (result is not none)
-    == (rows.sum(row => row.installs) <= Int.max_value()
-      and rows.sum(row => max(row.spend.units, 0)) <= Int.max_value()
-      and rows.sum(row => min(row.spend.units, 0)) >= Int.min_value())
+// Adds up a column of installs and one of cents. Returns none if a sum is too large to hold.
+pub fn Sums.of(installs: [Int], cents: [Int]) -> Sums? {
+  tested claim (result is not none)
+    == (installs.sum(count => max(count, 0)) <= Int.max_value()
+      and cents.sum(amount => max(amount, 0)) <= Int.max_value()
+      and cents.sum(amount => min(amount, 0)) >= Int.min_value())
 
-  claim if result is some(sums) {
-    sums.installs == rows.sum(row => row.installs)
-      and sums.charges == rows.sum(row => max(row.spend.units, 0))
-      and sums.credits == rows.sum(row => min(row.spend.units, 0))
+  tested claim if result is some(sums) {
+    sums.installs == installs.sum(count => max(count, 0))
+      and sums.charges == cents.sum(amount => max(amount, 0))
+      and sums.credits == cents.sum(amount => min(amount, 0))
   }
 
-  var installs = i128(0), charges = i128(0), credits = i128(0)
-  for row in rows {
-    installs += row.installs
-    charges += max(row.spend.units, 0)
-    credits += min(row.spend.units, 0)
-  }
-
+  (charges, credits) = signed_sums(cents)
   Sums {
-    installs: try Int.of(installs),
+    installs: try Int.of(signed_sums(installs).0),
     charges: try Int.of(charges),
     credits: try Int.of(credits),
   }
+}
+
+// Returns the sum of the positive numbers, and that of the negative ones.
+fn signed_sums(numbers: [Int]) -> (i128, i128) {
+  tested claim result.0 == numbers.sum(number => max(number, 0))
+  tested claim result.1 == numbers.sum(number => min(number, 0))
+
+  if numbers.size <= 1 << 20 and small_sums(numbers) is some((positive, negative)) {
+    return (positive, negative)
+  }
+
+  var positive = i128(0), negative = i128(0)
+  for number in numbers {
+    positive += max(number, 0)
+    negative += min(number, 0)
+  }
+
+  (positive, negative)
+}
+
+const small = 1 << 40
+
+// The same in vector lanes. Returns none unless every number is small.
+simd fn small_sums(numbers: [Int]) -> (Int, Int)? {
+  require numbers.size <= 1 << 20
+
+  tested claim if result is some((positive, negative)) {
+    positive == numbers.sum(number => max(number, 0))
+      and negative == numbers.sum(number => min(number, 0))
+  }
+
+  var positive = 0, negative = 0, large_count = 0
+  for number in numbers {
+    positive += if 0 < number <= small { number } else { 0 }
+    negative += if -small <= number < 0 { number } else { 0 }
+    large_count += Int((number > small) | (number < -small))
+  }
+
+  if large_count == 0 { (positive, negative) } else { none }
 }
 
 // Returns none if a sum is too large to hold.

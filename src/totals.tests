@@ -41,3 +41,11 @@ test "installs are whole and not negative" {
   expect parse_installs("007") == 7
   expect parse_installs(each("-1", "1.5", "", "9223372036854775808")) is none
 }
+
+test "charges and credits are added up apart, or refused" {
+  large = each(7, 1 << 40, (1 << 40) + 1, Int.max_value() - 5)
+  expect Sums.of([1, large], [5, -large, large, -6])
+    == Sums { installs: large + 1, charges: large + 5, credits: -large - 6 }
+  expect Sums.of([1, Int.max_value()], [0, 0]) is none
+  expect Sums.of([0, 0, 0], each([1, -1, Int.max_value()], [-1, 1, Int.min_value()])) is none
+}
