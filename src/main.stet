@@ -1,5 +1,6 @@
 // The command line, and the files that it names.
 import cli
+import cores
 import file_changes
 import io
 import system
@@ -99,7 +100,11 @@ fn summary(written: writer.Summary) -> Text {
 }
 
 fn read_rows(path: Path?, names: [Text]) -> rows.Rows {
-  rows.read(input.open(path), names, rows.Sizes.usual())
+  source = input.open(path)
+
+  // These save a large build some time, and would only cost a small one memory.
+  if source.size() > 64 << 20 { cores.use_huge_pages() }
+  rows.read(source, names, rows.Sizes.usual())
 }
 
 // This goes by what the file holds and not by its name, since the rows may come through a pipe.
