@@ -25,7 +25,7 @@ pub inline fn extract(word: u64, mask: u64) -> u64 {
   if word & mask == mask { return low(mask.count_ones()) }
   if mask == u64.max_value() { return word }
   var packed = u64(0)
-  for_each(word & mask, at => { packed |= u64(1) << ((mask & low(at)).count_ones() % 64) })
+  for at in ones(word & mask) { packed |= u64(1) << ((mask & low(at)).count_ones() % 64) }
   packed
 }
 
@@ -41,12 +41,17 @@ pub inline fn deposit(word: u64, mask: u64) -> u64 {
   spread
 }
 
-// Calls `visit` with the position of each set bit, from the lowest up.
-pub inline fn for_each<E>(word: u64, visit: fn(masks.Lane64) fails E) {
-  var rest = word
-  while rest != 0 {
-    visit(masks.first_set_bit(rest))
-    rest = masks.clear_first_set_bit(rest)
+// The positions of a word's set bits, from the lowest up.
+pub type Ones { rest: u64 }
+
+pub inline fn ones(word: u64) -> Ones { Ones { rest: word } }
+
+pub Ones is Iterator {
+  inline fn next(edit self) -> masks.Lane64? {
+    if @rest == 0 { return none }
+    at = masks.first_set_bit(@rest)
+    @rest = masks.clear_first_set_bit(@rest)
+    at
   }
 }
 

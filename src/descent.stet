@@ -130,9 +130,9 @@ simd fn follow_cells(
     if chosen[word] == u64.max_value() {
       for pointer in pointers[first..first + pointing.count_ones()] { children.add(pointer) }
     } else {
-      bits.for_each(chosen[word] & pointing, k => {
+      for k in bits.ones(chosen[word] & pointing) {
         children.add(pointers[first + (pointing & bits.low(k)).count_ones()])
-      })
+      }
     }
 
     first += pointing.count_ones()

@@ -1,4 +1,5 @@
 // Ranks the groups of a drill-down.
+import cores
 import io
 import masks
 import ./bits
@@ -63,11 +64,9 @@ fn drill_columns(
 // A group's id is the number of its subtotal, and only the leaders' keys are looked up.
 fn drill_blocks(source: Tree, edit index: Pages, asked: Question, take groups: Ranking) -> Drilled {
   marked = source.walk(edit index, asked.choices)
-  shares = tree.in_shares(
-    source.subtotals.covering(edit index, marked),
-    entries => rank_blocks(index.file, entries, marked, groups),
-  )
-
+  entries = source.subtotals.covering(edit index, marked)
+  shares =
+    cores.map(tree.shares_of(entries), share => rank_blocks(index.file, share, marked, groups))
   for share in take shares { groups.join(share) }
   finish(groups, ids => {
     var keys = source.keys_of(edit index, asked.choices, ids)
@@ -112,7 +111,7 @@ simd fn rank_block(figures: Figures, first: u32, marked: Marks, edit groups: Ran
       }
     }
 
-    bits.for_each(chosen, k => { groups.offer(u32(first + start + k), figures.get(start + k)) })
+    for k in bits.ones(chosen) { groups.offer(u32(first + start + k), figures.get(start + k)) }
   }
 
   spend = Money.units(cents_sum.sum() - unranked_count * Int(blocks.cents_bias))

@@ -90,7 +90,7 @@ simd fn rows_with_unusual(figures: [Int]) -> List<Int> {
   whole = figures.size.round_down(64)
   for first in 0..whole by 64 {
     some_figures = figures[first..first + 64]
-    bits.for_each(masks.bitmask_x64(k => some_figures[k] < 0), k => rows.push(first + k))
+    for at in bits.ones(masks.bitmask_x64(k => some_figures[k] < 0)) { rows.push(first + at) }
   }
 
   for row in whole..figures.size {

@@ -5,7 +5,6 @@
 // compare as their keys do. Most cubes need just one word. A list of labels is kept as a list for
 // each word, so that a loop can do one word of many labels.
 import ./bits
-import ./column
 
 // A value's position among its category's sorted values, so keys compare as their values do.
 pub type Key = u32
@@ -78,19 +77,29 @@ pub fn find_all(layout: Layout, known: [[u64]], wanted: Labels) -> List<u32> {
   flags = List.filled_by(known.size, word => layout.masks_of(word).0)
   if known.size == 1 { return find_words(known[0], wanted[0], flags[0]) }
   List.filled_by(wanted[0].size, k => {
-    u32(column.search(0, known[0].size, at => {
-      for i in reverse 0..known.size {
-        (a, b) = (known[i][at] & flags[i], wanted[i][k] & flags[i])
-        if a != b { return is_before(a, b, flags[i]) }
-      }
+    var start = 0, size = known[0].size
+    while size > 1 {
+      half = size / 2
+      if not is_label_before(wanted, k, known, start + half, flags) { start += half }
+      size -= half
+    }
 
-      for i, word in known {
-        if word[at] != wanted[i][k] { return word[at] < wanted[i][k] }
-      }
-
-      false
-    }))
+    u32(start)
   })
+}
+
+// Compares label `a` of the first list with label `b` of the second.
+fn is_label_before(first: Labels, a: Int, second: [[u64]], b: Int, flags: [u64]) -> Bool {
+  for i in reverse 0..flags.size {
+    (own, other) = (first[i][a] & flags[i], second[i][b] & flags[i])
+    if own != other { return is_before(own, other, flags[i]) }
+  }
+
+  for i, word in first {
+    if word[a] != second[i][b] { return word[a] < second[i][b] }
+  }
+
+  false
 }
 
 inline fn is_before(a: u64, b: u64, flags: u64) -> Bool {

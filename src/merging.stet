@@ -233,10 +233,10 @@ simd fn Merger.find_runs(edit self) {
     (these, after) = (@items[first..first + 64], @items[first + 1..first + 65])
     ends =
       masks.bitmask_x64(k => (these[k] ^ after[k]) >> 32 != 0) & bits.low(min(size - first, 64))
-    bits.for_each(ends, k => {
+    for k in bits.ones(ends) {
       (run_ends[count], last_items[count]) = (u32(first + k + 1), these[k])
       count += 1
-    })
+    }
   }
 
   @run_count = count

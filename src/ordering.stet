@@ -78,13 +78,14 @@ simd fn Packing.with_ties_broken(
   sorted.grow_by(64, ~last)
   for first in 0..order.size by 64 {
     (these, next) = (sorted[first..first + 64], sorted[first + 1..first + 65])
-    bits.for_each(masks.bitmask_x64(k => these[k] ^ next[k] <= @position_bits), k => {
+    ties = masks.bitmask_x64(k => these[k] ^ next[k] <= @position_bits)
+    for k in bits.ones(ties) {
       start = first + k
-      if start < end or start >= order.size { return }
+      if start < end or start >= order.size { continue }
       end = start + 2
       while sorted[end] ^ sorted[start] <= @position_bits { end += 1 }
       order[start..end].sort_with(before)
-    })
+    }
   }
 
   order

@@ -17,10 +17,17 @@ pub type Keys = List<List<u32>>
 
 // Ties go to the group with more installs, and then by name. Neither depends on the order in which
 // the groups are found, which changes with the order of the cube's categories.
-inline fn ranks_before(a: Group, b: Group, keys: [List<u32>]) -> Bool {
+inline fn ranks_before(a: Group, b: Group, keys: Keys) -> Bool {
+  if a.totals == b.totals { is_named_before(a, b, keys) } else { outranks(a, b) }
+}
+
+inline fn outranks(a: Group, b: Group) -> Bool {
   if a.totals.costs_more_than(b.totals) { return true }
   if b.totals.costs_more_than(a.totals) { return false }
-  if a.totals.installs != b.totals.installs { return a.totals.installs > b.totals.installs }
+  a.totals.installs > b.totals.installs
+}
+
+inline fn is_named_before(a: Group, b: Group, keys: Keys) -> Bool {
   for category in keys {
     if category[a.id] != category[b.id] { return category[a.id] < category[b.id] }
   }
@@ -33,27 +40,28 @@ spec fn costs_at_least(a: Group, b: Group) -> Bool {
   a.totals.spend.units * b.totals.installs >= b.totals.spend.units * a.totals.installs
 }
 
-// A list that's longer than a piece has been `arranged`, and so is usually in order.
+// A long list that needn't be cut has been `arranged`, and so is usually in order.
 fn costliest(take groups: List<Group>, top: Top, keys: Keys, piece_size: PieceSize) -> List<Group> {
-  tested claim result.size == min(top, (old groups).size)
-  tested claim every group in result { (old groups).has(group) }
-  tested claim every i in 1..result.size { costs_at_least(result[i - 1], result[i]) }
+  claim result.size == min(top, (old groups).size)
+  claim every group in result { (old groups).has(group) }
+  claim every i in 1..result.size { costs_at_least(result[i - 1], result[i]) }
 
   // Nobody misses a group that costs more than one they were shown.
-  tested claim every group in old groups {
+  claim every group in old groups {
     result.has(group) or every listed in result { costs_at_least(listed, group) }
   }
 
-  if groups.size <= piece_size or not is_in_order(groups, keys) {
-    groups.sort_with((a, b) => ranks_before(a, b, keys))
-  }
+  if piece_size < groups.size <= top and is_in_order(groups, keys) { return groups }
 
+  // The second sort is stable, so it leaves ties in order of name.
+  groups.sort_with((a, b) => is_named_before(a, b, keys))
+  groups.sort_with(outranks)
   groups.truncate(top)
   groups
 }
 
 fn is_in_order(groups: [Group], keys: Keys) -> Bool {
-  tested claim if result {
+  claim if result {
     every i in 1..groups.size { costs_at_least(groups[i - 1], groups[i]) }
   }
 
@@ -65,8 +73,8 @@ fn is_in_order(groups: [Group], keys: Keys) -> Bool {
 // Sorts a long list on all cores, by costs that are rounded. That only proposes an order, which
 // `costliest` then checks.
 fn arranged(groups: [Group], keys: Keys, piece_size: PieceSize) -> List<Group> {
-  tested claim result.size == groups.size
-  tested claim every group in result { groups.has(group) }
+  claim result.size == groups.size
+  claim every group in result { groups.has(group) }
 
   rough_ranks = parallel.map(groups, group => {
     cost = F64(group.totals.spend.units) / F64(group.totals.installs)
@@ -88,13 +96,13 @@ fn arranged(groups: [Group], keys: Keys, piece_size: PieceSize) -> List<Group> {
 fn contenders(take groups: List<Group>, top: Top) -> List<Group> {
   require top <= groups.size
 
-  tested claim top <= result.size <= (old groups).size
-  tested claim every group in result { (old groups).has(group) }
-  tested claim every group in old groups {
+  claim top <= result.size <= (old groups).size
+  claim every group in result { (old groups).has(group) }
+  claim every group in old groups {
     result.has(group) or every listed in result { costs_at_least(listed, group) }
   }
 
-  groups.sort_with((a, b) => ranks_before(a, b, []))
+  groups.sort_with(outranks)
   var end = top
   while end < groups.size and groups[end].totals == groups[top - 1].totals { end += 1 }
   groups.truncate(end)
@@ -116,16 +124,16 @@ pub type Ranking {
   pub readonly unranked_count: Size = 0,
   pub readonly unranked: Totals? = Totals {},  // None if it overflowed.
 }
-  tested claim every group in @kept { group.totals.installs >= @minimum }
-  tested claim min(@top, @ranked_count) <= @kept.size <= @ranked_count
-  tested claim @bar is none or @kept.size >= @top
+  claim every group in @kept { group.totals.installs >= @minimum }
+  claim min(@top, @ranked_count) <= @kept.size <= @ranked_count
+  claim @bar is none or @kept.size >= @top
 
 pub fn Ranking.new(minimum: Minimum, top: Top) -> Ranking { Ranking { minimum, top } }
 
 // Returns whether the group was kept for now. If not, its id may be used again.
 pub inline fn Ranking.offer(edit self, id: u32, figures: Totals) -> ignorable Bool {
-  tested claim @minimum == old @minimum and @top == old @top
-  tested claim @ranked_count == old @ranked_count + Int(figures.installs >= @minimum)
+  claim @minimum == old @minimum and @top == old @top
+  claim @ranked_count == old @ranked_count + Int(figures.installs >= @minimum)
 
   if figures.installs < @minimum {
     @count_unranked(1, figures)
@@ -178,12 +186,12 @@ pub fn Ranking.leaders<E>(
   keys_of: fn([u32]) -> Keys fails E,
   piece_size: PieceSize = 1 << 15,
 ) -> Leaders {
-  tested claim if succeeds { result.groups.size == min(old @top, old @ranked_count) }
-  tested claim if succeeds {
+  claim if succeeds { result.groups.size == min(old @top, old @ranked_count) }
+  claim if succeeds {
     every group in result.groups { group.totals.installs >= old @minimum }
   }
 
-  tested claim if succeeds {
+  claim if succeeds {
     every i in 1..result.groups.size { costs_at_least(result.groups[i - 1], result.groups[i]) }
   }
 
@@ -196,6 +204,6 @@ pub fn Ranking.leaders<E>(
   var ids = List.filled(groups.size, u32(0))
   for i, edit group in groups { ids[i] = replace(edit group.id, u32(i)) }
   keys = keys_of(ids)
-  if groups.size > piece_size { groups = arranged(groups, keys, piece_size) }
+  if piece_size < groups.size <= top { groups = arranged(groups, keys, piece_size) }
   Leaders { groups: costliest(groups, top, keys, piece_size), keys }
 }

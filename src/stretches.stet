@@ -132,10 +132,11 @@ pub simd fn positions_with(flags: [u8], flag: u8) -> List<u32> {
   whole = flags.size.round_down(64)
   for first in 0..whole by 64 {
     word = flags[first..first + 64]
-    bits.for_each(masks.bitmask_x64(k => word[k] & flag != 0), k => {
+    have_flag = masks.bitmask_x64(k => word[k] & flag != 0)
+    for k in bits.ones(have_flag) {
       found[count] = u32(first + k)
       count += 1
-    })
+    }
   }
 
   for at in whole..flags.size {

@@ -61,12 +61,12 @@ pub data Sums { installs: Int = 0, charges: Int = 0, credits: Int = 0 }
 
 // Adds up a column of installs and one of cents. Returns none if a sum is too large to hold.
 pub fn Sums.of(installs: [Int], cents: [Int]) -> Sums? {
-  tested claim (result is not none)
+  claim (result is not none)
     == (installs.sum(count => max(count, 0)) <= Int.max_value()
       and cents.sum(amount => max(amount, 0)) <= Int.max_value()
       and cents.sum(amount => min(amount, 0)) >= Int.min_value())
 
-  tested claim if result is some(sums) {
+  claim if result is some(sums) {
     sums.installs == installs.sum(count => max(count, 0))
       and sums.charges == cents.sum(amount => max(amount, 0))
       and sums.credits == cents.sum(amount => min(amount, 0))
@@ -82,8 +82,8 @@ pub fn Sums.of(installs: [Int], cents: [Int]) -> Sums? {
 
 // Returns the sum of the positive numbers, and that of the negative ones.
 fn signed_sums(numbers: [Int]) -> (i128, i128) {
-  tested claim result.0 == numbers.sum(number => max(number, 0))
-  tested claim result.1 == numbers.sum(number => min(number, 0))
+  claim result.0 == numbers.sum(number => max(number, 0))
+  claim result.1 == numbers.sum(number => min(number, 0))
 
   if numbers.size <= 1 << 20 and small_sums(numbers) is some((positive, negative)) {
     return (positive, negative)
@@ -104,7 +104,7 @@ const small = 1 << 40
 simd fn small_sums(numbers: [Int]) -> (Int, Int)? {
   require numbers.size <= 1 << 20
 
-  tested claim if result is some((positive, negative)) {
+  claim if result is some((positive, negative)) {
     positive == numbers.sum(number => max(number, 0))
       and negative == numbers.sum(number => min(number, 0))
   }

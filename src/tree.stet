@@ -31,7 +31,7 @@ pub fn Tree.walk(self, edit index: Pages, choices: [Choice]) -> Marks {
   for depth, level in @levels {
     (choice, below) = (choices[depth], @levels.get(depth + 1) else @subtotals)
     entries = level.covering(edit index, nodes).filter(entry => choice.may_follow(entry))
-    found = in_shares(entries, share => {
+    found = cores.map(shares_of(entries), share => {
       var children = Marks.new(below.node_count)
       descent.descend(index.file, share, nodes, choice, level.fresh_count, edit children)
       children
@@ -73,8 +73,9 @@ pub fn Tree.keys_of(
   var nodes = copy subtotals, places: List<u32>? = none
   for depth in reverse highest..@levels.size {
     (level, is_split) = (@levels[depth], choices[depth] is :split)
-    found = in_shares(
-      ascent.climbs_of(level, edit index, nodes),
+    climbs = ascent.climbs_of(level, edit index, nodes)
+    found = cores.map(
+      shares_of(climbs),
       share => ascent.ascend(index.file, level, share, nodes, is_split),
     )
 
@@ -110,11 +111,8 @@ fn picked(take items: List<u32>, places: List<u32>?) -> List<u32> {
 // Starting the other cores takes about as long as reading this many blocks.
 const few_blocks = 48
 
-// Divides jobs that each read a block among the cores, and returns each share's result in order.
-pub inline fn in_shares<J: Plain, R: Copy + Owned, E: Copy>(
-  jobs: [J],
-  work: concurrent fn([J]) -> R fails E,
-) -> List<R> {
-  if jobs.size <= few_blocks { return [work(jobs)] }
-  cores.map(jobs.chunks(jobs.size.ceil_div(2 * cores.count().clamp(1, 256))).list(), work)
+// Divides jobs that each read a block among the cores.
+pub fn shares_of<J: Plain>(jobs: [J]) -> List<[J]> {
+  if jobs.size <= few_blocks { return [jobs] }
+  jobs.chunks(jobs.size.ceil_div(2 * cores.count().clamp(1, 256))).list()
 }
