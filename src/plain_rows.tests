@@ -15,12 +15,14 @@ pub fn read(input: [u8], names: [Text]) -> Rows fails BadRows {
     fail :not_utf8(1 + input[..offset].count(byte => byte == '\n'))
   }
 
-  var reader = csv.named_reader(text, ',') catch e { fail :not_csv(e) }
-  columns = names.map(name => position_in(reader.names, name))
-  (installs, spend) = (position_in(reader.names, "installs"), position_in(reader.names, "spend"))
-  var lines = List<(List<Text>, Totals)>()
+  header = (csv.named_reader(text, ',') catch e { fail :not_csv(e) }).names
+  columns = names.map(name => position_in(header, name))
+  (installs, spend) = (position_in(header, "installs"), position_in(header, "spend"))
+  var lines = List<(List<Text>, Totals)>(), reader = csv.reader(text, ',')
+  _ = reader.next() catch e { fail :not_csv(e) }
   while reader.next() catch e { fail :not_csv(e) } {
     (row, line) = (reader.row[..], reader.line)
+    if row.size != header.size { fail :not_csv(csv.ParseError { line, kind: :wrong_cell_count }) }
     figures = Totals {
       installs: totals.parse_installs(row[installs]) else fail :bad_installs(line, row[installs]),
       spend: totals.parse_money(row[spend]) else fail :bad_spend(line, row[spend]),

@@ -66,3 +66,11 @@ test "names decide among any number of groups that tie" {
   for key in reverse u32(0)..1000 { ranking.offer(key, Totals { installs: 1 }) }
   expect ranking.keys() == [0, 1]
 }
+
+// These figures round as floats, so the order that's proposed is wrong, even among equal costs.
+test "a long ranking is exact, though it's arranged by rounded costs" {
+  large = (1 << 58) + 33
+  figures = List.filled_by(20, i => (large + 37 * i, 3 * (large + 37 * i) - Int(i % 2 == 0)))
+  expect ranking_of(figures, 1, 99).keys()
+    == [19, 17, 15, 13, 11, 9, 7, 5, 3, 1, 18, 16, 14, 12, 10, 8, 6, 4, 2, 0]
+}

@@ -147,3 +147,7 @@ test "a file that gets shorter is an error" {
     ..,
   }
 }
+
+test "a row's cells are counted only once all of it has been read" {
+  expect read_countries("DE,2,,3\r") fails :not_csv(csv.ParseError { line: 2, kind: :bare_cr })
+}

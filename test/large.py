@@ -1,18 +1,19 @@
 #!/usr/bin/env python3
 # Builds cubes of 400,000 rows with the built program, $PROGRAM, and compares their answers with
-# Python's integers and fractions. That's enough rows for several pieces and thousands of pages.
+# Python's integers and fractions. That's enough rows for several pieces and hundreds of blocks.
 import os
 import random
 import subprocess
 from collections import defaultdict
 from fractions import Fraction
+from pathlib import Path
 
 CATEGORIES = ["country", "campaign", "device", "week"]
 
 
-def run(*arguments):
+def run(*arguments, **options):
     command = [os.environ["PROGRAM"], *arguments]
-    return subprocess.run(command, check=True, stdout=subprocess.PIPE, text=True).stdout
+    return subprocess.run(command, check=True, stdout=subprocess.PIPE, text=True, **options).stdout
 
 
 def money(cents):
@@ -33,11 +34,11 @@ def groups(rows, filters, listed):
     return sums
 
 
-def expected_table(rows, filters, listed, minimum):
+def expected_table(rows, filters, listed, minimum, top):
     sums = groups(rows, filters, listed)
     ranked = [(key, *sums[key]) for key in sums if sums[key][0] >= minimum]
     ranked.sort(key=lambda group: (-Fraction(group[2], group[1]), -group[1], group[0]))
-    return [[*key, str(installs), money(cents)] for key, installs, cents in ranked[:500]]
+    return [[*key, str(installs), money(cents)] for key, installs, cents in ranked[:top]]
 
 
 rng = random.Random(1)
@@ -65,16 +66,23 @@ summaries = [
 ]
 assert summaries[0][2] == summaries[1][2], f"the distinct subtotals differ: {summaries}"
 
-for filters, listed, minimum in [
-    ({}, ["campaign"], 1000),
-    ({}, ["week", "campaign", "country"], 30),
-    ({"device": "ios"}, ["country", "week"], 1),
-    ({"campaign": "campaign-2", "week": "2026-W07"}, ["device"], 1),
+# A file is read in place, even as standard input, but a pipe is read whole.
+with open("rows.csv", "rb") as file:
+    run("build", "-", "-o", "redirected", stdin=file)
+run("build", "-", "-o", "piped", input=Path("rows.csv").read_text())
+assert len({Path(cube).read_bytes() for cube in ["forward", "redirected", "piped"]}) == 1
+
+for filters, listed, minimum, top in [
+    ({}, ["campaign"], 1000, 500),
+    ({}, ["week", "campaign", "country"], 30, 500),
+    ({}, ["country", "campaign", "week", "device"], 1, 1_000_000),
+    ({"device": "ios"}, ["country", "week"], 1, 500),
+    ({"campaign": "campaign-2", "week": "2026-W07"}, ["device"], 1, 500),
 ]:
     words = [f"{name}={value}" for name, value in filters.items()]
     installs, cents = groups(rows, filters, [])[()]
-    expected = expected_table(rows, filters, listed, minimum)
-    options = ["--by", ",".join(listed), "--min-installs", str(minimum), "--top", "500"]
+    expected = expected_table(rows, filters, listed, minimum, top)
+    options = ["--by", ",".join(listed), "--min-installs", str(minimum), "--top", str(top)]
     for cube in orders:
         assert table(run("total", cube, *words)) == [[str(installs), money(cents)]], (cube, words)
         assert table(run("drill", cube, *words, *options)) == expected, (cube, words, options)

@@ -28,5 +28,8 @@ expect_text err "isn't a cube"
 expect_exit 2 "$PROGRAM" build - -o rows.csv < rows.csv
 expect_text rows.csv dragons
 
+expect_exit 0 "$PROGRAM" build rows.csv -o /dev/null
+expect_text out '1 row'
+
 expect_exit 0 "$PROGRAM" --help
 expect_text out usage
