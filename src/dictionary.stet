@@ -3,8 +3,6 @@
 // A Map has the values, and a cache in front of it has cells as they're spelled, so that most are
 // found by comparing a word or two. A spelling includes the comma or LF that ends its cell. So a
 // cell that begins with a spelling is that cell, and their sizes needn't be compared.
-import arrays
-import hint
 import ./bits
 import ./cells { Cells }
 
@@ -24,10 +22,11 @@ const most_words = cells.padding / 8
 const no_spelling = u64.max_value()
 
 // By a cell's size, the bits of each word that it fills.
-const byte_masks: List<[u64; most_words]> = List.filled_by(
-  8 * most_words + 1,
-  size => arrays.map([0, 1, 2, 3, 4, 5, 6, 7], word => bits.low(8 * (size - 8 * word).clamp(0, 8))),
-)
+const byte_masks: List<[u64; most_words]> = List.filled_by(8 * most_words + 1, size => {
+  var words = [u64(0); most_words]
+  for k, edit word in words { word = bits.low(8 * (size - 8 * k).clamp(0, 8)) }
+  words
+})
 
 pub fn Dictionary.new() -> Dictionary { Dictionary {} }
 
@@ -63,7 +62,6 @@ simd fn Dictionary.look_up<n>(
   first: u32,
   edit out: [u32],
 ) -> u32 {
-  hint.no_inline()
   (slots, entries, masks) = (@slots[..slot_count], @entries[..], byte_masks[..=8 * n])
   edit numbers = out[..found.row_count]
   found.visit(column, first, (row, start, end) => {

@@ -2,7 +2,6 @@
 //
 // A fact is a label (labels.stet) with the totals (amounts.stet) of some rows that have it. The
 // caller must have checked that any choice of the rows can be added up.
-import hint
 import parallel
 import ./amounts { Amounts, Form }
 import ./labels { Labels }
@@ -122,7 +121,6 @@ simd fn find_places(
 ) -> u32 {
   require hashes.size >= row_labels.size + lookahead, recent.size == 1 << recent_bits
 
-  hint.no_inline()
   var size = old_size
   for row, label in row_labels {
     recent.prefetch(hashes[row + lookahead] % (1 << recent_bits))
@@ -146,7 +144,6 @@ simd fn find_places(
 fn add_at(places: [u32], rows: [Int], edit sums: [Int]) {
   require places.size == rows.size
 
-  hint.no_inline()
   for row, at in places { sums[at] += rows[row] }
 }
 

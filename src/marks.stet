@@ -1,7 +1,6 @@
 // A set of a level's nodes, as a bit for each. Only the pages that have a mark take memory.
 must not panic
 
-import hint
 import ./pages { BadCube }
 
 const page_words = 512
@@ -35,10 +34,7 @@ inline fn Marks.add_to_word(edit self, index: Size, word: u64) fails BadCube {
   if edit slot is some(page) { page[index % page_words] |= word }
 }
 
-fn new_page() -> Box<[u64; page_words]> {
-  hint.no_inline()
-  Box.of([u64(0); page_words])
-}
+fn new_page() -> Box<[u64; page_words]> { Box.of([u64(0); page_words]) }
 
 // Returns a bit for each of the 64 nodes from `first` on.
 pub inline fn Marks.bits_from(self, first: Size) -> u64 {

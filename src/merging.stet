@@ -4,7 +4,6 @@
 // many merges' parts are copied to one list of items and sorted by merge and key. Each run of items
 // then becomes a cell, in passes that choose by arithmetic: they write a result at the end of a
 // list, and add 1 or 0 to its size.
-import hint
 import masks
 import sorted/numbers
 import ./bits
@@ -152,7 +151,6 @@ data Range { start: u32 = 0, size: u32 = 0, first_item: u32 = 0, starts_merge: u
 
 // The first `burst` cells are copied at once, even if some are then overwritten.
 simd fn copy_cells<burst>(ranges: [Range], cells: [u64], step: u64, edit items: [u64]) {
-  hint.no_inline()
   var tag = u64(0)
   for i in 0..ranges.size - lookahead {
     cells.prefetch(ranges[i + lookahead].start)
@@ -199,7 +197,6 @@ simd fn Merger.sort(edit self, key_width: Width) {
 fn find_starts(items: [u64], edit starts: [u32]) {
   require starts.size > 0
 
-  hint.no_inline()
   starts.fill(0)
   for item in items { starts[Int(item >> 32) & (starts.size - 1)] += 1 }
   var total = u32(0)
@@ -209,7 +206,6 @@ fn find_starts(items: [u64], edit starts: [u32]) {
 simd fn deal(items: [u64], shift: Int, mask: Int, edit starts: [u32], edit out: [u64]) {
   require 32 <= shift < 64, mask >= 0
 
-  hint.no_inline()
   for item in items {
     edit next = starts[Int(item >> shift) & mask]
     out[next] = item
@@ -291,7 +287,6 @@ simd fn Merger.find_repeats(edit self, labels: [[u64]], below: Facts, place: Pla
 fn find_differences(items: [u64], ends_run: [u8], labels: [u64], flag_bits: u64, edit out: [u64]) {
   require items.size == ends_run.size + lookahead
 
-  hint.no_inline()
   var run = 0, found = u64(0), previous = u64(0), continues = u64(0)
   for i, is_end in ends_run {
     labels.prefetch(u32.wrap(items[i + lookahead]))
@@ -377,7 +372,6 @@ fn Merger.add_amounts(edit self, known: [Int], edit fresh_ones: List<Int>, edit 
 fn add_up_runs(items: [u64], ends_run: [u8], known: [Int], edit sums: [Int]) {
   require items.size == ends_run.size + lookahead
 
-  hint.no_inline()
   var run = 0, sum = 0, continues = 0
   for i, is_end in ends_run {
     known.prefetch(u32.wrap(items[i + lookahead]))

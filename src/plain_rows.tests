@@ -22,7 +22,10 @@ pub fn read(input: [u8], names: [Text]) -> Rows fails BadRows {
   _ = reader.next() catch e { fail :not_csv(e) }
   while reader.next() catch e { fail :not_csv(e) } {
     (row, line) = (reader.row[..], reader.line)
-    if row.size != header.size { fail :not_csv(csv.ParseError { line, kind: :wrong_cell_count }) }
+    if row.size != header.size {
+      fail :not_csv(csv.ParseError { line, kind: :wrong_cell_count })
+    }
+
     figures = Totals {
       installs: totals.parse_installs(row[installs]) else fail :bad_installs(line, row[installs]),
       spend: totals.parse_money(row[spend]) else fail :bad_spend(line, row[spend]),
