@@ -76,6 +76,7 @@ pub fn merge(spans: [Span], lists: [Merges], parts: Parts, below: Facts, place: 
     }
   }
 
+  if not place.is_last { stretch.merges = stretch.merges.without_spare_room() }
   stretch
 }
 

@@ -17,6 +17,11 @@ pub fn Merges.start(self, index: Int) -> Int {
   if index == 0 { 0 } else { @ends[index - 1] }
 }
 
+// Merges last until the next level, and the room that was made for them is mostly unused.
+pub fn Merges.without_spare_room(self) -> Merges {
+  Merges { labels: @labels.map(word => word.list()), ends: @ends.list(), parts: @parts.list() }
+}
+
 // The level that's being built.
 pub data Place { layout: Layout, depth: Size, field: Field, is_last: Bool }
 
