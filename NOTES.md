@@ -31,4 +31,7 @@
   are no installs. Ranking never uses the rounded figure.
 - A control character in a value is shown as U+FFFD.
 - A build replaces only a cube or an empty file.
-- Damage to a page that a question doesn't read isn't reported, and doesn't affect its answer.
+- Damage to a part of the cube that a question doesn't read isn't reported, and doesn't affect its
+  answer.
+- A cube in version 1 of the file still opens, though its drill-downs are slower. A build always
+  writes version 2, which a program from before that version refuses.
