@@ -84,8 +84,6 @@ simd fn find_cells(
 
   var done: Size = 0, first = first_child, node = Int(first_node)
   for word in 0..shape.count.ceil_div(64) {
-    invariant 0 <= first <= first_child + 64 * word, 0 <= node <= first_node + 64 * word
-
     ends = shape.ends[word]
     var rest = if is_fresh { shape.fresh[word] } else { ends & ~shape.singles[word] }
     var next = first

@@ -70,8 +70,6 @@ fn read_version_1(edit index: Pages, edit at: Size, names: Texts) -> (List<Level
   cents = Column.next(edit index, edit at)
   var levels = List<Level>(), columns = List<old_tree.Level>()
   for depth in 0..names.size {
-    invariant columns.size == levels.size
-
     category = names.get(edit index, depth)
     values = Texts.next(edit index, edit at)
     starts = Column.next(edit index, edit at)

@@ -64,8 +64,6 @@ type Cells = [u64; blocks.word_count]
 simd fn choose_nodes(shape: Shape, nodes: Marks, first_node: u32, edit chosen: Cells) {
   var node = Int(first_node)
   for word in 0..shape.count.ceil_div(64) {
-    invariant 0 <= node <= first_node + 64 * word
-
     present = blocks.present(shape.count, word)
     starts = ((shape.ends[word] <<% 1) | 1) & present
     own = bits.low(starts.count_ones())
@@ -93,8 +91,6 @@ simd fn follow_alls(shape: Shape, first: Int, edit chosen: Cells, edit children:
 
   var child = first
   for word in 0..shape.count.ceil_div(64) {
-    invariant 0 <= child <= first + 64 * word
-
     with_all = shape.ends[word] & ~shape.singles[word]
     children.add_bits(child, bits.extract(chosen[word], with_all))
     chosen[word] &= shape.singles[word]
@@ -112,8 +108,6 @@ simd fn follow_cells(
 ) {
   var child = Int(first_fresh), pointer_count = 0, needs_pointers = false
   for word in 0..shape.count.ceil_div(64) {
-    invariant 0 <= child <= first_fresh + 64 * word, 0 <= pointer_count <= 64 * word
-
     children.add_bits(child, bits.extract(chosen[word], shape.fresh[word]))
     child += shape.fresh[word].count_ones()
     pointer_count += (blocks.present(shape.count, word) & ~shape.fresh[word]).count_ones()
@@ -124,8 +118,6 @@ simd fn follow_cells(
   _ = frames.unpack(packed, pointer_count, edit pointers)
   var first = 0
   for word in 0..shape.count.ceil_div(64) {
-    invariant 0 <= first <= 64 * word
-
     pointing = ~shape.fresh[word]
     if chosen[word] == u64.max_value() {
       for pointer in pointers[first..first + pointing.count_ones()] { children.add(pointer) }

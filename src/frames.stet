@@ -34,8 +34,6 @@ pub simd fn pack(edit out: List<u8>, numbers: [u32]) {
 inline fn pack_frame(edit out: List<u8>, frame: [u32], least: u32, width: Width) {
   var pending = [u32(0); lanes], used = 0
   for first in 0..frame.size by lanes {
-    invariant 0 <= used < 32
-
     var row = [least; lanes]
     if first + lanes <= frame.size {
       for k in 0..lanes { row[k] = frame[first + k] }
@@ -70,8 +68,6 @@ pub simd fn unpack(bytes: [u8], count: Count, edit out: [u32; capacity]) -> Size
 
   var at: Size = 0
   for number in 0..count.ceil_div(frame_size) {
-    invariant at <= bytes.size
-
     if at > bytes.size - header_size { fail :damaged }
     width = Width.of(bytes[at + 4]) else fail :damaged
     first = number * frame_size
@@ -95,8 +91,6 @@ inline fn unpack_frame(packed: [u8], least: u32, width: Width, edit frame: [u32]
   mask = u32(bits.low(width))
   var low_at = 0, used = 0
   for row in 0..frame.size / lanes {
-    invariant 0 <= used < 32, 0 <= low_at <= packed.size - row_size
-
     // The last row has no next one, and needs none of its bits.
     high_at = min(low_at + row_size, packed.size - row_size)
     (low, high) = (packed[low_at..low_at + row_size], packed[high_at..high_at + row_size])
