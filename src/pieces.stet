@@ -10,17 +10,17 @@ import ./figures
 import ./input { Input }
 import ./labels { Layout }
 import ./rows { BadRows }
-import ./totals { Sums }
+import ./tally { Tally }
+import ./totals
 
 // Where the cells that matter are in a row.
 pub data Columns { width: u32, categories: List<u32>, installs: u32, spend: u32 }
 
 pub data Piece {
   start: Int,
-  end: Int,           // Where its last row ends, or if there's a problem, where that block starts.
+  end: Int,  // Where its last row ends, or if there's a problem, where that block starts.
   problem: BadRows?,  // Its line is counted from `end`.
-  row_count: Size,
-  sums: Sums?,               // If it's none, they're too large, and the runs are incomplete.
+  tally: Tally,  // If its sums are too large, the runs are incomplete.
   values: List<List<Text>>,  // By category, and then by the number that the runs have for a key.
   runs: List<(Layout, Run)>,
 }
@@ -46,8 +46,7 @@ pub fn read(source: Input, columns: Columns, start: Int, end: Int, block_size: S
     start,
     end: at,
     problem,
-    row_count: reader.row_count,
-    sums: reader.sums,
+    tally: reader.tally,
     values: reader.dictionaries.map(known => known.numbers.keys()),
     runs: take reader.runs,
   }
@@ -57,8 +56,7 @@ type Reader {
   columns: Columns,
   cells: Cells,
   dictionaries: List<Dictionary>,
-  row_count: Size = 0,
-  sums: Sums? = Sums {},
+  tally: Tally = Tally.new(),
   // The latest block's rows.
   numbers: List<List<u32>>,
   rows: Run = Run.new(0, 2),
@@ -135,14 +133,11 @@ fn Reader.add_regular(edit self, padded: [u8], size: cells.TextSize) -> Bool {
 }
 
 fn Reader.gather_rows(edit self) {
-  @row_count += @rows.size()
-  @sums = if Sums.of(@rows.amounts[0], @rows.amounts[1]) is some(more) {
-    @sums?.plus(more)
-  } else {
-    none
-  }
+  claim @tally.installs == old @tally.installs + (old @rows.amounts)[0]
+  claim @tally.cents == old @tally.cents + (old @rows.amounts)[1]
 
-  if @sums is none { return }
+  @tally.add(@rows.amounts[0], @rows.amounts[1])
+  if @tally.sums is none { return }
   @label_rows()
   edit gatherer = @gatherer else never
   gatherer.add(@rows)

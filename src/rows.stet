@@ -9,7 +9,8 @@ import ./facts { Facts, Run }
 import ./input { Input }
 import ./labels { Key, Layout }
 import ./pieces { Columns, Piece }
-import ./totals { Sums }
+import ./tally { Tally }
+import ./totals { Sums, adds_up }
 
 pub const installs_column = "installs"
 pub const spend_column = "spend"
@@ -64,15 +65,8 @@ pub fn read(source: Input, names: [Text], sizes: Sizes) -> Rows fails BadRows | 
   header = source.read_until(0, bytes => header_end(bytes))
   columns = columns_of(header, names) catch e { fail in_whole_input(e, source, 0) }
   var parts = read_pieces(source, columns, header.size, sizes)
-
-  count = parts.sum(part => part.row_count)
-  if count > u32.max_value() { fail :too_many_rows }
-  var sums: Sums? = Sums {}
-  for part in parts {
-    sums = if part.sums is some(more) { sums?.plus(more) } else { none }
-  }
-
-  form = Form.of(sums else fail :sums_too_large)
+  (count, sums) = add_up(parts)
+  form = Form.of(sums)
 
   joined = parallel.filled_by(names.size, i => Joined.of(parts, i))
   layout = Layout.of(joined.map(category => category.values.size))
@@ -97,6 +91,33 @@ pub fn read(source: Input, names: [Text], sizes: Sizes) -> Rows fails BadRows | 
     layout,
     facts: facts.merge(runs, layout.word_count, form),
   }
+}
+
+// Returns how many rows the pieces have, and their sums.
+fn add_up(parts: [Piece]) -> (Size, Sums) fails BadRows {
+  spec installs = parts.flat_map(part => part.tally.installs)
+  spec cents = parts.flat_map(part => part.tally.cents)
+
+  // However the rows were cut into pieces and batches, they're refused just when they don't fit.
+  claim if succeeds {
+    result.0 == installs.size and adds_up(result.1, installs, cents)
+  }
+
+  claim (fails :too_many_rows) == (installs.size > u32.max_value())
+  claim succeeds
+    or fails :too_many_rows
+    or (fails :sums_too_large and adds_up(none, installs, cents))
+
+  var whole = Tally.new()
+  for done, part in parts {
+    invariant whole.installs == parts[..done].flat_map(own => own.tally.installs)
+    invariant whole.cents == parts[..done].flat_map(own => own.tally.cents)
+
+    whole.join(part.tally)
+  }
+
+  if whole.row_count > u32.max_value() { fail :too_many_rows }
+  (whole.row_count, whole.sums else fail :sums_too_large)
 }
 
 const line_ends = ascii_set("\r\n")

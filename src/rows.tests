@@ -64,6 +64,28 @@ test "rows are refused if any group of them could overflow" {
   expect read_countries("US,1,-{most}\nDE,1,5\nUS,1,-0.02\n") fails :sums_too_large
 }
 
+test "sums that just fit are taken, and one more is refused, across batches and pieces" {
+  half = 1 << 62
+  (installs, cents) = each((half, 0), (0, half), (0, -half))
+  sizes = each(Sizes { piece: 1 }, Sizes { block: 1 })
+  for excess in [0, 1] {
+    short = Int(cents >= 0) - excess
+    text = """
+      country,installs,spend
+      US,{installs},{Money.units(cents)}
+      DE,0,{Money.units(-cents)}
+      FR,{installs - short * installs.sign()},{Money.units(cents - short * cents.sign())}
+      IT,0,0
+      """
+
+    if excess == 0 {
+      expect plain_rows.read_fast(text, ["country"], sizes).count == 4
+    } else {
+      expect plain_rows.read_fast(text, ["country"], sizes) fails BadRows.sums_too_large
+    }
+  }
+}
+
 test "rows are sorted even if their keys don't fit in one word" (seed: u8) {
   var rng = random.new(seed)
   names = List.filled_by(70, i => "c{i}")

@@ -59,18 +59,21 @@ pub fn parse_money(text: Str) -> Money? {
 // of the rows can be added up, in any order.
 pub data Sums { installs: Int = 0, charges: Int = 0, credits: Int = 0 }
 
+// Whether `found` is the exact sums of these columns, or is none because one of them doesn't fit.
+pub spec fn adds_up(found: Sums?, installs: [Int], cents: [Int]) -> Bool {
+  all_installs = installs.sum(count => max(count, 0))
+  charges = cents.sum(amount => max(amount, 0))
+  credits = cents.sum(amount => min(amount, 0))
+  if found is some(sums) {
+    sums.installs == all_installs and sums.charges == charges and sums.credits == credits
+  } else {
+    all_installs > Int.max_value() or charges > Int.max_value() or credits < Int.min_value()
+  }
+}
+
 // Adds up a column of installs and one of cents. Returns none if a sum is too large to hold.
 pub fn Sums.of(installs: [Int], cents: [Int]) -> Sums? {
-  claim (result is not none)
-    == (installs.sum(count => max(count, 0)) <= Int.max_value()
-      and cents.sum(amount => max(amount, 0)) <= Int.max_value()
-      and cents.sum(amount => min(amount, 0)) >= Int.min_value())
-
-  claim if result is some(sums) {
-    sums.installs == installs.sum(count => max(count, 0))
-      and sums.charges == cents.sum(amount => max(amount, 0))
-      and sums.credits == cents.sum(amount => min(amount, 0))
-  }
+  claim adds_up(result, installs, cents)
 
   (charges, credits) = signed_sums(cents)
   Sums {
@@ -127,9 +130,16 @@ pub fn Sums.plus(self, other: Sums) -> Sums? {
       and sums.credits == @credits + other.credits
   }
 
+  claim (result is not none)
+    == (fits(@installs + other.installs)
+      and fits(@charges + other.charges)
+      and fits(@credits + other.credits))
+
   Sums {
     installs: try @installs.checked_add(other.installs),
     charges: try @charges.checked_add(other.charges),
     credits: try @credits.checked_add(other.credits),
   }
 }
+
+spec fn fits(number: Int) -> Bool { Int.min_value() <= number <= Int.max_value() }
