@@ -180,7 +180,8 @@ fn Level.pack_subtotals(self, kind: Kind, words: [[Int]]) -> List<(Kind, Packed)
   var packed = List<(Kind, Packed)>()
   for start in 0..words[0].size by @sizes.block {
     end = min(start + @sizes.block, words[0].size)
-    packed.push((kind, @below.form.with_figures(words, start, end, blocks.pack_subtotals)))
+    (installs, cents) = @below.form.figures(words, start, end)
+    packed.push((kind, blocks.pack_subtotals(installs, cents)))
   }
 
   packed

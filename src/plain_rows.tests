@@ -66,13 +66,12 @@ fn position_in(header: [Text], name: Str) -> Int fails BadRows {
 
 // Puts what rows.stet has read in the same form.
 pub fn unpacked(source: rows.Rows) -> Rows {
+  (installs, cents) = source.facts.form.figures(source.facts.words(), 0, source.facts.size())
   facts = List.filled_by(source.facts.size(), at => Fact {
     keys: source.layout.fields.map(
       field => field.key_in(source.facts.labels[field.word].items()[at])
     ),
-    totals: source.facts.form.with_figures(source.facts.words(), at, at + 1, (installs, cents) => {
-      Totals { installs: installs[0], spend: Money.units(cents[0]) }
-    }),
+    totals: Totals { installs: installs[at], spend: Money.units(cents[at]) },
   })
 
   Rows { count: source.count, categories: source.categories, facts }
