@@ -5,7 +5,7 @@ import unicode
 import ./pages { BadCube }
 import ./ranking { Group, Leaders }
 import ./report
-import ./totals { Totals }
+import ./totals { Totals, shown_cost }
 
 pub type Listing {
   leaders: Leaders,
@@ -163,37 +163,111 @@ fn Listing.lines_of(self, groups: [Group]) -> List<u8> {
   text
 }
 
+// Whether `text` was written over the end of a cell, and the rest was left alone.
+spec fn ends_in(cell: [u8], before: [u8], text: [u8]) -> Bool {
+  text.size <= before.size and cell == before[..before.size - text.size] + text
+}
+
 // Writes over spaces.
 inline fn put_figures(edit out: [u8], widths: [Int; 3], figures: Totals) {
+  spec second = widths[0]
+  spec third = widths[0] + widths[1]
+
+  claim ends_in(out[..second], (old out)[..second], signed_decimal(figures.installs))
+  claim ends_in(
+    out[second..third],
+    (old out)[second..third],
+    fixed_point_text(figures.spend.units, 2),
+  )
+  claim ends_in(out[third..], (old out)[third..], figures.spelled_cost())
+
   (installs, cents) = (figures.installs, figures.spend.units)
-  ends = [widths[0], widths[0] + widths[1], out.size]
+  (spend_at, cost_at) = (widths[0], widths[0] + widths[1])
   if 1 <= installs < 1 << 50 and 0 <= cents < 1 << 50 {
-    put_number(edit out[..ends[0]], u64(installs))
-    put_decimal(edit out[..ends[1]], u64(cents), 2)
-    put_decimal(edit out, u64((200 * cents + installs) / (2 * installs)), 4)
+    put_number(edit out[..spend_at], u64(installs))
+    put_decimal(edit out[spend_at..cost_at], u64(cents), 2)
+    put_decimal(edit out[cost_at..], small_cost(cents, installs), 4)
   } else {
-    for i, text in report.figures(figures) { out[ends[i] - text.size..ends[i]].copy_from(text) }
+    texts = report.figures(figures)
+    put_text(edit out[..spend_at], texts[0])
+    put_text(edit out[spend_at..cost_at], texts[1])
+    put_text(edit out[cost_at..], texts[2])
   }
 }
 
-// These two write at the end of `out`.
+inline fn small_cost(cents: Int, installs: Int) -> u64 {
+  require 1 <= installs < 1 << 50, 0 <= cents < 1 << 50
+
+  claim result == shown_cost(cents, installs)
+
+  u64((200 * cents + installs) / (2 * installs))
+}
+
+fn put_text(edit out: [u8], text: [u8]) {
+  claim ends_in(out, old out, text)
+
+  out[out.size - text.size..].copy_from(text)
+}
+
 inline fn put_decimal(edit out: [u8], units: u64, places: Int) {
+  require places == 2 or places == 4
+
+  claim ends_in(out, old out, fixed_point_text(units, places))
+
   var rest = units
-  for place in 1..=places {
-    out[out.size - place] = '0' + u8(rest % 10)
+  for place in 0..places {
+    invariant rest == without_digits(units, place)
+    invariant ends_in(out, old out, last_digits(units, place))
+
+    out[out.size - place - 1] = '0' + u8(rest % 10)
     rest /= 10
   }
 
+  proof splits_at_the_point(units, places)
   out[out.size - places - 1] = '.'
   put_number(edit out[..out.size - places - 1], rest)
 }
 
 inline fn put_number(edit out: [u8], number: u64) {
+  claim ends_in(out, old out, decimal(number))
+
   var rest = number, at = out.size
   loop {
+    invariant 0 <= at <= out.size and out[..at] == (old out)[..at]
+    invariant decimal(number) == decimal(rest) + out[at..]
+
     at -= 1
     out[at] = '0' + u8(rest % 10)
     rest /= 10
     if rest == 0 { return }
+  }
+}
+
+spec fn without_digits(number: u64, count: Int) -> Int {
+  claim result >= 0
+
+  if count <= 0 { number } else { without_digits(number, count - 1) / 10 }
+}
+
+spec fn last_digits(number: u64, count: Int) -> [u8] {
+  claim result.size == max(count, 0)
+
+  if count <= 0 { return [] }
+  [u8('0' + without_digits(number, count - 1) % 10)] + last_digits(number, count - 1)
+}
+
+proof fn splits_at_the_point(units: u64, places: Int) {
+  require places == 2 or places == 4
+
+  claim without_digits(units, places) == units / pow10(places) by {
+    cases places == 2
+    unfold without_digits(units, places) 5
+  }
+
+  claim last_digits(units, places) == zero_padded(units % pow10(places), places) by {
+    cases places == 2
+    unfold last_digits(units, places) 5
+    unfold without_digits(units, places) 5
+    unfold decimal(units % pow10(places)) 4
   }
 }

@@ -8,6 +8,11 @@ pub const figure_names: List<Text> = ["installs", "spend", "per install"]
 pub const figure_alignments: List<Align> = [:right, :right, :right]
 
 pub fn figures(group: Totals) -> List<Text> {
+  claim result.size == 3
+    and result[0] == signed_decimal(group.installs)
+    and result[1] == fixed_point_text(group.spend.units, 2)
+    and result[2] == group.spelled_cost()
+
   ["{group.installs}", "{group.spend}", group.cost_text()]
 }
 

@@ -37,11 +37,34 @@ pub proof fn one_cent_counts(a: Totals, b: Totals) {
   claim a.costs_more_than(b) and not b.costs_more_than(a)
 }
 
-// The cost per install to four places, with halves rounded away from zero. It's only for showing.
+// The cost per install that's shown, in hundredths of a cent.
+pub spec fn shown_cost(cents: Int, installs: Int) -> Int {
+  require installs > 0
+
+  // It's the nearest to the exact cost, and a half goes away from zero.
+  claim if cents >= 0 {
+    -installs < 2 * (result * installs - 100 * cents) <= installs
+  } else {
+    -installs <= 2 * (result * installs - 100 * cents) < installs
+  }
+
+  hundredths = 100 * max(cents, -cents)
+  rounded = hundredths / installs + Int(2 * (hundredths % installs) >= installs)
+  if cents < 0 { -rounded } else { rounded }
+}
+
+pub spec fn Totals.spelled_cost(self) -> [u8] {
+  if @installs == 0 { ['-'] } else { fixed_point_text(shown_cost(@spend.units, @installs), 4) }
+}
+
+// The cost per install to four places. It's only for showing.
 pub fn Totals.cost_text(self) -> Text {
+  claim result == @spelled_cost()
+
   if @installs == 0 { return "-" }
   doubled = i128(@spend.units).abs() * 200
   rounded = (doubled + @installs) / (i128(@installs) * 2)
+  prove shown_cost(@spend.units, @installs) == if @spend < 0 { -rounded } else { rounded }
   sign = if @spend < 0 and rounded > 0 { "-" } else { "" }
   "{sign}{rounded / 10_000}.{Int(rounded % 10_000).zero_pad(4)}"
 }
