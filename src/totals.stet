@@ -69,12 +69,78 @@ pub fn Totals.cost_text(self) -> Text {
   "{sign}{rounded / 10_000}.{Int(rounded % 10_000).zero_pad(4)}"
 }
 
-pub fn parse_installs(text: Str) -> Installs? { Installs.of(try text.parse_digits(10)) }
+pub spec fn are_digits(text: [u8]) -> Bool {
+  every byte in text { '0' <= byte <= '9' }
+}
+
+// The installs that a cell spells, however many they are.
+pub spec fn spelled_installs(text: [u8]) -> Int? {
+  if text.size > 0 and are_digits(text) { value_of_digits(text, 10) } else { none }
+}
+
+// The same for an amount, which is a sign, digits, a point and digits. Only one digit is needed.
+pub spec fn spelled_cents(text: [u8]) -> Int? {
+  if text.first() == '-' { return -(try unsigned_cents(text[1..])) }
+  unsigned_cents(if text.first() == '+' { text[1..] } else { text })
+}
+
+spec fn unsigned_cents(text: [u8]) -> Int? {
+  point = text.find_where(byte => byte == '.') else return cents_of(text, [])
+  cents_of(text[..point], text[point + 1..])
+}
+
+pub spec fn cents_of(whole: [u8], fraction: [u8]) -> Int? {
+  if whole.size + fraction.size == 0 or not are_digits(whole) or not are_digits(fraction) {
+    return none
+  }
+
+  if any i in 2..fraction.size { fraction[i] != '0' } { return none }
+  100 * value_of_digits(whole, 10) + 10 * digit_at(fraction, 0) + digit_at(fraction, 1)
+}
+
+spec fn digit_at(digits: [u8], at: Size) -> Int {
+  if at < digits.size { digits[at] - '0' } else { 0 }
+}
+
+pub fn parse_installs(text: Str) -> Installs? {
+  claim if result is some(count) { spelled_installs(text) == count }
+  claim (result is not none) == (spelled_installs(text) is some(count) and fits(count))
+
+  Installs.of(try text.parse_digits(10))
+}
 
 // An exponent is refused, since a spreadsheet that writes 1.23E+11 has already dropped the cents.
 pub fn parse_money(text: Str) -> Money? {
-  if text.has('e') or text.has('E') { return none }
-  Money.read(text)
+  claim if result is some(amount) { spelled_cents(text) == amount.units }
+  claim (result is not none) == (spelled_cents(text) is some(cents) and fits(cents))
+
+  sign = text.bytes.first()
+  unsigned = if sign == '-' or sign == '+' { text.bytes[1..] } else { text.bytes }
+  cents = try if unsigned.find_where(byte => byte == '.') is some(point) {
+    parse_cents(unsigned[..point], unsigned[point + 1..])
+  } else {
+    parse_cents(unsigned, [])
+  }
+
+  Money.units(try Int.of(if sign == '-' { -cents } else { cents }))
+}
+
+fn parse_cents(whole: [u8], fraction: [u8]) -> i128? {
+  claim if result is some(cents) {
+    cents_of(whole, fraction) == cents and 0 <= cents < 1 << 70
+  } else {
+    cents_of(whole, fraction) is none or (cents_of(whole, fraction) else 0) > 1 << 63
+  }
+
+  if whole.is_empty() and fraction.is_empty() { return none }
+  var cents = i128(if whole.is_empty() { 0 } else { try whole.parse_digits(10) }) * 100
+  for i, byte in fraction {
+    if not byte.is_digit() or (i >= 2 and byte != '0') { return none }
+  }
+
+  if fraction.size > 0 { cents += 10 * (Int(fraction[0]) - '0') }
+  if fraction.size > 1 { cents += Int(fraction[1]) - '0' }
+  cents
 }
 
 // What some rows add up to. Charges and credits are counted apart, since a group may have only one

@@ -37,6 +37,39 @@ test "money is read to the cent, and never rounded" {
   expect parse_money("92233720368547758.08") is none
 }
 
+fn expect_read_as_the_library_does(text: Str) {
+  expect parse_money(text) == if text.lower_ascii().has('e') { none } else { Money.read(text) }
+}
+
+test "apart from exponents, any short text is read as the library reads it" {
+  var spellings: List<Text> = [""]
+  for _ in 0..5 {
+    spellings = spellings.flat_map(start => "07.+-e ".char_list().map(last => "{start}{last}"))
+    for text in spellings { expect_read_as_the_library_does(text) }
+  }
+}
+
+test "so is a long one, up to the edges of 64 bits" {
+  for whole in ["92233720368547758", "92233720368547759", "9223372036854775808", "0".repeat(40)] {
+    for fraction in [
+      "",
+      ".",
+      ".07",
+      ".08",
+      ".09",
+      ".1",
+      ".07{"0".repeat(40)}",
+      ".{"0".repeat(40)}1",
+    ] {
+      for sign in ["", "+", "-"] { expect_read_as_the_library_does("{sign}{whole}{fraction}") }
+    }
+  }
+}
+
+test "an amount that's printed reads back" (amount: Money) {
+  expect parse_money("{amount}") == amount
+}
+
 test "installs are whole and not negative" {
   expect parse_installs("007") == 7
   expect parse_installs(each("-1", "1.5", "", "9223372036854775808")) is none
