@@ -42,12 +42,20 @@ pub inline fn deposit(word: u64, mask: u64) -> u64 {
 }
 
 // The positions of a word's set bits, from the lowest up.
-pub type Ones { rest: u64 }
+pub type Ones { pub readonly rest: u64 }
 
 pub inline fn ones(word: u64) -> Ones { Ones { rest: word } }
 
 pub Ones is Iterator {
   inline fn next(edit self) -> masks.Lane64? {
+    claim if result is some(at) {
+      has_bit(old @rest, at)
+        and (every k in 0..at { not has_bit(old @rest, k) })
+        and every k in 0..64 { has_bit(@rest, k) == (has_bit(old @rest, k) and k != at) }
+    } else {
+      old @rest == 0 and @rest == 0
+    }
+
     if @rest == 0 { return none }
     at = masks.first_set_bit(@rest)
     @rest = masks.clear_first_set_bit(@rest)

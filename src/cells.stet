@@ -50,6 +50,8 @@ pub inline fn Cells.visit(self, column: u32, first: u32, visit: fn(u32, u32, u32
   (step, count) = (Int(@width), @row_count)
   var at = Int(first) * step + column
   for row in first..count {
+    invariant at == row * step + column
+
     if not visit(row, starts[at], ends[at]) { return row }
     at += step
   }
@@ -57,8 +59,16 @@ pub inline fn Cells.visit(self, column: u32, first: u32, visit: fn(u32, u32, u32
   count
 }
 
+// It's none if the text has no such cell.
+pub spec fn Cells.cell_at(self, text: [u8], column: u32, row: Int) -> [u8]? {
+  at = row * @width + column
+  text.slice(try @starts.get(at), try @starts.get(at + 1))
+}
+
 pub fn Cells.cell(self, text: [u8], column: u32, row: u32) -> [u8] {
   from text
+
+  claim @cell_at(text, column, row) == result
 
   at = Int(row) * @width + column
   text[@starts[at]..@starts[at + 1]]

@@ -102,6 +102,13 @@ spec fn digit_at(digits: [u8], at: Size) -> Int {
   if at < digits.size { digits[at] - '0' } else { 0 }
 }
 
+// An amount with no sign is read from its first digits, and what follows their point.
+pub proof fn unsigned_amount(text: [u8], end: Int) {
+  require 0 <= end <= text.size, are_digits(text[..end]), end == text.size or text[end] == '.'
+
+  claim spelled_cents(text) == cents_of(text[..end], text[min(end + 1, text.size)..])
+}
+
 pub fn parse_installs(text: Str) -> Installs? {
   claim if result is some(count) { spelled_installs(text) == count }
   claim (result is not none) == (spelled_installs(text) is some(count) and fits(count))
