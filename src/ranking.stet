@@ -1,4 +1,6 @@
 // Keeps the groups with the costliest installs, out of any number that are offered.
+part proofs/ranking
+
 import parallel
 import ./ordering
 import ./totals { Totals }
@@ -15,80 +17,156 @@ pub data Group { id: u32, totals: Totals } where totals.installs >= 1
 // A list for each category that's listed, in the order the user gave them, with a key for each id.
 pub type Keys = List<List<u32>>
 
-// Ties go to the group with more installs, and then by name. Neither depends on the order in which
-// the groups are found, which changes with the order of the cube's categories.
-inline fn ranks_before(a: Group, b: Group, keys: Keys) -> Bool {
-  if a.totals == b.totals { is_named_before(a, b, keys) } else { outranks(a, b) }
-}
-
-inline fn outranks(a: Group, b: Group) -> Bool {
-  if a.totals.costs_more_than(b.totals) { return true }
-  if b.totals.costs_more_than(a.totals) { return false }
-  a.totals.installs > b.totals.installs
-}
-
-inline fn is_named_before(a: Group, b: Group, keys: Keys) -> Bool {
-  for category in keys {
-    if category[a.id] != category[b.id] { return category[a.id] < category[b.id] }
-  }
-
-  false
-}
-
 // Whether a's spend / installs is at least b's, in exact arithmetic.
 spec fn costs_at_least(a: Group, b: Group) -> Bool {
   a.totals.spend.units * b.totals.installs >= b.totals.spend.units * a.totals.installs
 }
 
-// A long list that needn't be cut has been `arranged`, and so is usually in order.
-fn costliest(take groups: List<Group>, top: Top, keys: Keys, piece_size: PieceSize) -> List<Group> {
-  claim result.size == min(top, (old groups).size)
-  claim every group in result { (old groups).has(group) }
-  claim every i in 1..result.size { costs_at_least(result[i - 1], result[i]) }
+// Whether a costs more per install than b, or the same with more installs.
+pub spec fn beats(a: Totals, b: Totals) -> Bool {
+  opaque
+  (own, other) = (a.spend.units * b.installs, b.spend.units * a.installs)
+  own > other or (own == other and a.installs > b.installs)
+}
 
-  // Nobody misses a group that costs more than one they were shown.
-  claim every group in old groups {
-    result.has(group) or every listed in result { costs_at_least(listed, group) }
+// The order of a drill-down. Ties go to the group with more installs, and then by name. Neither
+// depends on the order in which the groups are found, which changes with that of the categories.
+spec fn precedes(a: Group, b: Group, keys: Keys) -> Bool {
+  opaque
+  beats(a.totals, b.totals) or (a.totals == b.totals and has_lower_name(a.id, b.id, keys, 0))
+}
+
+// Whether a has the lower key in the first category, from `start` on, in which the two differ.
+spec fn has_lower_name(a: u32, b: u32, keys: Keys, start: Int) -> Bool {
+  decreases keys.size - start
+
+  category = keys.get(start) else return false
+  (own, other) = (category.get(a) else 0, category.get(b) else 0)
+  own < other or (own == other and has_lower_name(a, b, keys, start + 1))
+}
+
+spec fn is_ranked(groups: [Group], keys: Keys) -> Bool {
+  groups.sorted((a, b) => precedes(a, b, keys))
+}
+
+spec fn have_names(groups: [Group], keys: Keys) -> Bool {
+  every group in groups { has_name(group, keys) }
+}
+
+spec fn has_name(group: Group, keys: Keys) -> Bool {
+  every category in keys { group.id < category.size }
+}
+
+inline fn ranks_before(a: Group, b: Group, keys: Keys) -> Bool {
+  claim result == precedes(a, b, keys)
+
+  proof beats_is_total(a.totals, b.totals)
+  if a.totals == b.totals { is_named_before(a, b, keys) } else { outranks(a.totals, b.totals) }
+}
+
+inline fn outranks(a: Totals, b: Totals) -> Bool {
+  claim result == beats(a, b)
+
+  if a.costs_more_than(b) { return true }
+  if b.costs_more_than(a) { return false }
+  a.installs > b.installs
+}
+
+inline fn is_named_before(a: Group, b: Group, keys: Keys) -> Bool {
+  require every category in keys { a.id < category.size and b.id < category.size }
+
+  claim result == has_lower_name(a.id, b.id, keys, 0)
+
+  first = keys.find_where(category => category[a.id] != category[b.id])
+  prove every start in 0..=(first else keys.size) {
+    has_lower_name(a.id, b.id, keys, start) == has_lower_name(a.id, b.id, keys, 0)
   }
 
-  if piece_size < groups.size <= top and is_in_order(groups, keys) { return groups }
+  first is some(at) and keys[at][a.id] < keys[at][b.id]
+}
 
-  // The second sort is stable, so it leaves ties in order of name.
-  groups.sort_with((a, b) => is_named_before(a, b, keys))
-  groups.sort_with(outranks)
+fn costliest(take groups: List<Group>, top: Top, keys: Keys, piece_size: PieceSize) -> List<Group> {
+  proved require have_names(groups, keys)
+
+  claim result.size == min(top, (old groups).size)
+  claim every group in result { (old groups).has(group) }
+  claim if (old groups).all_distinct(group => group.id) { result.all_distinct(group => group.id) }
+  claim is_ranked(result, keys)
+
+  // Nobody misses a group that should come before one they were shown.
+  claim every group in old groups {
+    result.has(group) or every listed in result { not precedes(group, listed, keys) }
+  }
+
+  if piece_size < groups.size <= top and take arranged(groups, keys, piece_size) is some(ranked) {
+    return ranked
+  }
+
+  sort(edit groups, keys)
   groups.truncate(top)
   groups
 }
 
-fn is_in_order(groups: [Group], keys: Keys) -> Bool {
-  claim if result {
-    every i in 1..groups.size { costs_at_least(groups[i - 1], groups[i]) }
+fn sort(edit groups: [Group], keys: Keys) {
+  proved require have_names(groups, keys)
+
+  claim is_permutation(groups, old groups) and is_ranked(groups, keys)
+
+  proof precedes_is_an_order(groups, keys)
+  prove every a in groups {
+    every b in groups { ranks_before(a, b, keys) returns _ }
+  } by {
+    named_groups_compare(a, b, keys)
   }
 
-  if groups.is_empty() { return true }
-  swapped = parallel.filled_by(groups.size - 1, i => ranks_before(groups[i + 1], groups[i], keys))
-  not swapped.has(true)
+  groups.sort_with((a, b) => ranks_before(a, b, keys))
 }
 
-// Sorts a long list on all cores, by costs that are rounded. That only proposes an order, which
-// `costliest` then checks.
-fn arranged(groups: [Group], keys: Keys, piece_size: PieceSize) -> List<Group> {
-  claim result.size == groups.size
-  claim every group in result { groups.has(group) }
+// Sorts a long list on all cores, by costs that are rounded. That only proposes an order, and it
+// returns none unless each group then strictly precedes the next, which also rules out a repeat.
+fn arranged(groups: [Group], keys: Keys, piece_size: PieceSize) -> List<Group>? {
+  claim if result is some(ranked) { is_permutation(ranked, groups) and is_ranked(ranked, keys) }
 
+  order = rough_order(groups, keys, piece_size)
+  proposed = parallel.filled_by(groups.size, i => groups[order[i]])
+  if not is_in_order(proposed, keys) { return none }
+  proof strict_order_has_no_repeat(proposed, keys)
+  proof none_is_lost(proposed, groups)
+  proposed
+}
+
+fn rough_order(groups: [Group], keys: Keys, piece_size: PieceSize) -> List<u32> {
   rough_ranks = parallel.map(groups, group => {
     cost = F64(group.totals.spend.units) / F64(group.totals.installs)
     if cost < 0.0 { cost.bits() } else { cost.bits() ^ (u64.max_value() >> 1) }
   })
 
-  order = ordering
+  ordering
     .positions_on_all_cores(
       rough_ranks,
       piece_size,
       (a, b) => ranks_before(groups[a], groups[b], keys),
     )
     .flatten()
-  parallel.filled_by(groups.size, i => groups[order[i]])
+}
+
+fn is_in_order(groups: [Group], keys: Keys) -> Bool {
+  claim if result {
+    every i in 1..groups.size { precedes(groups[i - 1], groups[i], keys) }
+  }
+
+  if groups.is_empty() { return true }
+  pairs = parallel.filled_by(groups.size - 1, i => ranks_before(groups[i], groups[i + 1], keys))
+  not pairs.has(false)
+}
+
+// The groups that a bar doesn't beat.
+spec fn reaching(groups: [Group], bar: Totals?) -> [Group] {
+  groups.filter(group => reaches(group, bar))
+}
+
+spec fn reaches(group: Group, bar: Totals?) -> Bool {
+  not (bar is some(least) and beats(least, group.totals))
 }
 
 // Does what `costliest` does before the groups' names are known, so it also keeps those that tie
@@ -98,15 +176,28 @@ fn contenders(take groups: List<Group>, top: Top) -> List<Group> {
 
   claim top <= result.size <= (old groups).size
   claim every group in result { (old groups).has(group) }
-  claim every group in old groups {
-    result.has(group) or every listed in result { costs_at_least(listed, group) }
+  claim result.sorted((a, b) => beats(a.totals, b.totals))
+  claim is_permutation(result, reaching(old groups, result[top - 1].totals))
+
+  sort_by_figures(edit groups)
+  var end = top
+  while end < groups.size and groups[end].totals == groups[top - 1].totals {
+    invariant top <= end <= groups.size and groups[end - 1].totals == groups[top - 1].totals
+
+    end += 1
   }
 
-  groups.sort_with(outranks)
-  var end = top
-  while end < groups.size and groups[end].totals == groups[top - 1].totals { end += 1 }
+  proof sorted_groups_split(groups, end)
+  proof reaching_ignores_order(groups, old groups, groups[top - 1].totals)
   groups.truncate(end)
   groups
+}
+
+fn sort_by_figures(edit groups: [Group]) {
+  claim is_permutation(groups, old groups) and groups.sorted((a, b) => beats(a.totals, b.totals))
+
+  proof beats_is_an_order(groups)
+  groups.sort_with((a, b) => outranks(a.totals, b.totals))
 }
 
 // How many groups may wait beyond twice those that were kept, so that a short list isn't sorted too
@@ -204,6 +295,11 @@ pub fn Ranking.leaders<E>(
   var ids = List.filled(groups.size, u32(0))
   for i, edit group in groups { ids[i] = replace(edit group.id, u32(i)) }
   keys = keys_of(ids)
-  if piece_size < groups.size <= top { groups = arranged(groups, keys, piece_size) }
-  Leaders { groups: costliest(groups, top, keys, piece_size), keys }
+  if keys.any(category => category.size != ids.size) { panic("each id has a key in each category") }
+  listed = costliest(groups, top, keys, piece_size)
+  prove every i in 1..listed.size { costs_at_least(listed[i - 1], listed[i]) } by {
+    costlier_precedes(listed[i], listed[i - 1], keys)
+  }
+
+  Leaders { groups: listed, keys }
 }

@@ -67,6 +67,22 @@ test "names decide among any number of groups that tie" {
   expect ranking.keys() == [0, 1]
 }
 
+// Giving up would keep every claim, and only make a long listing slow.
+test "ordinary figures are arranged, ties included" {
+  groups = List.filled_by(300, i => Group {
+    id: u32(i),
+    totals: Totals { installs: i % 7 + 1, spend: Money.units(i % 20 - 3) },
+  })
+
+  expect arranged(groups, [groups.map(group => 299 - group.id)], 16) is not none
+}
+
+test "names are compared in the order that their categories were listed" {
+  names: Keys = [[1, 0, 1, 0], [0, 1, 1, 0]]
+  leaders = ranking_of([(1, 5); 4], 1, each(3, 4)).leaders(_ => names, piece_size: each(1, 9))
+  expect leaders.groups[..3].map(group => group.id) == [3, 1, 0]
+}
+
 // These figures round as floats, so the order that's proposed is wrong, even among equal costs.
 test "a long ranking is exact, though it's arranged by rounded costs" {
   large = (1 << 58) + 33
