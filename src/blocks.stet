@@ -163,26 +163,48 @@ inline fn biased(cents: Int) -> u64 { u64.wrap(cents) +% cents_bias }
 // A block of subtotals.
 pub data Figures {
   count: Count = 0,
-  is_wide: Bool = false,
   installs: [u32; capacity] = [0; capacity],
   cents: [u32; capacity] = [0; capacity],  // With `cents_bias` added.
   high_halves: List<[u32; capacity]> = [],
 }
 
+pub spec fn Figures.installs_at(self, index: Int) -> Int {
+  (@installs.get(index) else 0) + @high_half(0, index) * (1 << 32)
+}
+
+pub spec fn Figures.cents_at(self, index: Int) -> Int {
+  cents = (@cents.get(index) else 0) + @high_half(1, index) * (1 << 32) - Int(cents_bias)
+  if cents > Int.max_value() { cents - (1 << 64) } else { cents }
+}
+
+spec fn Figures.high_half(self, figure: Size, index: Int) -> Int {
+  require figure < 2
+
+  if @is_wide() { @high_halves[figure].get(index) else 0 } else { 0 }
+}
+
+pub inline fn Figures.is_wide(self) -> Bool { @high_halves.size == 2 }
+
 pub fn Figures.read(edit self, body: [u8]) fails BadCube {
-  (@count, @is_wide) = read_header(body)
+  (count, is_wide) = read_header(body)
+  @count = count
   var rest = body[3..]
   rest = rest[frames.unpack(rest, @count, edit @installs)..]
   rest = rest[frames.unpack(rest, @count, edit @cents)..]
   @high_halves.clear()
-  if @is_wide { @high_halves.grow_to(2, [0; capacity]) }
+  if is_wide { @high_halves.grow_to(2, [0; capacity]) }
   for edit half in @high_halves { rest = rest[frames.unpack(rest, @count, edit half)..] }
 }
 
 pub inline fn Figures.get(self, index: Int) -> Totals fails BadCube {
+  claim succeeds == (0 <= index < @count and @installs_at(index) <= Int.max_value())
+  claim if succeeds {
+    result.installs == @installs_at(index) and result.spend.units == @cents_at(index)
+  }
+
   if index < 0 or index >= @count { fail :damaged }
   var installs = u64(@installs[index]), cents = u64(@cents[index])
-  if @high_halves.size == 2 {
+  if @is_wide() {
     installs |= u64(@high_halves[0][index]) << 32
     cents |= u64(@high_halves[1][index]) << 32
   }

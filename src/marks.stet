@@ -36,8 +36,15 @@ inline fn Marks.add_to_word(edit self, index: Size, word: u64) fails BadCube {
 
 fn new_page() -> Box<[u64; page_words]> { Box.of([u64(0); page_words]) }
 
+pub spec fn Marks.has(self, node: Int) -> Bool {
+  opaque
+  0 <= node <= 1 << 57 and has_bit(@word(node / 64), node % 64)
+}
+
 // Returns a bit for each of the 64 nodes from `first` on.
 pub inline fn Marks.bits_from(self, first: Size) -> u64 {
+  claim every k in 0..64 { has_bit(result, k) == @has(first + k) }
+
   (@word(first / 64) >> (first % 64)) | ((@word(first / 64 + 1) <<% 1) <<% (63 - first % 64))
 }
 

@@ -204,57 +204,136 @@ fn sort_by_figures(edit groups: [Group]) {
 // often.
 const spare_groups = 64
 
+// A group as proofs remember it, whether or not it reaches the minimum.
+pub spec data Offer { id: Int, installs: Int, cents: Int }
+
+pub spec fn offer_of(id: Int, figures: Totals) -> Offer {
+  Offer { id, installs: figures.installs, cents: figures.spend.units }
+}
+
+spec fn times_offered(group: Group, offers: [Offer]) -> Int {
+  offers.count_of(offer_of(group.id, group.totals))
+}
+
+spec fn is_sum_of(sum: Totals, offers: [Offer]) -> Bool {
+  sum.installs == offers.sum(offer => offer.installs)
+    and sum.spend.units == offers.sum(offer => offer.cents)
+}
+
+// A build refuses rows that have such groups.
+spec fn are_too_large(offers: [Offer]) -> Bool {
+  offers.sum(offer => max(offer.installs, 0)) > Int.max_value()
+    or offers.sum(offer => max(offer.cents, 0)) > Int.max_value()
+    or offers.sum(offer => min(offer.cents, 0)) < Int.min_value()
+}
+
+spec fn adds_up(found: Totals?, offers: [Offer]) -> Bool {
+  if found is some(sum) { is_sum_of(sum, offers) } else { are_too_large(offers) }
+}
+
+spec fn below(offers: [Offer], minimum: Int) -> [Offer] {
+  offers.filter(offer => offer.installs < minimum)
+}
+
+// Whether the groups are just the offers that reach both the minimum and the bar.
+spec fn are_kept(groups: [Group], offers: [Offer], minimum: Int, bar: Totals?) -> Bool {
+  every group: Group {
+    is_due = group.totals.installs >= minimum and reaches(group, bar)
+    groups.count_of(group) == if is_due { times_offered(group, offers) } else { 0 }
+  }
+}
+
 pub type Ranking {
   pub readonly minimum: Minimum,
-  top: Top,
+  pub readonly top: Top,
   kept: List<Group> = [],
   cut_size: Size = 0,  // How many were kept at the last cut.
-  // At least `top` of the kept groups cost this much, so a cheaper one is out.
+  // At least `top` of the kept groups reach this, so one that it beats is out.
   pub readonly bar: Totals? = none,
   pub readonly ranked_count: Size = 0,
   pub readonly unranked_count: Size = 0,
   pub readonly unranked: Totals? = Totals {},  // None if it overflowed.
+  // Every group so far, including those that were only counted.
+  pub readonly offers: ProofOnly<List<Offer>> = proof_only([]),
 }
   claim every group in @kept { group.totals.installs >= @minimum }
   claim min(@top, @ranked_count) <= @kept.size <= @ranked_count
-  claim @bar is none or @kept.size >= @top
+  claim if @bar is some(bar) { @kept.size >= @top and bar.installs >= 1 }
+  claim are_kept(@kept, @offers, @minimum, @bar)
+  claim @ranked_count + @unranked_count == @offers.size
+  claim @unranked_count == below(@offers, @minimum).size
+  claim adds_up(@unranked, below(@offers, @minimum))
+  claim every method { @minimum == old @minimum and @top == old @top }
 
-pub fn Ranking.new(minimum: Minimum, top: Top) -> Ranking { Ranking { minimum, top } }
+pub fn Ranking.new(minimum: Minimum, top: Top) -> Ranking {
+  claim result.minimum == minimum and result.top == top and result.offers.is_empty()
+
+  Ranking { minimum, top }
+}
 
 // Returns whether the group was kept for now. If not, its id may be used again.
 pub inline fn Ranking.offer(edit self, id: u32, figures: Totals) -> ignorable Bool {
-  claim @minimum == old @minimum and @top == old @top
+  claim @offers == old @offers + [offer_of(id, figures)]
   claim @ranked_count == old @ranked_count + Int(figures.installs >= @minimum)
 
   if figures.installs < @minimum {
-    @count_unranked(1, figures)
+    @count_unranked(1, figures, proof_only([offer_of(id, figures)]))
     return false
   }
 
   @ranked_count += 1
-  if @bar is some(bar) and bar.costs_more_than(figures) { return false }
+  @offers = proof_only(@offers + [offer_of(id, figures)])
+  if @bar is some(bar) and outranks(bar, figures) { return false }
   @kept.push(Group { id, totals: figures })
   if (@kept.size - spare_groups) / 2 >= max(@top, @cut_size) { @cut() }
   true
 }
 
 // Counts groups that are below the minimum, and have this sum, without their being offered.
-pub inline fn Ranking.count_unranked(edit self, count: Size, sum: Totals?) {
+pub inline fn Ranking.count_unranked(
+  edit self,
+  count: Size,
+  sum: Totals,
+  counted: ProofOnly<List<Offer>>,
+) {
+  proved require count == counted.size and is_sum_of(sum, counted)
+  proved require every offer in counted { offer.installs < @minimum }
+
+  claim @offers == old @offers + counted
+
+  prove below(counted, @minimum) == counted
+  proof sums_join(@unranked, @offers, sum, counted, @minimum)
   @unranked_count += count
-  @unranked = if sum is some(more) { @unranked?.plus(more) } else { none }
+  @unranked = @unranked?.plus(sum)
+  @offers = proof_only(@offers + counted)
+}
+
+pub spec fn is_cheaper(offer: Offer, bar: Totals?) -> Bool {
+  bar is some(least) and offer.cents * least.installs < least.spend.units * offer.installs
 }
 
 // The same for groups that reach the minimum, but cost less than the bar.
-pub inline fn Ranking.count_cheaper(edit self, count: Size) {
+pub inline fn Ranking.count_cheaper(edit self, count: Size, counted: ProofOnly<List<Offer>>) {
   require count == 0 or @bar is not none
+  proved require count == counted.size
+  proved require every offer in counted { offer.installs >= @minimum and is_cheaper(offer, @bar) }
 
+  claim @offers == old @offers + counted
+
+  proof cheaper_groups_are_out(counted, @bar)
+  prove below(counted, @minimum).size == 0
   @ranked_count += count
+  @offers = proof_only(@offers + counted)
 }
 
 fn Ranking.cut(edit self) {
   require @kept.size >= @top
 
+  claim @offers == old @offers and @ranked_count == old @ranked_count
+
+  spec before = @kept
   @kept = contenders(@kept.take(), @top)
+  proof bar_can_rise(before, @kept, @offers, @minimum, @bar, @kept[@top - 1].totals)
   @cut_size = @kept.size
   @bar = @kept[@top - 1].totals
 }
@@ -263,15 +342,90 @@ fn Ranking.cut(edit self) {
 pub fn Ranking.join(edit self, take other: Ranking) {
   require other.minimum == @minimum, other.top == @top
 
-  @count_unranked(other.unranked_count, other.unranked)
-  @ranked_count += other.ranked_count
-  if @kept.is_empty() { @kept = take other.kept } else { @kept.append(take other.kept) }
+  claim @offers == old @offers + other.offers
+
+  Ranking { kept, bar, ranked_count, unranked_count, unranked, offers, .. } = take other
+  var more = kept
+
+  // The higher bar holds for the groups of both.
+  if bar is some(theirs) and not (@bar is some(own) and outranks(own, theirs)) {
+    spec before = @kept
+    drop_beaten(edit @kept, theirs)
+    proof bar_can_rise(before, @kept, @offers, @minimum, @bar, theirs)
+    @bar = theirs
+  } else if @bar is some(own) {
+    spec before = more
+    drop_beaten(edit more, own)
+    proof beats_is_total(own, bar else own)
+    proof bar_can_rise(before, more, offers, @minimum, bar, own)
+  }
+
+  proof sums_join(@unranked, @offers, unranked, offers, @minimum)
+  proof kept_groups_join(@kept, @offers, more, offers, @minimum, @bar)
+  if @kept.is_empty() { @kept = more } else { @kept.append(more) }
+  @ranked_count += ranked_count
+  @unranked_count += unranked_count
+  @unranked = if unranked is some(sum) { @unranked?.plus(sum) } else { none }
+  @offers = proof_only(@offers + offers)
 }
 
-pub data Leaders { groups: List<Group>, keys: Keys }
+fn drop_beaten(edit groups: List<Group>, bar: Totals) {
+  claim groups == reaching(old groups, bar)
 
-// `keys_of` returns the keys of the groups that have these ids. The leaders get new ids, which are
-// positions in those lists.
+  groups.retain(group => not outranks(bar, group.totals))
+}
+
+// Returns the groups that may be listed, depending on their names.
+fn Ranking.finalists(take self) -> List<Group> {
+  claim min(old @top, old @ranked_count) <= result.size <= old @ranked_count
+  claim are_finalists(result, old @offers, old @minimum)
+
+  was_cut = @kept.size > @top or @kept.size < @ranked_count
+  if @kept.size > @top { @cut() }
+  spec (kept, offers, minimum, bar) = (@kept, @offers, @minimum, @bar)
+  var groups = take @kept
+
+  // Names are quickest to find in order of id.
+  if was_cut { groups.sort_by_int(group => Int(group.id)) }
+  proof kept_groups_are_finalists(groups, kept, offers, minimum, bar)
+  groups
+}
+
+// Whether these are offers that reach the minimum, and each of them beats every other that does.
+spec fn are_finalists(groups: [Group], offers: [Offer], minimum: Int) -> Bool {
+  every group: Group {
+    if groups.has(group) {
+      group.totals.installs >= minimum and groups.count_of(group) == times_offered(group, offers)
+    } else if group.totals.installs >= minimum and times_offered(group, offers) > 0 {
+      every finalist in groups { beats(finalist.totals, group.totals) }
+    } else {
+      true
+    }
+  }
+}
+
+// A leader's id is a position in each list of keys, and among the finalists, which have their old
+// ids.
+pub data Leaders { groups: List<Group>, keys: Keys, finalists: ProofOnly<List<Group>> }
+
+// Whether the leaders are the finalists that come first, in order, and with none repeated.
+spec fn Leaders.come_first(self) -> Bool {
+  @finalists.size <= 1 << 32
+    and is_ranked(@groups, @keys)
+    and @groups.all_distinct(group => group.id)
+    and (every group in @groups { is_finalist(group, @finalists) })
+    and every group: Group {
+      if is_finalist(group, @finalists) and not @groups.has(group) {
+        every listed in @groups { not precedes(group, listed, @keys) }
+      }
+    }
+}
+
+spec fn is_finalist(group: Group, finalists: [Group]) -> Bool {
+  group.id < finalists.size and finalists[group.id].totals == group.totals
+}
+
+// `keys_of` returns the keys of the groups that have these ids.
 pub fn Ranking.leaders<E>(
   take self,
   keys_of: fn([u32]) -> Keys fails E,
@@ -286,20 +440,60 @@ pub fn Ranking.leaders<E>(
     every i in 1..result.groups.size { costs_at_least(result.groups[i - 1], result.groups[i]) }
   }
 
-  (top, was_cut) = (@top, @kept.size > @top or @kept.size < @ranked_count)
-  var groups = take @kept
-  if groups.size > top { groups = contenders(groups, top) }
-
-  // Names are quickest to find in order of id.
-  if was_cut { groups.sort_by_int(group => Int(group.id)) }
-  var ids = List.filled(groups.size, u32(0))
-  for i, edit group in groups { ids[i] = replace(edit group.id, u32(i)) }
-  keys = keys_of(ids)
-  if keys.any(category => category.size != ids.size) { panic("each id has a key in each category") }
-  listed = costliest(groups, top, keys, piece_size)
-  prove every i in 1..listed.size { costs_at_least(listed[i - 1], listed[i]) } by {
-    costlier_precedes(listed[i], listed[i - 1], keys)
+  // They're the best of all the offers, however those were cut down, counted and joined.
+  claim if succeeds {
+    are_finalists(result.finalists, old @offers, old @minimum) and result.come_first()
   }
 
-  Leaders { groups: listed, keys }
+  // Nobody misses a group that costs more than one they were shown.
+  claim if succeeds { result.miss_nothing(old @offers, old @minimum) }
+
+  top = @top
+  var groups = @finalists()
+  spec finalists = groups
+  ids = renumber(edit groups)
+  keys = keys_of(ids)
+  leaders = Leaders.of(groups, top, keys, piece_size, proof_only(finalists))
+  proof leaders_are_costliest(leaders, old @offers, old @minimum)
+  leaders
+}
+
+spec fn Leaders.miss_nothing(self, offers: [Offer], minimum: Int) -> Bool {
+  every group: Group {
+    if times_offered(group, offers) > 0 and group.totals.installs >= minimum {
+      (any listed in @groups { @finalists.get(listed.id) == group })
+        or every listed in @groups { costs_at_least(listed, group) }
+    }
+  }
+}
+
+// Gives each group its position as its id, and returns the old ids.
+fn renumber(edit groups: [Group]) -> List<u32> {
+  claim result == (old groups).map(group => group.id) and is_renumbered(groups, old groups)
+
+  var ids = List.filled(groups.size, u32(0))
+  for i, edit group in groups { ids[i] = replace(edit group.id, u32(i)) }
+  ids
+}
+
+spec fn is_renumbered(groups: [Group], before: [Group]) -> Bool {
+  groups.size == before.size
+    and every i, group in groups { group.id == i and group.totals == before[i].totals }
+}
+
+fn Leaders.of(
+  take groups: List<Group>,
+  top: Top,
+  take keys: Keys,
+  piece_size: PieceSize,
+  finalists: ProofOnly<List<Group>>,
+) -> Leaders {
+  require every category in keys { category.size == groups.size }
+  proved require is_renumbered(groups, finalists)
+
+  claim result.finalists == finalists and result.keys == keys
+  claim result.groups.size == min(top, finalists.size) and result.come_first()
+
+  proof renumbered_are_finalists(groups, finalists)
+  Leaders { groups: costliest(groups, top, keys, piece_size), keys, finalists }
 }

@@ -183,3 +183,171 @@ proof fn named_groups_compare(a: Group, b: Group, keys: Keys) {
 
   claim ranks_before(a, b, keys) returns _
 }
+
+proof fn cheaper_groups_are_out(offers: [Offer], bar: Totals?) {
+  require every offer in offers { is_cheaper(offer, bar) }
+
+  claim every group: Group { not reaches(group, bar) or times_offered(group, offers) == 0 } by {
+    count_of_positive(offers, offer_of(group.id, group.totals))
+    if bar is some(least) { unfold beats(least, group.totals) }
+  }
+}
+
+proof fn bar_can_rise(
+  before: [Group],
+  after: [Group],
+  offers: [Offer],
+  minimum: Int,
+  bar: Totals?,
+  higher: Totals,
+) {
+  require are_kept(before, offers, minimum, bar), is_permutation(after, reaching(before, higher))
+  require higher.installs >= 1,
+    if bar is some(least) { least.installs >= 1 and not beats(least, higher) }
+
+  claim are_kept(after, offers, minimum, higher)
+
+  prove every group: Group {
+    after.count_of(group) == (if reaches(group, higher) { before.count_of(group) } else { 0 })
+      and (reaches(group, bar) or not reaches(group, higher))
+  } by {
+    permutation_count_of(after, reaching(before, higher), group)
+    count_of_reaching(before, higher, group)
+    if bar is some(least) { beats_is_transitive(least, higher, group.totals) }
+  }
+}
+
+proof fn count_of_reaching(groups: [Group], bar: Totals?, group: Group) {
+  claim reaching(groups, bar).count_of(group)
+    == if reaches(group, bar) { groups.count_of(group) } else { 0 }
+
+  if groups.size > 0 { count_of_reaching(groups[..groups.size - 1], bar, group) }
+}
+
+proof fn kept_groups_join(
+  own: [Group],
+  offers: [Offer],
+  more: [Group],
+  more_offers: [Offer],
+  minimum: Int,
+  bar: Totals?,
+) {
+  require are_kept(own, offers, minimum, bar), are_kept(more, more_offers, minimum, bar)
+
+  claim are_kept(own + more, offers + more_offers, minimum, bar)
+}
+
+proof fn kept_groups_are_finalists(
+  groups: [Group],
+  kept: [Group],
+  offers: [Offer],
+  minimum: Int,
+  bar: Totals?,
+) {
+  require are_kept(kept, offers, minimum, bar), is_permutation(groups, kept)
+  require if bar is some(least) { least.installs >= 1 }
+
+  claim are_finalists(groups, offers, minimum)
+
+  prove every group: Group {
+    groups.count_of(group) == kept.count_of(group)
+      and groups.has(group) == (groups.count_of(group) > 0)
+  } by {
+    permutation_count_of(groups, kept, group)
+    count_of_positive(groups, group)
+  }
+
+  if bar is some(least) {
+    prove every group: Group {
+      every finalist in groups { reaches(group, bar) or beats(finalist.totals, group.totals) }
+    } by {
+      prove groups.has(finalist)
+      beats_is_transitive(least, finalist.totals, group.totals)
+    }
+  }
+}
+
+proof fn renumbered_are_finalists(groups: [Group], finalists: [Group]) {
+  require is_renumbered(groups, finalists)
+
+  claim groups.all_distinct(group => group.id)
+  claim every group: Group { groups.has(group) == is_finalist(group, finalists) } by {
+    if is_finalist(group, finalists) { prove groups[group.id] == group }
+  }
+}
+
+proof fn leaders_are_costliest(leaders: Leaders, offers: [Offer], minimum: Int) {
+  spec groups = leaders.groups
+
+  require are_finalists(leaders.finalists, offers, minimum), leaders.come_first()
+
+  claim every group in groups { group.totals.installs >= minimum } by {
+    prove leaders.finalists.has(leaders.finalists[group.id])
+  }
+
+  claim every i in 1..groups.size { costs_at_least(groups[i - 1], groups[i]) } by {
+    costlier_precedes(groups[i], groups[i - 1], leaders.keys)
+  }
+
+  claim leaders.miss_nothing(offers, minimum) by {
+    prove every group: Group {
+      if times_offered(group, offers) > 0 and group.totals.installs >= minimum {
+        (any listed in groups { leaders.finalists.get(listed.id) == group })
+          or every listed in groups { costs_at_least(listed, group) }
+      }
+    } by {
+      group_is_not_missed(leaders, group)
+    }
+  }
+}
+
+proof fn group_is_not_missed(leaders: Leaders, group: Group) {
+  require leaders.come_first(), leaders.finalists.size <= 1 << 32
+  require leaders.finalists.has(group)
+    or every finalist in leaders.finalists { beats(finalist.totals, group.totals) }
+
+  claim (any listed in leaders.groups { leaders.finalists.get(listed.id) == group })
+    or every listed in leaders.groups { costs_at_least(listed, group) }
+
+  if leaders.finalists.find(group) is some(at) {
+    renumbered = Group { id: u32(at), totals: group.totals }
+    prove is_finalist(renumbered, leaders.finalists)
+    if leaders.groups.has(renumbered) { return }
+    prove every listed in leaders.groups { costs_at_least(listed, group) } by {
+      costlier_precedes(renumbered, listed, leaders.keys)
+    }
+  } else {
+    prove every listed in leaders.groups { costs_at_least(listed, group) } by {
+      prove beats(leaders.finalists[listed.id].totals, group.totals)
+      unfold beats(listed.totals, group.totals)
+    }
+  }
+}
+
+proof fn sums_join(
+  own: Totals?,
+  offers: [Offer],
+  more: Totals?,
+  more_offers: [Offer],
+  minimum: Int,
+) {
+  require adds_up(own, below(offers, minimum)), adds_up(more, below(more_offers, minimum))
+
+  claim adds_up(
+    if more is some(sum) { own?.plus(sum) } else { none },
+    below(offers + more_offers, minimum),
+  )
+
+  prove below(offers + more_offers, minimum) == below(offers, minimum) + below(more_offers, minimum)
+
+  sums_are_bounded(below(offers, minimum))
+  sums_are_bounded(below(more_offers, minimum))
+}
+
+proof fn sums_are_bounded(offers: [Offer]) {
+  claim offers.sum(offer => max(offer.installs, 0)) >= max(offers.sum(offer => offer.installs), 0)
+  claim offers.sum(offer => max(offer.cents, 0)) >= max(offers.sum(offer => offer.cents), 0)
+  claim offers.sum(offer => min(offer.cents, 0)) <= min(offers.sum(offer => offer.cents), 0)
+
+  if offers.size > 0 { sums_are_bounded(offers[..offers.size - 1]) }
+}
