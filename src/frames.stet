@@ -240,42 +240,94 @@ pub type Count = Int where 0 <= it <= capacity
 // overwrite the rest of `out`.
 pub simd fn unpack(bytes: [u8], count: Count, edit out: [u32; capacity]) -> Size fails BadCube {
   claim if succeeds { result <= bytes.size }
+  claim succeeds == (size_of(bytes, count) <= bytes.size)
+  claim if succeeds {
+    result == size_of(bytes, count) and out[..count] == numbers_in(bytes, count)
+  }
 
   var at: Size = 0
   for number in 0..count.ceil_div(frame_size) {
+    spec done = min(number * frame_size, count)
+
+    invariant at <= bytes.size and size_of(bytes, count) == at + size_of(bytes[at..], count - done)
+    invariant numbers_in(bytes, count) == out[..done] + numbers_in(bytes[at..], count - done)
+
+    first = number * frame_size
+    proof next_frame(bytes, at, count - first)
     if at > bytes.size - header_size { fail :damaged }
     width = Width.of(bytes[at + 4]) else fail :damaged
-    first = number * frame_size
-    row_count = min(count - first, frame_size).ceil_div(lanes)
+    size = min(count - first, frame_size)
+    row_count = size.ceil_div(lanes)
     end = at + header_size + (row_count * width).ceil_div(32) * row_size
+    prove row_count * width == first_bit(row_count, width)
+    prove end == at + frame_end(bytes[at..], size)
     if end > bytes.size { fail :damaged }
-    edit frame = out[first..first + row_count * lanes]
-    unpack_frame(bytes[at + header_size..end], bytes.load_le32(at), width, edit frame)
+    spec before = out
+    (rows, least) = (bytes[at + header_size..end], load_word(bytes, at))
+    unpack_frame(rows, least, width, edit out[first..first + row_count * lanes])
+    prove out[first..first + size] == frame_in(rows, least, width, size)
+    prove out[..first + size] == before[..first] + frame_in(rows, least, width, size)
     at = end
   }
 
+  proof next_frame(bytes, at, 0)
   at
 }
 
+inline fn load_word(bytes: [u8], at: Int) -> u32 {
+  require 0 <= at <= bytes.size - 4
+
+  claim result == word_at(bytes, at)
+
+  bytes.load_le32(at)
+}
+
 inline fn unpack_frame(packed: [u8], least: u32, width: Width, edit frame: [u32]) {
+  proved require frame.size % lanes == 0 and packed.size == rows_size(frame.size, width)
+
+  claim every n, number in frame {
+    number == least +% distance_in(packed, width, n / lanes, n % lanes)
+  }
+
   if packed.size < row_size {
+    prove every n in 0..frame.size { distance_in(packed, width, n / lanes, n % lanes) == 0 } by {
+      no_rows_hold_zeros(packed, width, n / lanes, n % lanes)
+    }
+
     frame.fill(least)
     return
   }
 
-  mask = u32(bits.low(width))
-  var low_at = 0, used = 0
+  var low_at = 0, used: Shift = 0
   for row in 0..frame.size / lanes {
+    invariant 0 <= low_at <= packed.size - row_size
+    invariant used == first_bit(row, width) % 32
+    invariant low_at == min(first_bit(row, width) / 32 * row_size, packed.size - row_size)
+    invariant every n in 0..row * lanes {
+      frame[n] == least +% distance_in(packed, width, n / lanes, n % lanes)
+    }
+
     // The last row has no next one, and needs none of its bits.
     high_at = min(low_at + row_size, packed.size - row_size)
     (low, high) = (packed[low_at..low_at + row_size], packed[high_at..high_at + row_size])
     edit numbers = frame[row * lanes..row * lanes + lanes]
     for k in 0..lanes {
-      distance = (low.load_le32(4 * k) >> used) | ((high.load_le32(4 * k) <<% 1) <<% (31 - used))
-      numbers[k] = least +% (distance & mask)
+      invariant every lane in 0..k {
+        numbers[lane] == least +% distance_in(packed, width, row, lane)
+      }
+
+      proof distance_is_found(packed, width, frame.size / lanes, row, k, low_at, high_at)
+      numbers[k] = least +% field_of(load_word(low, 4 * k), load_word(high, 4 * k), used, width)
     }
 
+    proof rows_follow(row, row + 1, width)
     if used + width >= 32 { low_at = high_at }
     used = (used + width) % 32
   }
+}
+
+inline fn field_of(low: u32, high: u32, shift: Shift, width: Width) -> u32 {
+  claim result == field(low, high, shift, width) by bits
+
+  ((low >> shift) | ((high <<% 1) <<% (31 - shift))) & u32(bits.low(width))
 }

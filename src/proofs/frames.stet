@@ -1,4 +1,4 @@
-// Why the words that `pack` writes hold the numbers that it was given.
+// Why the words that `pack` writes hold the numbers that it was given, and `unpack` finds them.
 part of frames
 
 spec fn fits(distance: u32, width: Width) -> Bool {
@@ -387,4 +387,79 @@ pub proof fn frames_join(first: [u8], count: Int, second: [u8], more: Int) {
   frames_join(first[end..], max(count - frame_size, 0), second, more)
   unfold size_of(both, count + more)
   unfold numbers_in(both, count + more)
+}
+
+proof fn next_frame(bytes: [u8], at: Int, count: Int) {
+  spec size = min(count, frame_size)
+  spec end = at + frame_end(bytes[at..], size)
+
+  require 0 <= at <= bytes.size, count >= 0
+
+  claim if count == 0 {
+    size_of(bytes[at..], 0) == 0 and numbers_in(bytes[at..], 0).size == 0
+  } else if end > bytes.size {
+    at + size_of(bytes[at..], count) > bytes.size
+  } else {
+    at + size_of(bytes[at..], count) == end + size_of(bytes[end..], count - size)
+      and numbers_in(bytes[at..], count)
+        == frame_in(bytes[at + header_size..end], word_at(bytes, at), bytes[at + 4], size)
+          + numbers_in(bytes[end..], count - size)
+  }
+
+  unfold size_of(bytes[at..], count)
+  unfold numbers_in(bytes[at..], count)
+  if count == 0 or end > bytes.size { return }
+  prove word_at(bytes[at..], 0) == word_at(bytes, at)
+  prove bytes[at..][end - at..] == bytes[end..]
+  prove bytes[at..][header_size..end - at] == bytes[at + header_size..end]
+}
+
+proof fn no_rows_hold_zeros(packed: [u8], width: Width, row: Int, lane: Int) {
+  require packed.size == 0
+
+  claim distance_in(packed, width, row, lane) == 0
+
+  unfold distance_in(packed, width, row, lane)
+  prove field(0, 0, first_bit(row, width) % 32, width) == 0
+}
+
+proof fn short_field_needs_one_word(low: u32, high: u32, other: u32, shift: Shift, width: Width) {
+  claim if shift + width <= 32 {
+    field(low, high, shift, width) == field(low, other, shift, width)
+  } by bits
+}
+
+proof fn distance_is_found(
+  packed: [u8],
+  width: Width,
+  rows: Int,
+  row: Int,
+  lane: Int,
+  low_at: Int,
+  high_at: Int,
+) {
+  spec start = first_bit(row, width)
+  spec low = word_at(packed[low_at..low_at + row_size], 4 * lane)
+  spec high = word_at(packed[high_at..high_at + row_size], 4 * lane)
+
+  require packed.size == (first_bit(rows, width) + 31) / 32 * row_size, packed.size > 0
+  require 0 <= row < rows, 0 <= lane < lanes
+  require low_at == min(start / 32 * row_size, packed.size - row_size)
+  require high_at == min(low_at + row_size, packed.size - row_size)
+
+  claim distance_in(packed, width, row, lane) == field(low, high, start % 32, width)
+
+  rows_follow(row, rows, width)
+  prove width > 0 by { unfold first_bit(rows, width) }
+  prove low_at == start / 32 * row_size
+  prove low == word_at(packed, low_at + 4 * lane)
+  prove high == word_at(packed, high_at + 4 * lane)
+  unfold distance_in(packed, width, row, lane)
+  short_field_needs_one_word(
+    low,
+    high,
+    word_at(packed, low_at + 4 * lane + row_size),
+    start % 32,
+    width,
+  )
 }
