@@ -18,10 +18,12 @@
 //          frames    if it's wide, their high 32 bits, in the same order
 must not panic
 
+part proofs/blocks
+
 import masks
 import xxh
 import ./bits
-import ./frames { Count, capacity }
+import ./frames { Count, capacity, numbers_in, size_of }
 import ./pages { BadCube }
 import ./totals { Installs, Money, Totals }
 
@@ -132,21 +134,79 @@ fn read_header(body: [u8]) -> (Count, Bool) fails BadCube {
 // Adding this makes small amounts of either sign neighbors.
 pub const cents_bias = u64(1) << 31
 
+// A block of subtotals as lists of 32-bit numbers: the low halves, and any high ones.
+pub spec data Halves { count: Int, columns: List<List<u32>> }
+
+// What a body holds, or none if it's malformed.
+pub spec fn halves_in(body: [u8]) -> Halves? {
+  opaque
+  if body.size < 3 or body.load_le16(0) > capacity { return none }
+  count = Int(body.load_le16(0))
+  Halves { count, columns: try columns_in(body[3..], count, if body[2] != 0 { 4 } else { 2 }) }
+}
+
+spec fn columns_in(bytes: [u8], count: Int, wanted: Int) -> List<List<u32>>? {
+  opaque
+
+  decreases wanted
+
+  if wanted <= 0 { return [] }
+  if size_of(bytes, count) > bytes.size { return none }
+  [numbers_in(bytes, count)] + try columns_in(bytes[size_of(bytes, count)..], count, wanted - 1)
+}
+
+pub spec fn Halves.installs_at(self, index: Int) -> Int { joined(@at(0, index), @at(2, index)) }
+
+pub spec fn Halves.cents_at(self, index: Int) -> Int {
+  unbiased(joined(@at(1, index), @at(3, index)))
+}
+
+spec fn Halves.at(self, column: Int, index: Int) -> u32 { @columns.get(column)?.get(index) else 0 }
+
+spec fn joined(low: u32, high: u32) -> Int { Int(low) + Int(high) * (1 << 32) }
+
+spec fn unbiased(word: Int) -> Int {
+  cents = word - Int(cents_bias)
+  if cents > Int.max_value() { cents - (1 << 64) } else { cents }
+}
+
 pub simd fn pack_subtotals(installs: [Int], cents: [Int]) -> Packed {
   require installs.size <= capacity, cents.size == installs.size
 
-  var excess = u64(0)
-  for i, count in installs { excess |= (u64.wrap(count) >> 31) | (biased(cents[i]) >> 32) }
+  // With the claims of `Figures.read` and `Figures.get`, each subtotal reads back as it was
+  // written.
+  claim halves_in(result.bytes) is some(halves)
+    and halves.count == installs.size
+    and every i, count in installs {
+      (count < 0 or halves.installs_at(i) == count) and halves.cents_at(i) == cents[i]
+    }
 
+  is_wide = needs_high_halves(installs, cents)
   var bytes = List<u8>()
   bytes.reserve(256 + 8 * installs.size)
   bytes.put_le16(u16(installs.size))
-  bytes.push(u8(excess != 0))
-  frames.pack(edit bytes, installs.map(count => u32.wrap(count)))
-  frames.pack(edit bytes, cents.map(amount => u32.wrap(biased(amount))))
-  if excess != 0 {
-    frames.pack(edit bytes, installs.map(count => u32.wrap(count >> 32)))
-    frames.pack(edit bytes, cents.map(amount => u32(biased(amount) >> 32)))
+  bytes.push(u8(is_wide))
+  spec header = bytes
+  var columns: ProofOnly<List<List<u32>>> = proof_only([])
+  proof no_columns_yet(header, installs.size)
+  add_column(edit bytes, installs.map(count => u32.wrap(count)), edit columns)
+  add_column(edit bytes, cents.map(amount => u32.wrap(biased(amount))), edit columns)
+  if is_wide {
+    add_column(edit bytes, installs.map(count => u32.wrap(count >> 32)), edit columns)
+    add_column(edit bytes, cents.map(amount => u32(biased(amount) >> 32)), edit columns)
+  }
+
+  spec halves = Halves { count: installs.size, columns }
+  prove bytes[..3] == header
+  prove halves_in(bytes) == halves by {
+    columns_read_back(bytes, installs.size, columns)
+    unfold halves_in(bytes)
+  }
+
+  prove every i in 0..installs.size {
+    (installs[i] < 0 or halves.installs_at(i) == installs[i]) and halves.cents_at(i) == cents[i]
+  } by {
+    halves_join(installs[i], cents[i])
   }
 
   Packed {
@@ -156,6 +216,41 @@ pub simd fn pack_subtotals(installs: [Int], cents: [Int]) -> Packed {
     bytes,
     node_count: installs.size,
   }
+}
+
+inline fn needs_high_halves(installs: [Int], cents: [Int]) -> Bool {
+  require cents.size == installs.size
+
+  claim result or every i, count in installs { excess_of(count, cents[i]) == 0 }
+
+  var excess = u64(0)
+  for i, count in installs {
+    invariant excess != 0 or every j in 0..i { excess_of(installs[j], cents[j]) == 0 }
+
+    excess |= excess_of(count, cents[i])
+  }
+
+  excess != 0
+}
+
+inline fn excess_of(installs: Int, cents: Int) -> u64 {
+  (u64.wrap(installs) >> 31) | (biased(cents) >> 32)
+}
+
+inline fn add_column(
+  edit body: List<u8>,
+  numbers: [u32],
+  edit columns: ProofOnly<List<List<u32>>>,
+) {
+  proved require body.size >= 3 and has_columns(body, numbers.size, columns)
+
+  claim (old body).is_prefix_of(body) and columns == old columns + [numbers]
+  claim has_columns(body, numbers.size, columns)
+
+  frames.pack(edit body, numbers)
+  proof column_is_added(old body, columns, body[old body.size..], numbers)
+  prove body == old body + body[old body.size..]
+  columns = proof_only(columns + [numbers])
 }
 
 inline fn biased(cents: Int) -> u64 { u64.wrap(cents) +% cents_bias }
@@ -169,15 +264,14 @@ pub data Figures {
 }
 
 pub spec fn Figures.installs_at(self, index: Int) -> Int {
-  (@installs.get(index) else 0) + @high_half(0, index) * (1 << 32)
+  joined(@installs.get(index) else 0, @high_half(0, index))
 }
 
 pub spec fn Figures.cents_at(self, index: Int) -> Int {
-  cents = (@cents.get(index) else 0) + @high_half(1, index) * (1 << 32) - Int(cents_bias)
-  if cents > Int.max_value() { cents - (1 << 64) } else { cents }
+  unbiased(joined(@cents.get(index) else 0, @high_half(1, index)))
 }
 
-spec fn Figures.high_half(self, figure: Size, index: Int) -> Int {
+spec fn Figures.high_half(self, figure: Size, index: Int) -> u32 {
   require figure < 2
 
   if @is_wide() { @high_halves[figure].get(index) else 0 } else { 0 }
@@ -186,14 +280,50 @@ spec fn Figures.high_half(self, figure: Size, index: Int) -> Int {
 pub inline fn Figures.is_wide(self) -> Bool { @high_halves.size == 2 }
 
 pub fn Figures.read(edit self, body: [u8]) fails BadCube {
+  claim succeeds == (halves_in(body) is not none)
+  claim if halves_in(body) is some(halves) {
+    @count == halves.count and every i in 0..@count {
+      @installs_at(i) == halves.installs_at(i) and @cents_at(i) == halves.cents_at(i)
+    }
+  }
+
+  proof unfold halves_in(body)
   (count, is_wide) = read_header(body)
   @count = count
-  var rest = body[3..]
-  rest = rest[frames.unpack(rest, @count, edit @installs)..]
-  rest = rest[frames.unpack(rest, @count, edit @cents)..]
+  rest = read_pair(body[3..], count, edit @installs, edit @cents)
   @high_halves.clear()
-  if is_wide { @high_halves.grow_to(2, [0; capacity]) }
-  for edit half in @high_halves { rest = rest[frames.unpack(rest, @count, edit half)..] }
+  if is_wide {
+    @high_halves.grow_to(2, [0; capacity])
+    _ = read_pair(rest, count, edit @high_halves[0], edit @high_halves[1])
+  }
+}
+
+// Reads two columns, and returns the bytes after them.
+fn read_pair(
+  bytes: [u8],
+  count: Count,
+  edit first: [u32; capacity],
+  edit second: [u32; capacity],
+) -> [u8] fails BadCube {
+  from bytes
+
+  spec four = columns_in(bytes, count, 4)
+  claim if succeeds {
+    columns_in(bytes, count, 2) is some(pair)
+      and pair == [first[..count], second[..count]]
+      and if columns_in(result, count, 2) is some(next) {
+        four is some(all) and all == pair + next
+      } else {
+        four is none
+      }
+  } else {
+    columns_in(bytes, count, 2) is none and four is none
+  }
+
+  proof unfold columns_in(bytes, count, 2) 3
+  proof unfold columns_in(bytes, count, 4) 2
+  rest = bytes[frames.unpack(bytes, count, edit first)..]
+  rest[frames.unpack(rest, count, edit second)..]
 }
 
 pub inline fn Figures.get(self, index: Int) -> Totals fails BadCube {
