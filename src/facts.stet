@@ -2,6 +2,8 @@
 //
 // A fact is a label (labels.stet) with the totals (amounts.stet) of some rows that have it. The
 // caller must have checked that any choice of the rows can be added up.
+part proofs/facts
+
 import parallel
 import ./amounts { Amounts, Form }
 import ./labels { Labels }
@@ -72,36 +74,91 @@ pub type Gatherer {
   recent: List<u64>,
   hashes: List<u32> = [],
 }
+  claim if @run.labels.size == 1 { are_hints(@recent, @run.labels[0].size) }
 
 const recent_bits = 17
 const position_bits = 22
 const position_mask = (u32(1) << position_bits) - 1
 
+// Whether no hint points past the place of the next fact.
+spec fn are_hints(recent: [u64], size: Int) -> Bool {
+  every pair in recent { is_pair(pair, size) }
+}
+
+spec fn is_pair(pair: u64, size: Int) -> Bool {
+  u32.wrap(pair) & position_mask <= size and u32.wrap(pair >> 32) & position_mask <= size
+}
+
+// One word of the sum of the facts that have a label, if labels are one word.
+spec fn Run.total(self, label: u64, word: Int) -> Int {
+  labels = @labels.get(0) else []
+  total_for(label, labels, @amounts.get(word) else [], labels.size)
+}
+
+spec fn total_for(label: u64, labels: [u64], amounts: [Int], count: Int) -> Int {
+  if count <= 0 { return 0 }
+  own = if labels.get(count - 1) == label { amounts.get(count - 1) else 0 } else { 0 }
+  total_for(label, labels, amounts, count - 1) + own
+}
+
 pub fn Gatherer.new(word_count: Size) -> Gatherer {
   Gatherer { run: Run.new(word_count, 2), recent: List.filled(1 << recent_bits, u64(0)) }
 }
 
-pub simd fn Gatherer.add(edit self, rows: Run) {
-  size = @run.size()
-  if rows.labels.size > 1 or size + rows.size() > position_mask {
-    for i, edit word in @run.labels { word.extend(rows.labels[i]) }
-    for i, edit word in @run.amounts { word.extend(rows.amounts[i]) }
+pub fn Gatherer.add(edit self, rows: Run) {
+  if @run.labels.size == 1 and @run.labels[0].size + rows.labels[0].size <= position_mask {
+    @gather(rows)
     return
   }
 
-  @hashes.grow_to(rows.size() + lookahead, 0)
-  edit hashes = @hashes[..rows.labels[0].size]
-  for row, label in rows.labels[0] {
-    hashes[row] = u32(((label ^ (label >> 32)) *% 0x9e37_79b9_7f4a_7c15) >> 32)
+  for i, edit word in @run.labels { word.extend(rows.labels[i]) }
+  for i, edit word in @run.amounts { word.extend(rows.amounts[i]) }
+}
+
+fn Gatherer.gather(edit self, rows: Run) {
+  require @run.labels.size == 1 and @run.labels[0].size + rows.labels[0].size <= position_mask
+
+  // Whatever the hashes and the hints are, each label's totals grow by just those of its rows.
+  claim every label: u64 {
+    every word in 0..2 {
+      @run.total(label, word) == (old @run).total(label, word) + rows.total(label, word)
+    }
   }
 
+  (count, size) = (rows.labels[0].size, @run.labels[0].size)
+  @hashes.grow_to(count + lookahead, 0)
+  hash_all(rows.labels[0], edit @hashes[..count])
   edit labels = @run.labels[0]
-  labels.grow_by(rows.size(), 0)
+  spec before = labels
+  labels.grow_by(count, 0)
   new_size = find_places(rows.labels[0], edit @hashes, edit @recent, edit labels, u32(size))
   labels.truncate(new_size)
-  for i, edit word in @run.amounts {
-    word.grow_to(new_size, 0)
-    add_at(@hashes[..rows.size()], rows.amounts[i], edit word)
+  places = @hashes[..count]
+  add_at(places, rows.amounts[0], size, new_size, edit @run.amounts[0])
+  add_at(places, rows.amounts[1], size, new_size, edit @run.amounts[1])
+  prove every label: u64 {
+    every word in 0..2 {
+      @run.total(label, word) == (old @run).total(label, word) + rows.total(label, word)
+    }
+  } by {
+    totals_are_kept(label, before, (old @run).amounts[word], @run.labels[0], new_size)
+    totals_grow(
+      label,
+      @run.labels[0],
+      padded((old @run).amounts[word], new_size),
+      places,
+      rows.labels[0],
+      rows.amounts[word],
+      count,
+    )
+  }
+}
+
+simd fn hash_all(labels: [u64], edit hashes: [u32]) {
+  require hashes.size == labels.size
+
+  for row, label in labels {
+    hashes[row] = u32(((label ^ (label >> 32)) *% 0x9e37_79b9_7f4a_7c15) >> 32)
   }
 }
 
@@ -120,20 +177,33 @@ simd fn find_places(
   old_size: u32,
 ) -> u32 {
   require hashes.size >= row_labels.size + lookahead, recent.size == 1 << recent_bits
+  proved require are_hints(recent, old_size)
+    and old_size + row_labels.size <= min(Int(position_mask), labels.size)
+
+  claim old_size <= result <= labels.size and labels[..old_size] == (old labels)[..old_size]
+  claim every row, label in row_labels { hashes[row] < result and labels[hashes[row]] == label }
+  claim are_hints(recent, result)
 
   var size = old_size
   for row, label in row_labels {
+    invariant old_size <= size <= old_size + row and are_hints(recent, size)
+    invariant labels[..old_size] == (old labels)[..old_size]
+    invariant every done in 0..row {
+      hashes[done] < size and labels[hashes[done]] == row_labels[done]
+    }
+
     recent.prefetch(hashes[row + lookahead] % (1 << recent_bits))
     hash = hashes[row]
     pair = recent[hash % (1 << recent_bits)]
     is_older = u32(pair >> 32) ^ hash <= position_mask
     ordered = pair.rotate_left(32 * Int(is_older))
+    prove is_pair(ordered, size)
     is_hinted = u32.wrap(ordered) ^ hash <= position_mask
     hinted = if is_hinted { u32.wrap(ordered) & position_mask } else { size }
     labels[size] = label
     at = if labels[hinted] == label { hinted } else { size }
     other = if is_hinted { ordered >> 32 } else { ordered }
-    recent[hash % (1 << recent_bits)] = (other <<% 32) | (hash & ~position_mask) | at
+    recent[hash % (1 << recent_bits)] = pair_of(other, hash, at)
     hashes[row] = at
     size += u32(at == size)
   }
@@ -141,10 +211,27 @@ simd fn find_places(
   size
 }
 
-fn add_at(places: [u32], rows: [Int], edit sums: [Int]) {
-  require places.size == rows.size
+// The older hint is the lower half of `older`.
+inline fn pair_of(older: u64, hash: u32, at: u32) -> u64 {
+  claim u32.wrap(result) & position_mask == at & position_mask
+  claim u32.wrap(result >> 32) == u32.wrap(older)
 
-  for row, at in places { sums[at] += rows[row] }
+  (older <<% 32) | (hash & ~position_mask) | at
+}
+
+// Makes room for `size` facts, and adds each row to the one at its place.
+fn add_at(places: [u32], rows: [Int], old_size: Size, size: Size, edit sums: List<Int>) {
+  require places.size == rows.size, sums.size == old_size, old_size <= size
+
+  claim sums == with_rows(padded(old sums, size), places, rows, rows.size)
+
+  sums.grow_to(size, 0)
+  edit room = sums[..]
+  for row, at in places {
+    invariant room == with_rows(padded(old sums, size), places, rows, row)
+
+    room[at] += rows[row]
+  }
 }
 
 // Facts in order of label, with one for each label.
