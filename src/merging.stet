@@ -370,13 +370,56 @@ fn Merger.add_amounts(edit self, known: [Int], edit fresh_ones: List<Int>, edit 
   stretches.add_up_nodes(@flags[..@run_count], sums, edit alls)
 }
 
+// Where the run that has this item starts.
+spec fn run_start(ends_run: [u8], at: Int) -> Int {
+  claim 0 <= result <= max(at, 0)
+
+  if at <= 0 { 0 } else if ends_run.get(at - 1) == 1 { at } else { run_start(ends_run, at - 1) }
+}
+
+// The sum of the children's amounts, from the start of an item's run to that item.
+spec fn run_sum(items: [u64], ends_run: [u8], known: [Int], last: Int) -> Int {
+  require 0 <= last < items.size
+
+  items[run_start(ends_run, last)..last + 1].sum(item => known.get(u32.wrap(item)) else 0)
+}
+
+// The sum of each run that ends among the first `count` items.
+spec fn run_sums(items: [u64], ends_run: [u8], known: [Int], count: Int) -> [Int] {
+  require count <= ends_run.size <= items.size
+
+  if count <= 0 { return [] }
+  earlier = run_sums(items, ends_run, known, count - 1)
+  if ends_run[count - 1] == 1 {
+    earlier + [run_sum(items, ends_run, known, count - 1)]
+  } else {
+    earlier
+  }
+}
+
 fn add_up_runs(items: [u64], ends_run: [u8], known: [Int], edit sums: [Int]) {
+  spec are_bits = every is_end in ends_run { is_end <= 1 }
   require items.size == ends_run.size + lookahead
+
+  claim if are_bits {
+    run_sums(items, ends_run, known, ends_run.size).is_prefix_of(sums)
+  }
 
   var run = 0, sum = 0, continues = 0
   for i, is_end in ends_run {
+    invariant if are_bits {
+      0 <= run <= sums.size
+        and sums[..run] == run_sums(items, ends_run, known, i)
+        and if run_start(ends_run, i) == i {
+          continues == 0
+        } else {
+          continues == -1 and sum == run_sum(items, ends_run, known, i - 1)
+        }
+    }
+
     known.prefetch(u32.wrap(items[i + lookahead]))
     sum = (sum & continues) + known[u32.wrap(items[i])]
+    prove if are_bits { sum == run_sum(items, ends_run, known, i) }
     sums[run] = sum
     run += is_end
     continues = Int(is_end) - 1

@@ -154,17 +154,48 @@ pub simd fn positions_with(flags: [u8], flag: u8) -> List<u32> {
   found
 }
 
+// Where the node that has this cell starts.
+spec fn node_start(flags: [u8], at: Int) -> Int {
+  require 0 <= at <= flags.size
+
+  claim 0 <= result <= at
+
+  if at == 0 or flags[at - 1] & ends_node != 0 { at } else { node_start(flags, at - 1) }
+}
+
+// The sum of each node that has several cells, and ends among the first `count`.
+spec fn node_sums(flags: [u8], cells: [Int], count: Int) -> [Int] {
+  require count <= flags.size, flags.size == cells.size
+
+  if count <= 0 { return [] }
+  (earlier, own) = (node_sums(flags, cells, count - 1), cells[node_start(flags, count - 1)..count])
+  if flags[count - 1] & ends_node != 0 and own.size > 1 { earlier + [own.sum()] } else { earlier }
+}
+
 // Adds the amount of each node that has several cells to `sums`, given the amounts of the cells.
 pub fn add_up_nodes(flags: [u8], cells: [Int], edit sums: List<Int>) {
   require flags.size == cells.size
+
+  claim sums == old sums + node_sums(flags, cells, cells.size)
 
   var count = sums.size, sum = 0, continues = 0
   sums.grow_by(cells.size / 2 + 1, 0)
   edit room = sums[..]
   for i, cell in cells {
+    spec start = node_start(flags, i)
+
+    invariant 0 <= count <= room.size and room[..count] == old sums + node_sums(flags, cells, i)
+    invariant if start == i {
+      continues == 0
+    } else {
+      continues == -1 and sum == cells[start..i].sum()
+    }
+
     sum = (sum & continues) + cell
+    prove sum == cells[node_start(flags, i)..i + 1].sum()
     room[count] = sum
     is_last = Int((flags[i] / ends_node) & 1)
+    prove is_last == Int(flags[i] & ends_node != 0)
     count += is_last & continues
     continues = is_last - 1
   }
