@@ -166,3 +166,8 @@ test "one word is used up to its last bit" {
   form.convert(edit amounts)
   expect form.figures([amounts[0][..]], 0, 3) == (figures[0], figures[1])
 }
+
+test "cents that need all 63 bits take two words, even with no installs" {
+  expect Form.of(Sums { charges: (1 << 62) - 1 }) is :one_word(62, 0)
+  expect Form.of(Sums { charges: 1 << 62 }) is :two_words
+}

@@ -7,10 +7,16 @@ import ./totals { Totals }
 import ./samples { random_rows, tiny_sizes }
 
 // Builds a cube, and spells its blocks out in the plain builder's form.
-fn built(source: Rows, sizes: Sizes) -> Dwarf {
+fn built(source: Rows, sizes: Sizes, spare_bits: Size) -> Dwarf {
   var levels = source.categories.map(_ => List<Packed>())
   var fresh = List<Totals>(), alls = List<Totals>()
-  build(source.layout, source.facts, sizes, (kind, block) => match kind {
+  (layout, known) = if spare_bits == 0 {
+    (source.layout, source.facts)
+  } else {
+    widened(source, spare_bits)
+  }
+
+  build(layout, known, sizes, (kind, block) => match kind {
     :cells(depth) => levels[depth].push(block)
     :fresh_subtotals => fresh.append(subtotals_of(block))
     :all_subtotals => alls.append(subtotals_of(block))
@@ -23,6 +29,21 @@ fn built(source: Rows, sizes: Sizes) -> Dwarf {
     ),
     subtotals: fresh + alls,
   }
+}
+
+// Labels the facts as if each category had many more values.
+fn widened(source: Rows, spare_bits: Size) -> (Layout, Facts) {
+  layout = Layout.of(source.categories.map(category => category.values.size), spare_bits)
+  var run = facts.Run {
+    labels: List.filled(layout.word_count, List.filled(source.facts.size(), u64(0))),
+    amounts: source.facts.words().map(word => word.list()),
+  }
+
+  for at, fact in plain_rows.unpacked(source).facts {
+    for i, field in layout.fields { run.labels[field.word][at] |= field.holding(fact.keys[i]) }
+  }
+
+  (layout, facts.merge([run], layout.word_count, source.facts.form))
 }
 
 fn subtotals_of(block: Packed) -> List<Totals> {
@@ -67,9 +88,10 @@ fn level_of(packed: [Packed], all_key: u32) -> plain_dwarf.Level {
 fn has_bit(words: [u64], i: Int) -> Bool { (words[i / 64] >> (i % 64)) & 1 == 1 }
 
 // The two must be the same graph, with their nodes numbered differently.
-fn expect_same_as_plain(text: Str, names: [Text], sizes: Sizes) {
+fn expect_same_as_plain(text: Str, names: [Text], sizes: Sizes, spare_bits: Size = 0) {
   source = plain_rows.read_fast(text, names)
-  (fast, plain) = (built(source, sizes), plain_dwarf.build(plain_rows.read(text, names)))
+  (fast, plain) =
+    (built(source, sizes, spare_bits), plain_dwarf.build(plain_rows.read(text, names)))
   var matches: List<u32> = if plain.subtotals.is_empty() { [] } else { [0] }
   for depth, level in fast.levels {
     other = plain.levels[depth]
@@ -112,4 +134,10 @@ test "so it does if a label takes several words" (seed: u16) {
   (text, names) = random_rows(seed, 12, counts)
   expect plain_rows.read_fast(text, names).layout.word_count == 3
   expect_same_as_plain(text, names, if seed % 2 == 0 { Sizes {} } else { tiny_sizes(seed) })
+}
+
+// Merges are then sorted in another way, and few of them fit in a span.
+test "so it does if keys are as wide as those of billions of values" (seed: u16) {
+  (text, names) = random_rows(seed, 40, [3, 4, 3, 4])
+  expect_same_as_plain(text, names, Sizes {}, spare_bits: each(20, 29, 30))
 }

@@ -1,7 +1,11 @@
-fn expect_numbered_in_order(spellings: [Text], values: [Text]) {
+fn expect_numbered_in_order(
+  spellings: [Text],
+  values: [Text],
+  take dictionary: Dictionary = Dictionary {},
+) {
   lines = spellings.map(spelling => "x,{spelling}\n").join("")
   text = concat([lines, [u8(0); cells.padding]])
-  var found = Cells.new(2), dictionary = Dictionary.new(), model = Map<Text, u32>()
+  var found = Cells.new(2), model = Map<Text, u32>()
   expect found.find(text, lines.size)
 
   var numbers = List.filled(values.size, u32(0))
@@ -27,4 +31,12 @@ test "so it does when values share slots" {
   set_time_limit(120s)
   values = List.filled_by(24_000, i => "v{i * i % 7919}")
   expect_numbered_in_order(values, values)
+}
+
+test "so it does when the cache is full" {
+  var dictionary = Dictionary.new()
+  dictionary.start_cache(1)
+  dictionary.entries.grow_to(2 * (slot_count - 1), no_spelling)
+  values = List.filled_by(20, i => "v{i % 7}")
+  expect_numbered_in_order(values, values, dictionary)
 }

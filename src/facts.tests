@@ -51,3 +51,18 @@ test "nearly all nearby repeats are gathered" {
   expect run.size() < 71_000
   expect run.sorted().amounts == [List.filled(70_000, 2), List.filled(70_000, -6)]
 }
+
+test "rows are still kept once there are too many facts for a hint to name" {
+  var gatherer = Gatherer.new(1)
+  sizes = [3, Int(position_mask), 3]
+  for size in sizes {
+    gatherer.add(Run {
+      labels: [List.filled(size, u64(size))],
+      amounts: [List.filled(size, 1), List.filled(size, 2)],
+    })
+  }
+
+  run = gatherer.finish()
+  expect run.amounts.map(word => word.sum()) == [sizes.sum(), 2 * sizes.sum()]
+  expect run.labels[0].size == run.size() and run.labels[0].last() == 3
+}
