@@ -155,6 +155,11 @@ pub fn Sections.keys(self) -> [u8] { @bytes[@body_size..@size] }
 
 // Reads and checks a block's body, and its keys if they're wanted.
 pub fn Sections.read(edit self, file: io.File, entry: Entry, with_keys: Bool) {
+  claim if succeeds { blocks.checksum(@body()) == entry.body_checksum }
+  claim if succeeds {
+    @keys().is_empty() or blocks.checksum(@keys()) == entry.keys_checksum
+  }
+
   wanted = Int(entry.body_size) + if with_keys { Int(entry.keys_size) } else { 0 }
   if wanted > most_bytes { fail BadCube.damaged }
   @bytes.grow_to(wanted, 0)

@@ -46,6 +46,13 @@ Drill is cli.Cli {
   by as "--by A,B", min_installs as "--min-installs N", top as "--top N"
 }
 
+// A build replaces nothing until it has looked at what's there, and has accepted every row.
+claim before save(out, _) {
+  last would_lose_data(out) returned false and read_rows returned _
+}
+
+claim never uses files except [files.read, save]
+
 // The ways that a run can fail. Each one holds the message for the user.
 type Failure = bad_data(Text) | bad_request(Text) | write_failed(Text)
 

@@ -58,6 +58,26 @@ test "a build that's refused leaves the rows and the earlier cube alone" with sc
   })
 }
 
+test "a file that's shorter than a cube's signature isn't built over" with scenarios {
+  with_cube(() => {
+    contents = each("x", "DWARF")
+    write_file("note", contents)
+    expect run_command("build rows.csv -o note")
+      == failure(2, "--out names a file that isn't a cube, so it won't be replaced")
+    expect read_file("note") == contents
+  })
+}
+
+test "rows whose sums don't fit are refused, and the earlier cube stays" with scenarios {
+  with_cube(() => {
+    before = read_file_bytes("cube")
+    write_file("big.csv", "{sample}\nUS,dragons,ios,W03,{Int.max_value()},0\n")
+    expect run_command("build big.csv -o cube")
+      == failure(1, "big.csv: the installs or the spending add up to more than 64 bits can hold")
+    expect read_file_bytes("cube") == before
+  })
+}
+
 test "an empty file or a damaged cube can be built over" with scenarios {
   with_cube(() => {
     write_file("old", each("", "DWARF01\ncut short"))
