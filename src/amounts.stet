@@ -134,10 +134,8 @@ proof fn word_reads_back(installs: Int, cents: Int, width: Width, least: Int) {
   require Int.min_value() <= least <= 0, 0 <= cents - least < 1 << width
 
   claim Int.min_value() <= word <= Int.max_value()
-      and installs_in(word, width, least) == installs
-      and cents_in(word, width, least) == cents by {
-    cases width
-  }
+    and installs_in(word, width, least) == installs
+    and cents_in(word, width, least) == cents
 }
 
 test "the sum of any rows reads back" (rows: List<(u32, i32)>, shifts: (u8, u8), chosen: u64) {

@@ -186,9 +186,7 @@ pub simd fn pack_subtotals(installs: [Int], cents: [Int]) -> Packed {
   bytes.reserve(256 + 8 * installs.size)
   bytes.put_le16(u16(installs.size))
   bytes.push(u8(is_wide))
-  spec header = bytes
   var columns: ProofOnly<List<List<u32>>> = proof_only([])
-  proof no_columns_yet(header, installs.size)
   add_column(edit bytes, installs.map(count => u32.wrap(count)), edit columns)
   add_column(edit bytes, cents.map(amount => u32.wrap(biased(amount))), edit columns)
   if is_wide {
@@ -197,17 +195,7 @@ pub simd fn pack_subtotals(installs: [Int], cents: [Int]) -> Packed {
   }
 
   spec halves = Halves { count: installs.size, columns }
-  prove bytes[..3] == header
-  prove halves_in(bytes) == halves by {
-    columns_read_back(bytes, installs.size, columns)
-    unfold halves_in(bytes)
-  }
-
-  prove every i in 0..installs.size {
-    (installs[i] < 0 or halves.installs_at(i) == installs[i]) and halves.cents_at(i) == cents[i]
-  } by {
-    halves_join(installs[i], cents[i])
-  }
+  prove halves_in(bytes) == halves by { columns_read_back(bytes, installs.size, columns) }
 
   Packed {
     body_size: bytes.size,
@@ -224,11 +212,7 @@ inline fn needs_high_halves(installs: [Int], cents: [Int]) -> Bool {
   claim result or every i, count in installs { excess_of(count, cents[i]) == 0 }
 
   var excess = u64(0)
-  for i, count in installs {
-    invariant excess != 0 or every j in 0..i { excess_of(installs[j], cents[j]) == 0 }
-
-    excess |= excess_of(count, cents[i])
-  }
+  for i, count in installs { excess |= excess_of(count, cents[i]) }
 
   excess != 0
 }
@@ -249,7 +233,6 @@ inline fn add_column(
 
   frames.pack(edit body, numbers)
   proof column_is_added(old body, columns, body[old body.size..], numbers)
-  prove body == old body + body[old body.size..]
   columns = proof_only(columns + [numbers])
 }
 
@@ -287,7 +270,6 @@ pub fn Figures.read(edit self, body: [u8]) fails BadCube {
     }
   }
 
-  proof unfold halves_in(body)
   (count, is_wide) = read_header(body)
   @count = count
   rest = read_pair(body[3..], count, edit @installs, edit @cents)
@@ -320,8 +302,6 @@ fn read_pair(
     columns_in(bytes, count, 2) is none and four is none
   }
 
-  proof unfold columns_in(bytes, count, 2) 3
-  proof unfold columns_in(bytes, count, 4) 2
   rest = bytes[frames.unpack(bytes, count, edit first)..]
   rest[frames.unpack(rest, count, edit second)..]
 }

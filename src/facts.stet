@@ -187,7 +187,8 @@ simd fn find_places(
   var size = old_size
   for row, label in row_labels {
     invariant old_size <= size <= old_size + row and are_hints(recent, size)
-    invariant labels[..old_size] == (old labels)[..old_size]
+
+    // A hint is only followed if the label there is the row's own.
     invariant every done in 0..row {
       hashes[done] < size and labels[hashes[done]] == row_labels[done]
     }
@@ -227,11 +228,7 @@ fn add_at(places: [u32], rows: [Int], old_size: Size, size: Size, edit sums: Lis
 
   sums.grow_to(size, 0)
   edit room = sums[..]
-  for row, at in places {
-    invariant room == with_rows(padded(old sums, size), places, rows, row)
-
-    room[at] += rows[row]
-  }
+  for row, at in places { room[at] += rows[row] }
 }
 
 // Facts in order of label, with one for each label.

@@ -5,7 +5,7 @@ part proofs/figures
 import masks
 import ./bits
 import ./cells { Cells }
-import ./totals { are_digits, cents_of, spelled_cents, spelled_installs }
+import ./totals { are_digits, spelled_cents, spelled_installs }
 
 pub type Kind = installs | cents
 
@@ -113,15 +113,14 @@ simd fn load_words(found: Cells, text: [u8], column: u32, ending: u8, edit out: 
   edit words = out[..found.row_count]
   spec var done = 0
   _ = found.visit(column, 0, (row, start, end) => {
-    invariant 0 <= done <= found.row_count
-    invariant every earlier in 0..done {
+    // The rows are visited in order, and each one so far has its own cell's word.
+    invariant 0 <= done <= found.row_count and every earlier in 0..done {
       if found.cell_at(text, column, earlier) is some(cell) {
         is_loaded(words[earlier], cell, ending)
       }
     }
 
     prove done == row
-    prove found.cell_at(text, column, row) == text.slice(start, end)
     words[row] = word_of(text, start, end, ending)
     spec done += 1
     true
@@ -151,16 +150,12 @@ simd fn read_words(edit words: [Int], kind: Kind) -> Bool {
 
   var signs = 0
   if kind is :cents {
-    for done, edit word in words {
-      invariant signs < 0 or every i in 0..done { words[i] >= 0 }
-
+    for edit word in words {
       word = cents_in(u64.wrap(word))
       signs = with_sign(signs, word)
     }
   } else {
-    for done, edit word in words {
-      invariant signs < 0 or every i in 0..done { words[i] >= 0 }
-
+    for edit word in words {
       word = number_of(u64.wrap(word), 1)
       signs = with_sign(signs, word)
     }
@@ -212,15 +207,6 @@ inline fn number_of(digits: u64, scale: u32) -> Int {
   number = u32((fours & 0xffff) * 10_000 + (fours >> 32))
   is_plain = ((digits +% 0x7676_7676_7676_7676) | digits) & 0x8080_8080_8080_8080 == 0
   prove is_plain == every k in 0..8 { byte_in(digits, k) <= 9 } by bits
-  prove if is_plain { number == number_in(digits, 8) } by {
-    prove every k in 0..4 {
-      byte_in(pairs, 2 * k) == 10 * byte_in(digits, 2 * k) + byte_in(digits, 2 * k + 1)
-    } by bits
-
-    prove fours & 0xffff == 100 * byte_in(pairs, 0) + byte_in(pairs, 2) by bits
-    prove fours >> 32 == 100 * byte_in(pairs, 4) + byte_in(pairs, 6) by bits
-    unfold number_in(digits, 8) 9
-  }
 
   if is_plain { Int(number) * Int(scale) } else { unusual }
 }
@@ -230,13 +216,10 @@ simd fn rows_with_unusual(figures: [Int]) -> List<Int> {
 
   var rows = List<Int>()
   for word in 0..figures.size / 64 {
-    invariant are_listed(rows, figures, 64 * word)
-
     first = 64 * word
     some_figures = figures[first..first + 64]
     negative = masks.bitmask_x64(k => some_figures[k] < 0)
     for at in bits.ones(negative) {
-      invariant are_listed(rows, figures, first)
       invariant every row in first..first + 64 {
         figures[row] >= 0 or has_bit(_rest.rest, row - first) or rows.has(row)
       }
@@ -246,8 +229,6 @@ simd fn rows_with_unusual(figures: [Int]) -> List<Int> {
   }
 
   for row in figures.size.round_down(64)..figures.size {
-    invariant are_listed(rows, figures, row)
-
     if figures[row] < 0 { rows.push(row) }
   }
 

@@ -101,7 +101,6 @@ pub simd fn pack(edit out: List<u8>, numbers: [u32]) {
   claim (old out).is_prefix_of(out) and holds(out[old out.size..], numbers)
 
   for done in 0..numbers.size.ceil_div(frame_size) {
-    invariant (old out).is_prefix_of(out)
     invariant holds(out[old out.size..], numbers[..min(done * frame_size, numbers.size)])
 
     first = done * frame_size
@@ -109,7 +108,6 @@ pub simd fn pack(edit out: List<u8>, numbers: [u32]) {
     spec before = out
     pack_frame(edit out, frame)
     proof frames_join(before[old out.size..], first, out[before.size..], frame.size)
-    prove out[old out.size..] == before[old out.size..] + out[before.size..]
   }
 }
 
@@ -122,8 +120,6 @@ inline fn pack_frame(edit out: List<u8>, frame: [u32]) {
   out.put_le32(least)
   out.push(u8(width))
   if width > 0 { pack_rows(edit out, frame, least, width) }
-  prove rows_size(frame.size, 0) == 0
-  prove out[old out.size..][header_size..] == out[old out.size + header_size..]
   proof frame_reads_back(out[old out.size..], frame, least, width)
 }
 
@@ -134,9 +130,6 @@ inline fn range_of(frame: [u32]) -> (u32, Width) {
   var least = u32.max_value(), most = u32(0)
   for number in frame { (least, most) = (min(least, number), max(most, number)) }
   prove every number in frame { least <= number <= most }
-  prove every number in frame { fits(number -% least, (most -% least).bit_width()) } by {
-    distance_fits(least, number, most)
-  }
 
   (least, (most -% least).bit_width())
 }
@@ -149,15 +142,15 @@ inline fn pack_rows(edit out: List<u8>, frame: [u32], least: u32, width: Width) 
   claim source.is_written(out[old out.size..], (frame.size + lanes - 1) / lanes)
 
   var pending = [u32(0); lanes], used: Shift = 0
-  proof nothing_is_packed(source)
   for row in 0..frame.size.ceil_div(lanes) {
     invariant (old out).is_prefix_of(out) and used == first_bit(row, width) % 32
+
+    // Each lane's full words have been written, and its last one is pending.
     invariant source.is_packed(out[old out.size..], pending, row)
 
     spec (before, waiting) = (out, pending)
     distances = distances_of(frame, least, row)
     pack_row(edit out, edit pending, distances, used, width)
-    prove out[old out.size..] == before[old out.size..] + out[before.size..]
     proof row_is_packed(
       source,
       row,
@@ -167,13 +160,11 @@ inline fn pack_rows(edit out: List<u8>, frame: [u32], least: u32, width: Width) 
       out[before.size..],
       pending,
     )
-    proof rows_follow(row, row + 1, width)
     used = (used + width) % 32
   }
 
   spec whole = out
   if used > 0 { put_row(edit out, pending) }
-  prove out[old out.size..] == whole[old out.size..] + out[whole.size..]
   proof last_row_is_written(
     source,
     frame.size.ceil_div(lanes),
@@ -197,7 +188,6 @@ inline fn distances_of(frame: [u32], least: u32, row: Int) -> [u32; lanes] {
     for k, number in frame[first..] { distances[k] = number }
   }
 
-  prove every k in 0..lanes { distances[k] == (frame.get(first + k) else least) }
   for k in 0..lanes { distances[k] -%= least }
   distances
 }
@@ -226,9 +216,6 @@ inline fn put_row(edit out: List<u8>, row: [u32; lanes]) {
   claim (old out).is_prefix_of(out) and is_row(out[old out.size..], row)
 
   out.put_le32s(row, word => word)
-  prove every k in 0..lanes { word_at(out[old out.size..], 4 * k) == row[k] } by {
-    word_reads_back(out[old out.size..], 4 * k, row[k])
-  }
 }
 
 // The most numbers that are unpacked at once.
@@ -262,15 +249,11 @@ pub simd fn unpack(bytes: [u8], count: Count, edit out: [u32; capacity]) -> Size
     prove row_count * width == first_bit(row_count, width)
     prove end == at + frame_end(bytes[at..], size)
     if end > bytes.size { fail :damaged }
-    spec before = out
     (rows, least) = (bytes[at + header_size..end], load_word(bytes, at))
     unpack_frame(rows, least, width, edit out[first..first + row_count * lanes])
-    prove out[first..first + size] == frame_in(rows, least, width, size)
-    prove out[..first + size] == before[..first] + frame_in(rows, least, width, size)
     at = end
   }
 
-  proof next_frame(bytes, at, 0)
   at
 }
 
@@ -290,22 +273,13 @@ inline fn unpack_frame(packed: [u8], least: u32, width: Width, edit frame: [u32]
   }
 
   if packed.size < row_size {
-    prove every n in 0..frame.size { distance_in(packed, width, n / lanes, n % lanes) == 0 } by {
-      no_rows_hold_zeros(packed, width, n / lanes, n % lanes)
-    }
-
     frame.fill(least)
     return
   }
 
   var low_at = 0, used: Shift = 0
   for row in 0..frame.size / lanes {
-    invariant 0 <= low_at <= packed.size - row_size
     invariant used == first_bit(row, width) % 32
-    invariant low_at == min(first_bit(row, width) / 32 * row_size, packed.size - row_size)
-    invariant every n in 0..row * lanes {
-      frame[n] == least +% distance_in(packed, width, n / lanes, n % lanes)
-    }
 
     // The last row has no next one, and needs none of its bits.
     high_at = min(low_at + row_size, packed.size - row_size)
@@ -320,7 +294,6 @@ inline fn unpack_frame(packed: [u8], least: u32, width: Width, edit frame: [u32]
       numbers[k] = least +% field_of(load_word(low, 4 * k), load_word(high, 4 * k), used, width)
     }
 
-    proof rows_follow(row, row + 1, width)
     if used + width >= 32 { low_at = high_at }
     used = (used + width) % 32
   }

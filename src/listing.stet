@@ -233,7 +233,6 @@ inline fn put_number(edit out: [u8], number: u64) {
 
   var rest = number, at = out.size
   loop {
-    invariant 0 <= at <= out.size and out[..at] == (old out)[..at]
     invariant decimal(number) == decimal(rest) + out[at..]
 
     at -= 1
@@ -260,14 +259,8 @@ proof fn splits_at_the_point(units: u64, places: Int) {
   require places == 2 or places == 4
 
   claim without_digits(units, places) == units / pow10(places) by {
-    cases places == 2
     unfold without_digits(units, places) 5
   }
 
-  claim last_digits(units, places) == zero_padded(units % pow10(places), places) by {
-    cases places == 2
-    unfold last_digits(units, places) 5
-    unfold without_digits(units, places) 5
-    unfold decimal(units % pow10(places)) 4
-  }
+  claim last_digits(units, places) == zero_padded(units % pow10(places), places)
 }

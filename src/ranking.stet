@@ -60,7 +60,6 @@ spec fn has_name(group: Group, keys: Keys) -> Bool {
 inline fn ranks_before(a: Group, b: Group, keys: Keys) -> Bool {
   claim result == precedes(a, b, keys)
 
-  proof beats_is_total(a.totals, b.totals)
   if a.totals == b.totals { is_named_before(a, b, keys) } else { outranks(a.totals, b.totals) }
 }
 
@@ -78,10 +77,6 @@ inline fn is_named_before(a: Group, b: Group, keys: Keys) -> Bool {
   claim result == has_lower_name(a.id, b.id, keys, 0)
 
   first = keys.find_where(category => category[a.id] != category[b.id])
-  prove every start in 0..=(first else keys.size) {
-    has_lower_name(a.id, b.id, keys, start) == has_lower_name(a.id, b.id, keys, 0)
-  }
-
   first is some(at) and keys[at][a.id] < keys[at][b.id]
 }
 
@@ -113,12 +108,6 @@ fn sort(edit groups: [Group], keys: Keys) {
   claim is_permutation(groups, old groups) and is_ranked(groups, keys)
 
   proof precedes_is_an_order(groups, keys)
-  prove every a in groups {
-    every b in groups { ranks_before(a, b, keys) returns _ }
-  } by {
-    named_groups_compare(a, b, keys)
-  }
-
   groups.sort_with((a, b) => ranks_before(a, b, keys))
 }
 
@@ -181,14 +170,9 @@ fn contenders(take groups: List<Group>, top: Top) -> List<Group> {
 
   sort_by_figures(edit groups)
   var end = top
-  while end < groups.size and groups[end].totals == groups[top - 1].totals {
-    invariant top <= end <= groups.size and groups[end - 1].totals == groups[top - 1].totals
-
-    end += 1
-  }
+  while end < groups.size and groups[end].totals == groups[top - 1].totals { end += 1 }
 
   proof sorted_groups_split(groups, end)
-  proof reaching_ignores_order(groups, old groups, groups[top - 1].totals)
   groups.truncate(end)
   groups
 }
@@ -320,8 +304,6 @@ pub inline fn Ranking.count_cheaper(edit self, count: Size, counted: ProofOnly<L
 
   claim @offers == old @offers + counted
 
-  proof cheaper_groups_are_out(counted, @bar)
-  prove below(counted, @minimum).size == 0
   @ranked_count += count
   @offers = proof_only(@offers + counted)
 }
@@ -356,7 +338,6 @@ pub fn Ranking.join(edit self, take other: Ranking) {
   } else if @bar is some(own) {
     spec before = more
     drop_beaten(edit more, own)
-    proof beats_is_total(own, bar else own)
     proof bar_can_rise(before, more, offers, @minimum, bar, own)
   }
 

@@ -39,8 +39,6 @@ pub simd fn rank_block(figures: Figures, first: u32, marked: Marks, edit groups:
   most_unranked = u32.of(groups.minimum - 1) else u32.max_value()
   var unranked = Unranked {}
   for word in 0..figures.count.ceil_div(64) {
-    invariant groups.minimum == old groups.minimum and unranked.count <= 64 * word
-    invariant every offer in unranked.offers { offer.installs <= most_unranked }
     invariant every offer: Offer {
       is_due =
         is_among(offer, figures, first, 0, min(64 * word, figures.count)) and marked.has(offer.id)

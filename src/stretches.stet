@@ -195,7 +195,6 @@ pub fn add_up_nodes(flags: [u8], cells: [Int], edit sums: List<Int>) {
     prove sum == cells[node_start(flags, i)..i + 1].sum()
     room[count] = sum
     is_last = Int((flags[i] / ends_node) & 1)
-    prove is_last == Int(flags[i] & ends_node != 0)
     count += is_last & continues
     continues = is_last - 1
   }

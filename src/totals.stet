@@ -89,7 +89,7 @@ spec fn unsigned_cents(text: [u8]) -> Int? {
   cents_of(text[..point], text[point + 1..])
 }
 
-pub spec fn cents_of(whole: [u8], fraction: [u8]) -> Int? {
+spec fn cents_of(whole: [u8], fraction: [u8]) -> Int? {
   if whole.size + fraction.size == 0 or not are_digits(whole) or not are_digits(fraction) {
     return none
   }
@@ -100,13 +100,6 @@ pub spec fn cents_of(whole: [u8], fraction: [u8]) -> Int? {
 
 spec fn digit_at(digits: [u8], at: Size) -> Int {
   if at < digits.size { digits[at] - '0' } else { 0 }
-}
-
-// An amount with no sign is read from its first digits, and what follows their point.
-pub proof fn unsigned_amount(text: [u8], end: Int) {
-  require 0 <= end <= text.size, are_digits(text[..end]), end == text.size or text[end] == '.'
-
-  claim spelled_cents(text) == cents_of(text[..end], text[min(end + 1, text.size)..])
 }
 
 pub fn parse_installs(text: Str) -> Installs? {

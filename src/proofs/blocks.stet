@@ -19,19 +19,12 @@ spec fn are_columns(bytes: [u8], count: Int, columns: List<List<u32>>) -> Bool {
     and are_columns(bytes[end..], count, columns[1..])
 }
 
-proof fn no_columns_yet(header: [u8], count: Int) {
-  require header.size == 3
-
-  claim has_columns(header, count, [])
-}
-
 proof fn column_is_added(body: [u8], columns: List<List<u32>>, added: [u8], numbers: [u32]) {
   require has_columns(body, numbers.size, columns), frames.holds(added, numbers)
 
   claim has_columns(body + added, numbers.size, columns + [numbers])
 
   one_more_column(body[3..], columns, added, numbers)
-  prove (body + added)[3..] == body[3..] + added
 }
 
 proof fn one_more_column(bytes: [u8], columns: List<List<u32>>, added: [u8], numbers: [u32]) {
@@ -42,18 +35,10 @@ proof fn one_more_column(bytes: [u8], columns: List<List<u32>>, added: [u8], num
 
   claim are_columns(bytes + added, count, columns + [numbers])
 
-  unfold are_columns(bytes, count, columns)
-  unfold are_columns(bytes + added, count, columns + [numbers]) 2
-  if columns.size == 0 {
-    prove bytes + added == added and added[..added.size] == added
-    return
-  }
+  if columns.size == 0 { return }
 
   end = size_of(bytes, count)
   frames.frames_join(bytes[..end], count, bytes[end..] + added, 0)
-  prove bytes[..end] + (bytes[end..] + added) == bytes + added
-  prove (bytes + added)[..end] == bytes[..end] and (bytes + added)[end..] == bytes[end..] + added
-  prove (columns + [numbers])[1..] == columns[1..] + [numbers]
   one_more_column(bytes[end..], columns[1..], added, numbers)
 }
 
@@ -71,22 +56,8 @@ proof fn columns_are_found(bytes: [u8], count: Int, columns: List<List<u32>>) {
 
   claim columns_in(bytes, count, columns.size) == columns
 
-  unfold are_columns(bytes, count, columns)
-  unfold columns_in(bytes, count, columns.size)
   if columns.size == 0 { return }
   end = size_of(bytes, count)
   frames.frames_join(bytes[..end], count, bytes[end..], 0)
-  prove bytes[..end] + bytes[end..] == bytes
   columns_are_found(bytes[end..], count, columns[1..])
-}
-
-proof fn halves_join(installs: Int, cents: Int) {
-  spec word = biased(cents)
-
-  require Int.min_value() <= installs <= Int.max_value(),
-    Int.min_value() <= cents <= Int.max_value()
-
-  claim installs < 0 or joined(u32.wrap(installs), u32.wrap(installs >> 32)) == installs
-  claim unbiased(joined(u32.wrap(word), u32(word >> 32))) == cents
-  claim if excess_of(installs, cents) == 0 { installs >> 32 == 0 and word >> 32 == 0 }
 }

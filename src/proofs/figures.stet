@@ -10,8 +10,7 @@ proof fn load_holds_value(text: [u8], start: Int, size: Int) {
 
   if start + 8 > text.size { return }
   loaded = text.load_le64(start)
-  loaded_word_has_bytes(text, start)
-  prove every i in 0..8 { byte_in(loaded, i) == text[start + i] } by { cases i }
+  prove every i in 0..8 { byte_in(loaded, i) == text[start + i] }
   shift_moves_bytes(loaded, size)
 }
 
@@ -34,15 +33,10 @@ proof fn word_is_read_right(word: Int, cell: [u8], ending: u8, kind: Kind) {
 
   claim figure_in(word, kind) == unusual or spelled(cell, kind) == figure_in(word, kind)
 
-  unfold is_loaded(word, cell, ending)
-  unfold figure_in(word, kind)
   digits = u64.wrap(word)
   cents_by_bytes(digits)
   if figure_in(word, kind) == unusual { return }
-  prove byte_in(digits, 7) <= 9
-  prove word != unusual
   value = cell[..cell.size - ending]
-  byte_is_read(digits, value, 7)
   if kind is :cents {
     cents_are_read_right(digits, value)
   } else {
@@ -58,8 +52,6 @@ proof fn byte_is_read(word: u64, value: [u8], k: Int) {
   claim if at < 0 { byte_in(word, k) == 0 }
   claim if at >= 0 and byte_in(word, k) <= 9 { value[at] == '0' + byte_in(word, k) }
   claim if at >= 0 and byte_in(word, k) == point { value[at] == '.' }
-
-  if at >= 0 { prove byte_in(word, k) == value[at] ^ '0' }
 }
 
 proof fn digits_are_read(word: u64, value: [u8], count: Int) {
@@ -86,7 +78,6 @@ proof fn cents_are_read_right(word: u64, value: [u8]) {
   byte_is_read(word, value, 7)
   count = whole_size(word)
   digits_are_read(word, value, count)
-  totals.unsigned_amount(value, count + value.size - 8)
 }
 
 spec fn whole_size(word: u64) -> Int {
@@ -109,16 +100,10 @@ proof fn cents_by_bytes(word: u64) {
     two = (word & 0xffff_0000_0000_0000) | ((word <<% 24) >> 16)
     prove is_without(two, word, 5) by bits
     without_point(two, word, 5)
-    prove cents_in(word) == number_of(two, 1)
-    unfold number_in(two, 8) 2
   } else {
     if count == 6 {
       one = (word & 0xff00_0000_0000_0000) | ((word <<% 16) >> 8)
-      prove is_without(one, word, 6) by bits
       without_point(one, word, 6)
-      prove cents_in(word) == number_of(one, 10)
-    } else {
-      prove cents_in(word) == number_of(word, 100)
     }
   }
 }
@@ -135,8 +120,6 @@ proof fn without_point(rest: u64, word: u64, count: Int) {
 
   claim number_in(rest, count + 1) == number_in(word, count)
   claim if has_digits(rest, 8) { has_digits(word, count) }
-
-  prove byte_in(rest, count) == byte_in(word, count - 1)
 
   if count > 0 { without_point(rest, word, count - 1) }
 }

@@ -73,12 +73,6 @@ spec fn Source.is_packed(self, bytes: [u8], pending: [u32; lanes], rows: Int) ->
     and every k in 0..lanes { pending[k] == @word(rows, k, full) }
 }
 
-proof fn distance_fits(least: u32, number: u32, most: u32) {
-  require least <= number <= most
-
-  claim fits(number -% least, (most -% least).bit_width()) by bits
-}
-
 proof fn new_field_reads_back(word: u32, distance: u32, used: Shift, width: Width) {
   require fits(word, used), fits(distance, width)
 
@@ -110,25 +104,6 @@ proof fn old_field_is_kept(
   } by bits
 }
 
-proof fn rows_follow(row: Int, later: Int, width: Width) {
-  require 0 <= row < later
-
-  claim first_bit(row + 1, width) == first_bit(row, width) + width
-  claim first_bit(row + 1, width) <= first_bit(later, width)
-
-  unfold first_bit(row, width)
-  unfold first_bit(row + 1, width)
-  unfold first_bit(later, width)
-}
-
-proof fn each_distance_fits(source: Source, row: Int, lane: Int) {
-  require are_near(source.frame, source.least, source.width)
-
-  claim fits(distance_of(source.frame, source.least, row, lane), source.width)
-
-  unfold fits(0, source.width)
-}
-
 proof fn unused_bits_are_zero(source: Source, rows: Int, lane: Int, index: Int) {
   spec end = first_bit(rows, source.width)
 
@@ -136,14 +111,10 @@ proof fn unused_bits_are_zero(source: Source, rows: Int, lane: Int, index: Int) 
 
   claim fits(source.word(rows, lane, end / 32), end % 32) and source.word(rows, lane, index) == 0
 
-  unfold source.word(rows, lane, end / 32)
-  unfold source.word(rows, lane, index)
   if rows == 0 { return }
   start = first_bit(rows - 1, source.width)
   distance = distance_of(source.frame, source.least, rows - 1, lane)
-  rows_follow(rows - 1, rows, source.width)
   unused_bits_are_zero(source, rows - 1, lane, index)
-  each_distance_fits(source, rows - 1, lane)
   new_field_reads_back(source.word(rows - 1, lane, start / 32), distance, start % 32, source.width)
 }
 
@@ -160,46 +131,17 @@ proof fn words_hold_distance(source: Source, rows: Int, row: Int, lane: Int) {
     source.width,
   ) == distance_of(source.frame, source.least, row, lane)
 
-  unfold source.word(rows, lane, index)
-  unfold source.word(rows, lane, index + 1)
   start = first_bit(rows - 1, source.width)
   word = source.word(rows - 1, lane, start / 32)
   distance = distance_of(source.frame, source.least, rows - 1, lane)
   if row == rows - 1 {
     unused_bits_are_zero(source, row, lane, index + 1)
-    each_distance_fits(source, row, lane)
     new_field_reads_back(word, distance, shift, source.width)
   } else {
-    rows_follow(row, rows - 1, source.width)
     words_hold_distance(source, rows - 1, row, lane)
     other = source.word(rows - 1, lane, if index == start / 32 { index + 1 } else { index })
     old_field_is_kept(word, distance, start % 32, other, shift, source.width)
   }
-}
-
-proof fn word_reads_back(bytes: [u8], at: Int, word: u32) {
-  require has_le32(bytes, at, word)
-
-  claim word_at(bytes, at) == word
-
-  unfold word_at(bytes, at)
-  prove word_of(u8.wrap(word), u8.wrap(word >> 8), u8.wrap(word >> 16), u8.wrap(word >> 24))
-    == word by bits
-}
-
-proof fn words_join(first: [u8], second: [u8], at: Int) {
-  claim if at + 4 <= first.size { word_at(first + second, at) == word_at(first, at) }
-  claim if at >= first.size {
-    word_at(first + second, at) == word_at(second, at - first.size)
-  }
-
-  unfold word_at(first + second, at)
-  unfold word_at(first, at)
-  unfold word_at(second, at - first.size)
-}
-
-proof fn nothing_is_packed(source: Source) {
-  claim source.is_packed([], [0; lanes], 0) and first_bit(0, source.width) == 0
 }
 
 proof fn row_is_written(source: Source, rows: Int, bytes: [u8], added: [u8]) {
@@ -209,15 +151,6 @@ proof fn row_is_written(source: Source, rows: Int, bytes: [u8], added: [u8]) {
   }
 
   claim source.is_written(bytes + added, rows)
-
-  unfold source.is_written(bytes, rows)
-  unfold source.is_written(bytes + added, rows)
-  prove every n in 0..(bytes + added).size / 4 {
-    word_at(bytes + added, 4 * n) == source.word(rows, n % lanes, n / lanes)
-  } by {
-    words_join(bytes, added, 4 * n)
-    prove word_at(added, 4 * (n % lanes)) == source.word(rows, n % lanes, bytes.size / row_size)
-  }
 }
 
 proof fn row_is_packed(
@@ -241,21 +174,10 @@ proof fn row_is_packed(
   claim source.is_packed(bytes + added, after, row + 1)
 
   unfold source.is_packed(bytes, before, row)
-  unfold source.is_packed(bytes + added, after, row + 1)
-  rows_follow(row, row + 1, source.width)
   full_words_stay(source, row, bytes)
   prove every k in 0..lanes {
     source.word(row + 1, k, start / 32) == filled(before[k], distances[k], start % 32)
       and source.word(row + 1, k, start / 32 + 1) == spilled(distances[k], start % 32)
-  } by {
-    unfold source.word(row + 1, k, start / 32)
-    unfold source.word(row + 1, k, start / 32 + 1)
-  }
-
-  if added.size > 0 {
-    row_is_written(source, row + 1, bytes, added)
-  } else {
-    prove bytes + added == bytes
   }
 }
 
@@ -265,14 +187,6 @@ proof fn full_words_stay(source: Source, row: Int, bytes: [u8]) {
     bytes.size == first_bit(row, source.width) / 32 * row_size
 
   claim source.is_written(bytes, row + 1)
-
-  unfold source.is_written(bytes, row)
-  unfold source.is_written(bytes, row + 1)
-  prove every n in 0..bytes.size / 4 {
-    word_at(bytes, 4 * n) == source.word(row + 1, n % lanes, n / lanes)
-  } by {
-    unfold source.word(row + 1, n % lanes, n / lanes)
-  }
 }
 
 proof fn last_row_is_written(
@@ -290,12 +204,7 @@ proof fn last_row_is_written(
   claim source.is_written(bytes + added, rows)
     and (bytes + added).size == (end + 31) / 32 * row_size
 
-  unfold source.is_packed(bytes, pending, rows)
-  if added.size > 0 {
-    row_is_written(source, rows, bytes, added)
-  } else {
-    prove bytes + added == bytes
-  }
+  if added.size > 0 { row_is_written(source, rows, bytes, added) }
 }
 
 // A word past the end of the bytes is 0 on both sides.
@@ -307,14 +216,8 @@ proof fn any_word_is_written(source: Source, bytes: [u8], rows: Int, lane: Int, 
 
   claim word_at(bytes, index * row_size + 4 * lane) == source.word(rows, lane, index)
 
-  n = index * lanes + lane
-  if index * row_size < bytes.size {
-    unfold source.is_written(bytes, rows)
-    prove word_at(bytes, 4 * n) == source.word(rows, n % lanes, n / lanes)
-  } else {
-    unfold word_at(bytes, 4 * n)
+  if index * row_size >= bytes.size {
     unused_bits_are_zero(source, rows, lane, max(index, end / 32 + 1))
-    unfold fits(source.word(rows, lane, end / 32), 0)
   }
 }
 
@@ -327,9 +230,7 @@ proof fn distance_reads_back(source: Source, bytes: [u8], rows: Int, row: Int, l
   claim distance_in(bytes, source.width, row, lane)
     == distance_of(source.frame, source.least, row, lane)
 
-  unfold distance_in(bytes, source.width, row, lane)
   any_word_is_written(source, bytes, rows, lane, first_bit(row, source.width) / 32)
-  any_word_is_written(source, bytes, rows, lane, first_bit(row, source.width) / 32 + 1)
   words_hold_distance(source, rows, row, lane)
 }
 
@@ -346,17 +247,11 @@ proof fn frame_reads_back(bytes: [u8], frame: [u32], least: u32, width: Width) {
   claim holds(bytes, frame)
 
   body = bytes[header_size..]
-  word_reads_back(bytes, 0, least)
-  prove source.is_written(body, rows)
   prove every n in 0..frame.size {
     least +% distance_in(body, width, n / lanes, n % lanes) == frame[n]
   } by {
     distance_reads_back(source, body, rows, n / lanes, n % lanes)
   }
-
-  prove frame_in(body, least, width, frame.size) == frame
-  unfold size_of(bytes, frame.size) 2
-  unfold numbers_in(bytes, frame.size) 2
 }
 
 // More frames may follow whole ones, and any bytes may follow the last.
@@ -372,21 +267,10 @@ pub proof fn frames_join(first: [u8], count: Int, second: [u8], more: Int) {
   claim size_of(both, count + more) == first.size + size_of(second, more)
   claim numbers_in(both, count + more) == numbers_in(first, count) + numbers_in(second, more)
 
-  unfold size_of(first, count)
-  unfold numbers_in(first, count)
-  if count == 0 {
-    prove both == second
-    return
-  }
+  if count == 0 { return }
 
   end = frame_end(first, min(count, frame_size))
-  prove min(count + more, frame_size) == min(count, frame_size)
-  prove frame_end(both, min(count, frame_size)) == end
-  prove both[end..] == first[end..] + second and both[header_size..end] == first[header_size..end]
-  words_join(first, second, 0)
   frames_join(first[end..], max(count - frame_size, 0), second, more)
-  unfold size_of(both, count + more)
-  unfold numbers_in(both, count + more)
 }
 
 proof fn next_frame(bytes: [u8], at: Int, count: Int) {
@@ -406,21 +290,7 @@ proof fn next_frame(bytes: [u8], at: Int, count: Int) {
           + numbers_in(bytes[end..], count - size)
   }
 
-  unfold size_of(bytes[at..], count)
-  unfold numbers_in(bytes[at..], count)
   if count == 0 or end > bytes.size { return }
-  prove word_at(bytes[at..], 0) == word_at(bytes, at)
-  prove bytes[at..][end - at..] == bytes[end..]
-  prove bytes[at..][header_size..end - at] == bytes[at + header_size..end]
-}
-
-proof fn no_rows_hold_zeros(packed: [u8], width: Width, row: Int, lane: Int) {
-  require packed.size == 0
-
-  claim distance_in(packed, width, row, lane) == 0
-
-  unfold distance_in(packed, width, row, lane)
-  prove field(0, 0, first_bit(row, width) % 32, width) == 0
 }
 
 proof fn short_field_needs_one_word(low: u32, high: u32, other: u32, shift: Shift, width: Width) {
@@ -449,12 +319,6 @@ proof fn distance_is_found(
 
   claim distance_in(packed, width, row, lane) == field(low, high, start % 32, width)
 
-  rows_follow(row, rows, width)
-  prove width > 0 by { unfold first_bit(rows, width) }
-  prove low_at == start / 32 * row_size
-  prove low == word_at(packed, low_at + 4 * lane)
-  prove high == word_at(packed, high_at + 4 * lane)
-  unfold distance_in(packed, width, row, lane)
   short_field_needs_one_word(
     low,
     high,

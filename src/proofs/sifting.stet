@@ -53,7 +53,6 @@ proof fn only_chosen_are_found(figures: Figures, first: u32, start: Int, chosen:
     is_chosen(offer, figures, first, start, chosen)
   }
 
-  unfold chosen_offers(figures, first, start, chosen, count)
   if count > 0 {
     only_chosen_are_found(figures, first, start, chosen, count - 1)
   }
@@ -70,7 +69,6 @@ proof fn each_is_chosen_once(
   claim chosen_offers(figures, first, start, chosen, count).count_of(offer)
     == Int(is_chosen(offer, figures, first, start, chosen) and offer.id < first + start + count)
 
-  unfold chosen_offers(figures, first, start, chosen, count)
   if count > 0 {
     each_is_chosen_once(figures, first, start, chosen, count - 1, offer)
   }
@@ -82,7 +80,6 @@ proof fn bits_are_counted(figures: Figures, first: u32, start: Int, chosen: u64,
   claim chosen_offers(figures, first, start, chosen, count).size
     == chosen.count_ones() - ones_from(chosen, count)
 
-  unfold chosen_offers(figures, first, start, chosen, count)
   if count > 0 {
     bits_are_counted(figures, first, start, chosen, count - 1)
     one_more_bit(chosen, count - 1)
@@ -97,13 +94,6 @@ proof fn one_more_bit(word: u64, at: Int) {
   require 0 <= at < 64
 
   claim ones_from(word, at) == ones_from(word, at + 1) + Int(has_bit(word, at))
-
-  lowest_bit_counts(word >> at)
-  prove (word >> at) >> 1 == if at < 63 { word >> (at + 1) } else { 0 } by bits
-}
-
-proof fn lowest_bit_counts(word: u64) {
-  claim word.count_ones() == (word >> 1).count_ones() + Int(word & 1 == 1)
 }
 
 proof fn chosen_add_up(figures: Figures, first: u32, start: Start, chosen: u64, count: Int) {
@@ -117,6 +107,5 @@ proof fn chosen_add_up(figures: Figures, first: u32, start: Start, chosen: u64, 
   claim cents == found.sum(offer => offer.cents) + found.size * Int(blocks.cents_bias)
   claim installs <= found.size << 32 and cents <= found.size << 32
 
-  unfold chosen_offers(figures, first, start, chosen, count)
   if count > 0 { chosen_add_up(figures, first, start, chosen, count - 1) }
 }
