@@ -50,29 +50,61 @@ A question reads only the parts of the cube that it needs.
 src/builder.stet explains how nodes are shared, and src/cube.stet describes the file.
 
 ## What's proved
-- Adding two totals is exact, and two costs per install are compared as exact fractions. A build and
-  a drill-down also add and compare many figures at once, in code that's only tested.
-- A batch of rows' installs, charges and credits are added up exactly, and are refused just when a
-  sum doesn't fit in 64 bits. That every row is in a batch is only tested.
-- A ranking never lists a group below the minimum. It lists as many of the others as were asked for,
-  or all of them if there are fewer, with the costliest first. Finding and counting the groups, and
-  passing over those that are too cheap to be listed, are only tested. The order of a long list is
-  checked on every call, and it's sorted again if that fails.
-- Cutting a list of groups down never drops one that costs more than one it keeps. That the ranking
-  as a whole finds the costliest, as it cuts its list again and again, is only tested. So is that
-  sorting a long list repeats no group in place of another.
+Each of these is about one stage, for the calls that return. No proof joins them from the rows to
+the answer. The longer proofs are in src/proofs/.
+
+**Reading and building**
+- A text is accepted as installs or as money just when it's well formed and fits in 64 bits, and it's
+  read exactly. Whatever the fast reader gives for an unquoted cell is what that cell spells. Finding
+  the cells, removing their quotes, and that the fast reader refuses no good cell, are only tested.
+- The installs, charges and credits of all of a build's batches are added up exactly. Their sums are
+  refused just when one doesn't fit in 64 bits, or the rows can't be counted in 32. That each row is
+  in just one batch is only tested.
+- Adding a row to an earlier one with the same label, as the rows are read, keeps each label's totals.
+  Making the labels, and sorting and adding up the repeats that are left, are only tested.
+- If installs and cents share a word, the words of any choice of the rows add up without overflow,
+  and read back as the sums of those rows.
+- A merged cell's amount is the sum of its parts', and a node's ALL is the sum of its cells. Which
+  parts and cells those are is only tested.
+- Packed numbers, and a block's subtotals, read back as they were written. Finding a block in the
+  file, and the rest of a block of cells, are only tested.
+- Nothing is saved until the rows have been accepted and the file at `--out` has passed its check,
+  and no other code changes a file. The check itself is only tested.
+
+**Answering**
+- Adding two totals is exact, and two costs per install are compared as exact fractions.
+- A ranking gets each subtotal that's marked in a block just once, even where 64 are added up or
+  compared with the bar at a time. Marking the right subtotals, and reading each of their blocks
+  once, are only tested.
+- Of all the groups that it got, through every cut and join, a ranking never lists one below the
+  minimum. It lists as many of the others as were asked for, or all of them if there are fewer, and
+  none twice. They're in order of cost, then of more installs, and then of their keys, and no group
+  that's left out should have come before one of them. Finding a group's keys, and that keys are in
+  the order of their values, are only tested. The quick sort of a long list is checked on every call,
+  and if that fails, the proved sort is used.
+- A ranking's counts of ranked and unranked groups, and the sum of the unranked ones, are exact.
+- A shown cost is the nearest at four places, with halves away from zero. The digits of installs,
+  spending and cost are right, in a total and in a listing. Laying out the table and the lines under
+  it is only tested.
 - No file, even one with forged checksums, can crash the code that opens and walks a cube, short of
-  running out of memory. The code that ranks the groups and prints the answers is only tested.
+  running out of memory. That it can't crash the ranking or the printing is only tested.
 
 ## What's only tested
-- Every subtotal equals the sum of its rows, and each set of rows has just one node on a level. Both
-  are compared with a model that scans the rows, for every group of many small generated inputs.
-- Drill-downs match that model, ties included, and reordering the categories changes no answer.
-  test/large.py also compares answers for 400,000 rows with Python's fractions.
+- Every subtotal equals the sum of its rows, each set of rows has just one node on a level, and
+  reordering the categories changes no answer. src/row_sets.tests gives each row a bit of its own, so
+  that a subtotal names its rows. It tries every choice of rows with two values in three categories,
+  and generated rows in up to six, in any order.
+- Answers match a model that scans the rows, ties included.
+- test/large.py compares the whole output of builds, totals and drill-downs with Python's fractions
+  and sets, for 400,000 rows in two orders. It does so with ordinary figures, tied ones, ones at the
+  edges of 32 bits, and huge ones.
 - The fast reader of CSV and the fast builder agree with plain ones, which are kept in
   src/plain_rows.tests and src/plain_dwarf.tests.
 - A cube in the first version of the file gives the same answers as one that's built today.
 - Bad rows are refused, and a build that's killed or loses power leaves the old cube or the new one.
 
-Checksums are checked at run time, on each part of the cube that a question reads. They catch
-accidents, and not forgery.
+No test is large enough to reach the refusal of a level with more cells than 32 bits can number.
+
+## What's checked at run time
+Checksums are checked on each part of the cube that a question reads. They catch accidents, and not
+forgery.
