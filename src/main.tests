@@ -26,6 +26,8 @@ fn with_cube(scene: fn()) {
   })
 }
 
+const not_replaced = "--out names a file that isn't a cube, so it won't be replaced"
+
 fn failure(exit_code: u8, message: Str) -> CommandResult {
   CommandResult { exit_code, stderr: "cube: {message}\n" }
 }
@@ -50,7 +52,7 @@ test "a build that's refused leaves the rows and the earlier cube alone" with sc
       == failure(2, `the category "week" is named twice`)
     expect run_command("build x -o cube") == failure(2, `"x": no such file or folder`)
     expect run_command("build {each("rows.csv", "-")} -o ./rows.csv", input: sample)
-      == failure(2, "--out names a file that isn't a cube, so it won't be replaced")
+      == failure(2, not_replaced)
     expect run_command("build rows.csv -o nowhere/cube").exit_code == 3
 
     expect read_file_bytes("cube") == before
@@ -62,9 +64,23 @@ test "a file that's shorter than a cube's signature isn't built over" with scena
   with_cube(() => {
     contents = each("x", "DWARF")
     write_file("note", contents)
-    expect run_command("build rows.csv -o note")
-      == failure(2, "--out names a file that isn't a cube, so it won't be replaced")
+    expect run_command("build rows.csv -o note") == failure(2, not_replaced)
     expect read_file("note") == contents
+  })
+}
+
+test "rows that are still being copied to --out aren't built over" with scenarios {
+  with_cube(() => {
+    // This is `export | tee copy.csv | cube build - -o copy.csv`.
+    write_file("copy.csv", "")
+    process = start_command("build - -o copy.csv")
+    expect process.wait_for_exit(1s) is none
+    write_file("copy.csv", sample)
+    process.type_text(sample)
+    process.close_input()
+
+    expect process.wait_for_exit(1m) == 2 and process.stderr() == failure(2, not_replaced).stderr
+    expect read_file("copy.csv") == sample
   })
 }
 
