@@ -46,9 +46,9 @@ Drill is cli.Cli {
   by as "--by A,B", min_installs as "--min-installs N", top as "--top N"
 }
 
-// A build replaces nothing until it has looked at what's there, and has accepted every row.
+// A build replaces nothing until it has accepted every row, and has then looked at what's there.
 claim before save(out, _) {
-  last would_lose_data(out) returned false and read_rows returned _
+  read_rows returned _ and after read_rows returned _ { last would_lose_data(out) returned false }
 }
 
 claim never uses files except [files.read, save]
