@@ -31,7 +31,8 @@
 - A cost per install is shown to four places, with halves rounded away from zero, or as `-` if there
   are no installs. Ranking never uses the rounded figure.
 - A control character in a value is shown as U+FFFD.
-- A build replaces only a cube or an empty file.
+- A build replaces only a cube or an empty file. It looks before and after it reads the rows, but
+  doesn't notice a file that's put there later, while the cube is being written.
 - Damage to a part of the cube that a question doesn't read isn't reported, and doesn't affect its
   answer.
 - A cube in version 1 of the file still opens, though its drill-downs are slower. A build always

@@ -68,8 +68,8 @@ the answer. The longer proofs are in src/proofs/.
   parts and cells those are is only tested.
 - Packed numbers, and a block's subtotals, read back as they were written. Finding a block in the
   file, and the rest of a block of cells, are only tested.
-- Nothing is saved until the rows have been accepted and the file at `--out` has passed its check,
-  and no other code changes a file. The check itself is only tested.
+- Nothing is saved until the rows have been accepted and the file at `--out` has then passed its
+  check, and no other code changes a file. The check itself is only tested.
 
 **Answering**
 - Adding two totals is exact, and two costs per install are compared as exact fractions.

@@ -58,10 +58,7 @@ type Failure = bad_data(Text) | bad_request(Text) | write_failed(Text)
 
 fn build(path: Path?, input_name: Str, out: Path, category_list: Str) -> Text fails Failure {
   names = category_names(category_list)
-  if would_lose_data(out) catch e { fail :write_failed("{e}") } {
-    fail :bad_request("--out names a file that isn't a cube, so it won't be replaced")
-  }
-
+  check_out(out)
   source = read_rows(path, names) catch e {
     fail match e {
       rows.BadRows(problem) => Failure.bad_data("{input_name}: {problem}")
@@ -69,6 +66,8 @@ fn build(path: Path?, input_name: Str, out: Path, category_list: Str) -> Text fa
     }
   }
 
+  // The rows may have taken long to come, and may have been copied to `out` on their way.
+  check_out(out)
   written = save(out, source) catch e {
     fail match e {
       builder.TooLarge(problem) => Failure.bad_data("{problem}")
@@ -112,6 +111,12 @@ fn read_rows(path: Path?, names: [Text]) -> rows.Rows {
   // These save a large build some time, and would only cost a small one memory.
   if source.size() > 64 << 20 { cores.use_huge_pages() }
   rows.read(source, names, rows.Sizes.usual())
+}
+
+fn check_out(out: Path) fails Failure {
+  if would_lose_data(out) catch e { fail :write_failed("{e}") } {
+    fail :bad_request("--out names a file that isn't a cube, so it won't be replaced")
+  }
 }
 
 // This goes by what the file holds and not by its name, since the rows may come through a pipe.
