@@ -69,6 +69,15 @@ test "a file that's shorter than a cube's signature isn't built over" with scena
   })
 }
 
+test "rows whose header begins like a cube aren't built over" with scenarios {
+  with_cube(() => {
+    contents = "DWARF0_id,week,installs,spend\n7,W01,1,1\n"
+    write_file("ids.csv", contents)
+    expect run_command("build ids.csv -o ids.csv --categories week") == failure(2, not_replaced)
+    expect read_file("ids.csv") == contents
+  })
+}
+
 test "rows that are still being copied to --out aren't built over" with scenarios {
   with_cube(() => {
     // This is `export | tee copy.csv | cube build - -o copy.csv`.
