@@ -1,3 +1,4 @@
+import csv
 import system { FakeDisk }
 
 with Fs, Disk, FileInfo, FileControl = FakeDisk.new()
@@ -52,6 +53,20 @@ test "a page from another place or another cube is refused" {
     contents[header_size..middle],
   ])) fails BadCube.damaged
   expect read_back(concat([contents[..middle], other[middle..]])) fails BadCube.damaged
+}
+
+test "no rows look like a cube, however much of one's start they have" (rest: Text) {
+  magic_bytes = each(magic, blocks_magic)
+  name = "{magic_bytes[..each(0..=magic_bytes.size)]}{rest}"
+  var rows = csv.Writer.for_programs(',', each(:lf, :crlf))
+  rows.write_row([name, "installs", "spend"])
+  io.save("rows.csv", rows.take_text())
+  expect not looks_like_a_cube("rows.csv")
+}
+
+test "a cube of any version looks like one, whatever has become of the rest" (rest: List<u8>) {
+  io.save("cube", concat(["DWARF0{each(1..=9)}\n", rest]))
+  expect looks_like_a_cube("cube")
 }
 
 test "only the page that's needed is read" {
