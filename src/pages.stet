@@ -95,9 +95,10 @@ pub fn open(path: Path) -> Pages fails BadCube | io.Error {
 }
 
 // Whether a file starts as a cube does, of this version or another, even if the rest is damaged.
+// The whole first line is compared, since no rows have a header of one column.
 pub fn looks_like_a_cube(path: Path) -> Bool {
-  start = io.open(path).read_exact(0, signature.size) else return false
-  start == signature.bytes
+  start = io.open(path).read_exact(0, magic.size) else return false
+  start.strip_prefix(signature) is some([version, '\n']) and version.is_digit()
 }
 
 // Positions come from the file, so one that's out of range means that it's damaged.
