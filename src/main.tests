@@ -1,5 +1,6 @@
 // These tests run the real main on a simulated machine.
 import random
+import sim
 import server/scenarios {
   CommandResult, check_all_or_nothing, check_concurrent, start_command, read_file, read_file_bytes,
   run_command, write_file,
@@ -196,6 +197,36 @@ test "a question asked during a build sees the old cube or the new one" with sce
     build_line = "build new.csv -o cube"
     (first, second) = each((build_line, "total cube"), ("total cube", build_line))
     check_concurrent(first, second)
+  })
+}
+
+// With a few dozen of these rows, a file is large enough to be read in blocks.
+fn long_rows(count: Int, spend: Int) -> Text {
+  "week,note,installs,spend\n{"W01,{"x".repeat(2000)},1,{spend}\n".repeat(count)}"
+}
+
+test "rows that are rewritten during a build are never mixed with the old ones" with scenarios {
+  set_time_limit(120s)
+  with_cube(() => {
+    write_file("long.csv", long_rows(40, 1))
+    new_count = each(40, 45, 35)
+    operation = each(1..=40)
+    (built, rewrite) = sim.pause_at_file_operation(
+      operation,
+      1m,
+      () => run_command("build long.csv -o cube --categories week"),
+      _ => write_file("long.csv", long_rows(new_count, 2)),
+    )
+
+    if operation == 40 { expect rewrite is none }  // So no operation was left out.
+    if built.exit_code == 0 {
+      expect total_of("cube") == "40 40.00 1.0000"
+        or total_of("cube") == "{new_count} {2 * new_count}.00 2.0000"
+    } else {
+      expect rewrite is not none
+      expect built == failure(2, `"long.csv": it has changed since it was read`)
+      expect total_of("cube") == "405 401.09 0.9903"
+    }
   })
 }
 
