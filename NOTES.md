@@ -31,6 +31,8 @@
 - A cost per install is shown to four places, with halves rounded away from zero, or as `-` if there
   are no installs. Ranking never uses the rounded figure.
 - A control character in a value is shown as U+FFFD.
+- If a file of rows over 64 KB is written to while it's read, even at its end, the build fails with
+  exit code 2. That goes by its size and time. A smaller one is read again.
 - A build replaces only a cube or an empty file. It looks before and after it reads the rows, but
   doesn't notice a file that's put there later, while the cube is being written.
 - Damage to a part of the cube that a question doesn't read isn't reported, and doesn't affect its

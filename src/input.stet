@@ -7,12 +7,13 @@ pub type Input = file(io.File, size: Size) | bytes(List<u8>)
 pub fn open(path: Path?) -> Input fails io.Error {
   if path is none and take io.open_stdin() is some(file) { return of_file(file) }
   reader = io.reader_or_stdin(path)
-  if path is some(name) and (reader.size() else 0) > small_file { return of_file(io.open(name)) }
+  if path is some(name) and reader.size() is not none { return of_file(io.open(name)) }
   :bytes(reader.read_all())
 }
 
 const small_file = 1 << 16
 
+// Unlike a Reader's, a File's `read_all` starts again if the file changes.
 fn of_file(take file: io.File) -> Input fails io.Error {
   size = file.size()
   if size > small_file { :file(file, size) } else { :bytes(file.read_all()) }
@@ -25,10 +26,21 @@ pub fn Input.size(self) -> Size {
   }
 }
 
+// Calls `read`, and fails if a file was written to meanwhile, since its parts may then not belong
+// together.
+pub fn Input.fail_if_changed<T: Owned, E>(self, read: fn() -> T fails E | io.Error) -> T
+    fails E | io.Error {
+  :file(file, size) = self else return read()
+  file.fail_if_changed(() => {
+    if file.size() != size { fail file.error(:changed) }
+    read()
+  })
+}
+
 // Fails if a file has become too short to fill the buffer.
 pub fn Input.fill(self, at: Int, edit buffer: [u8]) fails io.Error {
   match self {
-    :file(file, _) => if file.read_at(at, edit buffer) < buffer.size { fail file.error(:busy) }
+    :file(file, _) => if file.read_at(at, edit buffer) < buffer.size { fail file.error(:changed) }
     :bytes(bytes) => buffer.copy_from(bytes[at..at + buffer.size])
   }
 }

@@ -110,7 +110,7 @@ fn read_rows(path: Path?, names: [Text]) -> rows.Rows {
 
   // These save a large build some time, and would only cost a small one memory.
   if source.size() > 64 << 20 { cores.use_huge_pages() }
-  rows.read(source, names, rows.Sizes.usual())
+  source.fail_if_changed(() => rows.read(source, names, rows.Sizes.usual()))
 }
 
 fn check_out(out: Path) fails Failure {

@@ -208,8 +208,9 @@ fn long_rows(count: Int, spend: Int) -> Text {
 test "rows that are rewritten during a build are never mixed with the old ones" with scenarios {
   set_time_limit(120s)
   with_cube(() => {
-    write_file("long.csv", long_rows(40, 1))
-    new_count = each(40, 45, 35)
+    count = each(40, 6)
+    new_count = count + each(0, 5, -5)
+    write_file("long.csv", long_rows(count, 1))
     operation = each(1..=40)
     (built, rewrite) = sim.pause_at_file_operation(
       operation,
@@ -220,7 +221,7 @@ test "rows that are rewritten during a build are never mixed with the old ones" 
 
     if operation == 40 { expect rewrite is none }  // So no operation was left out.
     if built.exit_code == 0 {
-      expect total_of("cube") == "40 40.00 1.0000"
+      expect total_of("cube") == "{count} {count}.00 1.0000"
         or total_of("cube") == "{new_count} {2 * new_count}.00 2.0000"
     } else {
       expect rewrite is not none

@@ -165,7 +165,7 @@ test "a category may outgrow the layout that its piece began with" {
 test "a file that gets shorter is an error" {
   io.save("rows.csv", "country,installs,spend\nUS,1,1\n")
   expect read(:file(io.open("rows.csv"), 1000), ["country"], Sizes { piece: 100 }) fails io.Error {
-    reason: :busy,
+    reason: :changed,
     ..,
   }
 }
