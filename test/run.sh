@@ -31,5 +31,9 @@ expect_text rows.csv dragons
 expect_exit 0 "$PROGRAM" build rows.csv -o /dev/null
 expect_text out '1 row'
 
+# The summary mustn't end up in a cube that's written to standard output.
+expect_exit 0 "$PROGRAM" build rows.csv -o /dev/stdout
+cmp out cube
+
 expect_exit 0 "$PROGRAM" --help
 expect_text out usage
