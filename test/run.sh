@@ -31,9 +31,28 @@ expect_text rows.csv dragons
 expect_exit 0 "$PROGRAM" build rows.csv -o /dev/null
 expect_text out '1 row'
 
-# The summary mustn't end up in a cube that's written to standard output.
+# Whatever name leads to standard output, and whether that's a file or a pipe, a build either gives
+# it just the cube, or fails and gives it nothing.
 expect_exit 0 "$PROGRAM" build rows.csv -o /dev/stdout
 cmp out cube
+
+expect_cube_or_failure() {
+  if [ "$(cat code)" = 0 ]; then cmp out cube; else cmp out /dev/null; fi
+}
+
+build_to() {
+  code=0
+  "$PROGRAM" build rows.csv -o "$1" 3>&1 2> err || code=$?
+  echo "$code" > code
+}
+
+ln -s /dev/stdout output
+for name in /dev/stdout /dev/fd/1 /dev/fd/3 output; do
+  build_to "$name" > out
+  expect_cube_or_failure
+  build_to "$name" | cat > out
+  expect_cube_or_failure
+done
 
 expect_exit 0 "$PROGRAM" --help
 expect_text out usage
