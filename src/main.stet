@@ -68,6 +68,7 @@ fn build(path: Path?, input_name: Str, out: Path, category_list: Str) -> Text fa
 
   // The rows may have taken long to come, and may have been copied to `out` on their way.
   check_out(out)
+  is_printed = is_standard_output(out)
   written = save(out, source) catch e {
     fail match e {
       builder.TooLarge(problem) => Failure.bad_data("{problem}")
@@ -75,7 +76,8 @@ fn build(path: Path?, input_name: Str, out: Path, category_list: Str) -> Text fa
     }
   }
 
-  summary(written)
+  // On the cube's own stream, a summary would damage it.
+  if is_printed { "" } else { summary(written) }
 }
 
 // The cube is written as it's built, to a hidden file that then replaces `out`.
@@ -111,6 +113,11 @@ fn read_rows(path: Path?, names: [Text]) -> rows.Rows {
   // These save a large build some time, and would only cost a small one memory.
   if source.size() > 64 << 20 { cores.use_huge_pages() }
   source.fail_if_changed(() => rows.read(source, names, rows.Sizes.usual()))
+}
+
+// `out` has just been looked at, so if standard output can't be, it's some other file.
+fn is_standard_output(out: Path) -> Bool {
+  io.is_same_file(out, "/dev/stdout") catch _ { false }
 }
 
 fn check_out(out: Path) fails Failure {
