@@ -239,6 +239,19 @@ test "a reader that goes away ends the tool with 141" with scenarios {
   })
 }
 
+test "a build that has replaced the cube succeeds, even if its summary is lost" with scenarios {
+  with_cube(() => {
+    process = start_command("build - -o cube")
+    process.close_output()
+    process.type_text("{sample}\nFR,dragons,ios,W03,1,1\n")
+    process.close_input()
+
+    expect process.wait_for_exit(1m) == 0
+    expect process.stderr().starts_with("cube: the cube was saved, but its summary was lost: ")
+    expect total_of("cube") == "406 402.09 0.9904"
+  })
+}
+
 test "a drill-down lists the costliest groups, and says what it left out" with scenarios {
   with_cube(() => {
     expect run_command("drill cube --by campaign").stdout == """

@@ -54,5 +54,12 @@ for name in /dev/stdout /dev/fd/1 /dev/fd/3 output; do
   expect_cube_or_failure
 done
 
+# A lost answer is a failure, but a lost summary isn't, since the cube has been saved.
+expect_exit 3 sh -c '"$PROGRAM" total cube > /dev/full'
+expect_exit 3 sh -c '"$PROGRAM" drill cube --by week > /dev/full'
+expect_exit 0 sh -c '"$PROGRAM" build rows.csv -o saved > /dev/full'
+expect_text err 'the cube was saved'
+cmp saved cube
+
 expect_exit 0 "$PROGRAM" --help
 expect_text out usage
