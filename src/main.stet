@@ -211,6 +211,9 @@ fn report_error(exit_code: u8, message: Str) -> u8 {
 }
 
 fn main() -> u8 {
+  // Once the cube has been saved, nothing makes the build fail.
+  claim not save returned _ or result == 0
+
   command = cli.read<Command>("cube") catch e { return cli.report(e) }
   run(command) catch failure {
     return match failure {
