@@ -35,6 +35,7 @@
   exit code 2. That goes by its size and time. A smaller one is read again.
 - A build replaces only a cube or an empty file. It looks before and after it reads the rows, but
   doesn't notice a file that's put there later, while the cube is being written.
+- A build that has saved its cube but can't print its summary warns of that, and exits with 0.
 - If `--out` is standard output, as `/dev/stdout` is, a build prints the cube and no summary.
 - Damage to a part of the cube that a question doesn't read isn't reported, and doesn't affect its
   answer.

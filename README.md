@@ -33,7 +33,7 @@ Build it with `stet build -o tmp/cube`, and then try it:
 - `info` lists a cube's categories.
 
 The exit code is 1 for bad rows or a damaged cube, 2 for a bad request or a file that can't be read,
-and 3 if something couldn't be written. NOTES.md has the smaller rules.
+and 3 if a cube or an answer couldn't be written. NOTES.md has the smaller rules.
 
 ## Speed
 These are for three years of a game's daily figures, on four cores. `bench/load.py` makes the rows,
@@ -70,6 +70,7 @@ the answer. The longer proofs are in src/proofs/.
   file, and the rest of a block of cells, are only tested.
 - Nothing is saved until the rows have been accepted and the file at `--out` has then passed its
   check, and no other code changes a file. The check itself is only tested.
+- Once the cube has been saved, the build's exit code is 0.
 
 **Answering**
 - Adding two totals is exact, and two costs per install are compared as exact fractions.

@@ -56,7 +56,7 @@ claim never uses files except [files.read, save]
 // The ways that a run can fail. Each one holds the message for the user.
 type Failure = bad_data(Text) | bad_request(Text) | write_failed(Text)
 
-fn build(path: Path?, input_name: Str, out: Path, category_list: Str) -> Text fails Failure {
+fn build(path: Path?, input_name: Str, out: Path, category_list: Str) fails Failure {
   names = category_names(category_list)
   check_out(out)
   source = read_rows(path, names) catch e {
@@ -77,7 +77,10 @@ fn build(path: Path?, input_name: Str, out: Path, category_list: Str) -> Text fa
   }
 
   // On the cube's own stream, a summary would damage it.
-  if is_printed { "" } else { summary(written) }
+  if is_printed { return }
+  io.write_stdout(summary(written)) catch e {
+    Log.line("cube: the cube was saved, but its summary was lost: {e}")
+  }
 }
 
 // The cube is written as it's built, to a hidden file that then replaces `out`.
@@ -183,23 +186,22 @@ fn warn_of_absent_values(asked: Question) {
 }
 
 fn run(command: Command) fails Failure {
-  var table: Listing? = none
-  output = match command {
-    :build(file, options) => {
-      build(file.path(), file.text(), options.out.path(), options.categories)
-    }
-    :total(file, filters) => answer_from(file, (edit source) => total(edit source, filters))
+  match command {
+    :build(file, options) => build(file.path(), file.text(), options.out.path(), options.categories)
+    :total(file, filters) =>
+      print(none, answer_from(file, (edit source) => total(edit source, filters)))
     :drill(file, filters, options) => {
-      (lines, footer) = drill(file, filters, options)
-      table = lines
-      footer
+      (table, footer) = drill(file, filters, options)
+      print(table, footer)
     }
-    :info(file) => answer_from(file, (edit source) => report.levels(source))
+    :info(file) => print(none, answer_from(file, (edit source) => report.levels(source)))
   }
+}
 
+fn print(take table: Listing?, text: Str) fails Failure {
   io.with_stdout(add => {
     if table is some(lines) { lines.print(bytes => Stdout.write(bytes)) }
-    add(output)
+    add(text)
   }) catch e {
     fail :write_failed("the output is incomplete: {e}")
   }
