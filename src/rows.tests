@@ -56,6 +56,11 @@ test "a column that's missing or repeated is refused" {
   expect parse("country,installs,spend,spend\n", ["country"]) fails :not_csv(_)
 }
 
+test "a column that's ignored may be repeated" {
+  expect parse("note,country,note,installs,spend\na,US,b,1,1\n", ["country"])
+    == read_countries("US,1,1\n")
+}
+
 test "rows are refused if any group of them could overflow" {
   most = Money.units(Int.max_value())
   expect read_countries("US,{Int.max_value()},{most}\nDE,0,-{most}\n").facts.size == 2
