@@ -61,6 +61,22 @@ test "a column that's ignored may be repeated" {
     == read_countries("US,1,1\n")
 }
 
+test "columns that aren't used change nothing, whatever they're called or hold" (
+  others: List<(u8, Text, Text)>,
+) {
+  var header: List<Text> = ["country", "installs", "spend"], row: List<Text> = ["US", "2", "1.50"]
+  for (place, name, cell) in others {
+    at = place % (header.size + 1)
+    header.insert(at, if place < 128 { "note" } else { "_{name}" })
+    row.insert(at, cell)
+  }
+
+  var text = csv.Writer.for_programs(',')
+  text.write_row(header)
+  text.write_row(row)
+  expect parse(text.take_text(), ["country"]) == read_countries("US,2,1.50\n")
+}
+
 test "rows are refused if any group of them could overflow" {
   most = Money.units(Int.max_value())
   expect read_countries("US,{Int.max_value()},{most}\nDE,0,-{most}\n").facts.size == 2
