@@ -21,6 +21,7 @@
 - An amount with a fraction of a cent, an exponent, a currency sign or a thousands separator is bad.
   `+5`, `5.`, `.5` and `5.000` are all accepted.
 - Installs, charges and credits must each add up to something that fits in 64 bits, counted in cents.
+- A column that's used must be the only one of its name.
 - Rows with the same values are added together, even if they're identical.
 - Values are exact text: case and spaces matter, and an empty value, `*` or `ALL` is like any other.
   A week is just a label.

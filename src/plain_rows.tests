@@ -15,11 +15,12 @@ pub fn read(input: [u8], names: [Text]) -> Rows fails BadRows {
     fail :not_utf8(1 + input[..offset].count(byte => byte == '\n'))
   }
 
-  header = (csv.named_reader(text, ',') catch e { fail :not_csv(e) }).names
-  columns = names.map(name => position_in(header, name))
-  (installs, spend) = (position_in(header, "installs"), position_in(header, "spend"))
   var lines = List<(List<Text>, Totals)>(), reader = csv.reader(text, ',')
   _ = reader.next() catch e { fail :not_csv(e) }
+  header = copy reader.row
+  columns = names.map(name => position_in(header, reader.line, name))
+  installs = position_in(header, reader.line, "installs")
+  spend = position_in(header, reader.line, "spend")
   while reader.next() catch e { fail :not_csv(e) } {
     (row, line) = (reader.row[..], reader.line)
     if row.size != header.size {
@@ -60,8 +61,13 @@ pub fn read(input: [u8], names: [Text]) -> Rows fails BadRows {
   Rows { count: lines.size, categories, facts }
 }
 
-fn position_in(header: [Text], name: Str) -> Int fails BadRows {
-  header.find_where(column => column == name) else fail :missing_column(name)
+fn position_in(header: [Text], line: Size, name: Str) -> Int fails BadRows {
+  first = header.find_where(column => column == name) else fail :missing_column(name)
+  if header[first + 1..].any(column => column == name) {
+    fail :not_csv(csv.ParseError { line, kind: :duplicate_column })
+  }
+
+  first
 }
 
 // Puts what rows.stet has read in the same form.

@@ -130,17 +130,23 @@ fn header_end(bytes: [u8]) -> Int? {
 
 fn columns_of(header: [u8], names: [Text]) -> Columns fails BadRows {
   text = header.utf8() else fail :not_utf8(1)
-  reader = csv.named_reader(text, ',') catch e { fail :not_csv(e) }
+  var reader = csv.reader(text, ',')
+  _ = reader.next() catch e { fail :not_csv(e) }
   Columns {
-    width: u32(reader.names.size),
-    categories: names.map(name => position_in(reader.names, name)),
-    installs: position_in(reader.names, installs_column),
-    spend: position_in(reader.names, spend_column),
+    width: u32(reader.row.size),
+    categories: names.map(name => position_in(reader, name)),
+    installs: position_in(reader, installs_column),
+    spend: position_in(reader, spend_column),
   }
 }
 
-fn position_in(header: [Text], name: Str) -> u32 fails BadRows {
-  u32(header.find_where(column => column == name) else fail :missing_column(name))
+// A name may be repeated only if it isn't used.
+fn position_in(header: csv.Reader, name: Str) -> u32 fails BadRows {
+  if header.row.count(column => column == name) > 1 {
+    fail :not_csv(csv.ParseError { line: header.line, kind: :duplicate_column })
+  }
+
+  u32(header.row.find_where(column => column == name) else fail :missing_column(name))
 }
 
 // Each piece is read on the guess that the LF before it ends a row. If that was inside quotes, the

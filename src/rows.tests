@@ -54,6 +54,10 @@ test "a column that's missing or repeated is refused" {
   expect parse("", ["country"]) fails :missing_column("country")
   expect parse("country,installs\n", ["country"]) fails :missing_column("spend")
   expect parse("country,installs,spend,spend\n", ["country"]) fails :not_csv(_)
+  expect parse("\ncountry,installs,country,spend\n", ["country"]) fails :not_csv(csv.ParseError {
+    line: 2,
+    kind: :duplicate_column,
+  })
 }
 
 test "a column that's ignored may be repeated" {
