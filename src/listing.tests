@@ -1,3 +1,4 @@
+import sim
 import ./ranking { Ranking }
 import ./totals { Money }
 
@@ -61,4 +62,20 @@ test "so it does for small figures, whose costs round in every way" {
 
 test "a group that tied but wasn't listed doesn't widen a column" {
   expect_plain_table([([2, 2], Totals { installs: 1 }), ([9, 9], Totals { installs: 1 })], 1)
+}
+
+// Lists a group for each value.
+fn expect_memory_in_proportion(values: [Text]) {
+  var groups = Ranking.new(1, Int.max_value())
+  for id in 0..values.size { groups.offer(u32(id), Totals { installs: 1 }) }
+  leaders = groups.leaders(ids => [ids.list()])
+  listing = Listing.new(leaders, ["campaign"], [values.size], (_, key) => values[key])
+
+  var printed = 0
+  allocated = sim.bytes_allocated(() => listing.print(bytes => { printed += bytes.size }))
+  expect allocated <= 2 * printed + 1024
+}
+
+test "one value with many accents doesn't take room in every line" {
+  expect_memory_in_proportion(List.filled(100, Text("US")) + ["e{"\u{301}".repeat(1000)}"])
 }
