@@ -79,3 +79,8 @@ fn expect_memory_in_proportion(values: [Text]) {
 test "one value with many accents doesn't take room in every line" {
   expect_memory_in_proportion(List.filled(100, Text("US")) + ["e{"\u{301}".repeat(1000)}"])
 }
+
+test "printing takes memory in proportion to what's printed" (values: List<(Text, u16)>) {
+  unseen = each("\u{301}", "\u{200b}")
+  expect_memory_in_proportion(values.map(((text, count)) => text + unseen.repeat(count % 2000)))
+}
