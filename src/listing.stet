@@ -19,7 +19,6 @@ pub type Column {
   text: List<u8>,
   starts: List<Int>,   // Cell n is `text[starts[n]..starts[n + 1]]`, and the header is cell 0.
   cell_of: List<u32>,  // By key.
-  longest: Int,
 }
 
 const gap = 2
@@ -71,16 +70,17 @@ fn listed_keys(leaders: Leaders, category: Int, value_count: Size) -> List<u32> 
 // The library pads the values and makes them safe to show, as a table with a mark after each.
 fn Column.new(values: [Text], take cell_of: List<u32>) -> Column {
   table = unicode.format_table(values.map(value => [value, "|"].list()), [])
-  var text = List<u8>(), starts: List<Int> = [0], longest = 0
+  var text = List<u8>(), starts: List<Int> = [0]
   for line in table.split('\n').list()[..values.size] {
     text.extend(line[..line.size - 1])
     starts.push(text.size)
-    longest = max(longest, line.size)
   }
 
   text.grow_by(burst, 0)
-  Column { text, starts, cell_of, longest }
+  Column { text, starts, cell_of }
 }
+
+inline fn Column.size_of(self, cell: Int) -> Int { @starts[cell + 1] - @starts[cell] }
 
 // The longest figures are the largest and the smallest, and the groups are in order of cost.
 fn widths_of(groups: [Group]) -> [Int; 3] {
@@ -131,21 +131,23 @@ pub fn Listing.print<E>(self, add: nonblocking fn([u8]) fails E, piece_size: Siz
 }
 
 fn Listing.lines_of(self, groups: [Group]) -> List<u8> {
-  figures_size = @widths.sum()
-  most = @columns.sum(column => column.longest) + figures_size + 1
-  var text = List.filled(groups.size * most + figures_size + burst, u8(' ')), at = 0
-
   // Looking the cells up first lets their reads overlap.
   cells = List.filled_by(@columns.size, i => {
     (keys, cell_of) = (@leaders.keys[i][..], @columns[i].cell_of[..])
     groups.map(group => cell_of[keys[group.id]])
   })
 
+  figures_size = @widths.sum()
+  var room = groups.size * (figures_size + 1)
+  for i, column in @columns { room += cells[i].sum(cell => column.size_of(cell)) }
+
+  // A burst ends among the figures, which are wider than it.
+  var text = List.filled(room, u8(' ')), at = 0
   edit out = text[..]
   for line, group in groups {
     for i, column in @columns {
       cell = Int(cells[i][line])
-      (start, size) = (column.starts[cell], column.starts[cell + 1] - column.starts[cell])
+      (start, size) = (column.starts[cell], column.size_of(cell))
       for done in 0..size by burst {
         out[at + done..at + done + burst].copy_from(column.text[start + done..start + done + burst])
       }
@@ -159,7 +161,6 @@ fn Listing.lines_of(self, groups: [Group]) -> List<u8> {
     at += figures_size + 1
   }
 
-  text.truncate(at)
   text
 }
 
