@@ -103,8 +103,8 @@ the answer. The longer proofs are in src/proofs/.
   src/plain_rows.tests and src/plain_dwarf.tests.
 - A cube in the first version of the file gives the same answers as one that's built today.
 - Bad rows are refused, and a build that's killed or loses power leaves the old cube or the new one.
-
-No test is large enough to reach the refusal of a level with more cells than 32 bits can number.
+- A cube is refused just when a level has more cells than the limit. That's tried with small limits,
+  since no test is large enough to reach the real one, which is what 32 bits can number.
 
 ## What's checked at run time
 Checksums are checked on each part of the cube that a question reads. They catch accidents, and not

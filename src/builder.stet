@@ -45,6 +45,7 @@ pub data Sizes {
   stretch: Size = 1 << 15,
   wave: Size = 32,
   block: frames.Count = frames.capacity,
+  most_cells: u32 = u32.max_value(),  // On one level. Only tests ask for fewer.
 }
 
 // Passes each block of the cube to `emit`.
@@ -213,7 +214,7 @@ fn Level.add_wave(edit self, edit made: [Work], has_more: Bool) fails TooLarge {
     @cell_count += work.stretch.keys.size
   }
 
-  if @cell_count > u32.max_value() { fail TooLarge {} }
+  if @cell_count > @sizes.most_cells { fail TooLarge {} }
   for i, edit word in @below.labels {
     word.add_all(made.map(work => work.stretch.merges.labels[i][..]))
   }
@@ -233,7 +234,7 @@ fn Level.add_wave(edit self, edit made: [Work], has_more: Bool) fails TooLarge {
     }
   }
 
-  if @cell_count > u32.max_value() { fail TooLarge {} }
+  if @cell_count > @sizes.most_cells { fail TooLarge {} }
 }
 
 fn Level.keep_as_parts(edit self, made: [Work]) {

@@ -141,3 +141,16 @@ test "so it does if keys are as wide as those of billions of values" (seed: u16)
   (text, names) = random_rows(seed, 40, [3, 4, 3, 4])
   expect_same_as_plain(text, names, Sizes {}, spare_bits: each(20, 29, 30))
 }
+
+test "a cube is refused just when a level has too many cells, counting those for ALL" (seed: u16) {
+  (text, names) = random_rows(seed, seed % 30 + 1, [3, 4, 3])
+  plain = plain_dwarf.build(plain_rows.read(text, names))
+  needed = u32(plain.levels.map(level => level.keys.size).max() else never)
+  sizes = each(Sizes {}, tiny_sizes(seed))
+  expect_same_as_plain(text, names, Sizes { ..sizes, most_cells: needed })
+  expect built(
+    plain_rows.read_fast(text, names),
+    Sizes { ..sizes, most_cells: needed - 1 },
+    0,
+  ) fails TooLarge {}
+}
