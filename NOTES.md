@@ -6,6 +6,11 @@
   minimum and what they spent, so the money isn't hidden.
 - **May a row be negative?** Spending may, since ad networks give credits. Installs may not.
 - **Is all spending in one currency?** It's taken to be, with two decimal places.
+- **Should an option that's given twice be refused?** Today the last one wins, so
+  `--by week --by country` lists just countries, with no warning. It could be refused, as a repeated
+  filter is, or mean `--by week,country`.
+- **Must the last row end its line?** Today it needn't, since many exports leave that off. So an
+  export that's cut off inside its last figure, with `12` for `12.50`, is accepted.
 
 ## Rules that always hold
 1. Every subtotal equals the sum of its rows, to the cent.
@@ -14,7 +19,9 @@
 4. A group below my minimum of installs is never ranked.
 5. Reordering the categories never changes an answer.
 6. A bad row or a damaged cube gives me an error, and never a wrong number.
-7. A build that fails leaves my rows and my earlier cube as they were.
+7. A build that fails leaves my rows and my earlier cube as they were. The one exception is a disk
+   that fails just after the new cube has taken the old one's place: I get exit code 3, and have one
+   of the two, whole.
 
 ## Other rules
 - One bad row refuses the whole build, and the error gives its line.
@@ -31,7 +38,8 @@
 - Equal costs are ranked by more installs, and then by the values' bytes, in the order of `--by`.
 - A cost per install is shown to four places, with halves rounded away from zero, or as `-` if there
   are no installs. Ranking never uses the rounded figure.
-- A control character in a value is shown as U+FFFD.
+- A control character in a value is shown as U+FFFD, and an invisible mark of direction, such as
+  U+200E, isn't shown.
 - If a file of rows over 64 KB is written to while it's read, even at its end, the build fails with
   exit code 2. That goes by its size and time. A smaller one is read again.
 - A build replaces only a cube or an empty file. It looks before and after it reads the rows, but

@@ -44,7 +44,9 @@ and times the builds and a day's questions.
 | 20 million (1 GB), 4 categories | 0.8 s, 265 MB | 36 MB | 2 ms | 6 ms | 0.15 s, 130 MB |
 | 5 million (350 MB), 6 categories | 1.3 s, 620 MB | 181 MB | 2 ms | 7 ms | 0.25 s, 130 MB |
 
-A build reads a file in blocks and adds up repeated rows as they come, but it reads a pipe whole.
+A build reads a file in blocks, but it reads a pipe whole. It adds up repeated rows as they come if a
+row's values can be numbered in 64 bits together. Otherwise it holds every row until it has read them
+all: 8 million rows in eight categories of 100,000 values each took 1.7 GB.
 A question reads only the parts of the cube that it needs.
 
 src/builder.stet explains how nodes are shared, and src/cube.stet describes the file.
@@ -88,7 +90,8 @@ the answer. The longer proofs are in src/proofs/.
   spending and cost are right, in a total and in a listing. Laying out the table and the lines under
   it is only tested.
 - No file, even one with forged checksums, can crash the code that opens and walks a cube, short of
-  running out of memory. That it can't crash the ranking or the printing is only tested.
+  running out of memory. That it can't crash the reading of a question, the ranking or the printing
+  is only tested.
 
 ## What's only tested
 - Every subtotal equals the sum of its rows, each set of rows has just one node on a level, and
@@ -103,6 +106,9 @@ the answer. The longer proofs are in src/proofs/.
   src/plain_rows.tests and src/plain_dwarf.tests.
 - A cube in the first version of the file gives the same answers as one that's built today.
 - Bad rows are refused, and a build that's killed or loses power leaves the old cube or the new one.
+- Rows that are rewritten during a build aren't mixed with the old ones, as long as the file's size or
+  time changes after it's opened.
+- A changed byte in a cube gives an error or the right answer.
 - A cube is refused just when a level has more cells than the limit. That's tried with small limits,
   since no test is large enough to reach the real one, which is what 32 bits can number.
 
