@@ -1,16 +1,9 @@
 # Notes
 
 ## Open questions
-- **Should spending that bought no installs be ranked?** Such a group has no cost per install, so
-  today it isn't: the minimum is at least 1. A drill-down says how many groups were below the
-  minimum and what they spent, so the money isn't hidden.
-- **May a row be negative?** Spending may, since ad networks give credits. Installs may not.
-- **Is all spending in one currency?** It's taken to be, with two decimal places.
 - **Should an option that's given twice be refused?** Today the last one wins, so
   `--by week --by country` lists just countries, with no warning. It could be refused, as a repeated
   filter is, or mean `--by week,country`.
-- **Must the last row end its line?** Today it needn't, since many exports leave that off. So an
-  export that's cut off inside its last figure, with `12` for `12.50`, is accepted.
 
 ## Rules that always hold
 1. Every subtotal equals the sum of its rows, to the cent.
@@ -25,6 +18,9 @@
 
 ## Other rules
 - One bad row refuses the whole build, and the error gives its line.
+- The last row needn't end its line.
+- Spending may be negative, since ad networks give credits. Installs may not.
+- All spending is in one currency, with two decimal places.
 - An amount with a fraction of a cent, an exponent, a currency sign or a thousands separator is bad.
   `+5`, `5.`, `.5` and `5.000` are all accepted.
 - Installs, charges and credits must each add up to something that fits in 64 bits, counted in cents.
@@ -35,6 +31,8 @@
 - A group with no rows has totals of zero. A filter whose value is in no row also prints a warning.
 - A question may name each category once, as a filter or in `--by`.
 - A category's name can't be empty, `installs` or `spend`, or have a comma or an `=`.
+- A group with no installs isn't ranked, since it has no cost per install: the minimum is at least 1.
+  A drill-down says how many groups were below the minimum and what they spent.
 - Equal costs are ranked by more installs, and then by the values' bytes, in the order of `--by`.
 - A cost per install is shown to four places, with halves rounded away from zero, or as `-` if there
   are no installs. Ranking never uses the rounded figure.

@@ -28,6 +28,8 @@ Build it with `stet build -o tmp/cube`, and then try it:
 - `build` reads UTF-8 CSV with the columns `installs`, `spend` and one for each category, and
   ignores any others. `--categories` chooses the categories and their order, and is
   `country,campaign,device,week` by default. Each one that you add can double the cube.
+  The last row needn't end its line, so an export that's cut off inside its last figure, with `12` for
+  `12.50`, can't be told from a whole one.
 - `total` adds up every category that has no filter.
 - `drill` takes the same filters. By default it lists 10 groups, of at least 1 install each.
 - `info` lists a cube's categories.
