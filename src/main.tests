@@ -292,6 +292,67 @@ test "a drill-down that makes no sense is refused" with scenarios {
   })
 }
 
+const example_rows = """
+  country,campaign,device,week,installs,spend
+  US,dragons,ios,2026-W51,420,1386.00
+  US,dragons,android,2026-W51,910,1547.35
+  US,dragons,ios,2026-W52,385,1424.50
+  US,castles,ios,2026-W52,120,612.10
+  US,knights,android,2026-W52,4,88.00
+  DE,dragons,android,2026-W51,300,402.99
+  DE,castles,ios,2026-W52,75,228.75
+  JP,knights,ios,2026-W52,0,35.00
+
+  """
+
+// Runs a test's commands on a machine that has README.md's example in rows.csv and installs.cube.
+fn with_example(scene: fn()) {
+  scenarios.run(main, autostart: false, files: [("rows.csv", example_rows)], () => {
+    expect run_command("build rows.csv -o installs.cube")
+      == CommandResult { stdout: "8 rows, 36 nodes, 27 distinct subtotals, 3,559 bytes\n" }
+    scene()
+  })
+}
+
+fn given_twice(option: Str) -> CommandResult { failure(2, "{option} was given twice (see --help)") }
+
+test "an option that's given twice is refused" with scenarios {
+  with_example(() => {
+    before = read_file_bytes("installs.cube")
+    for (line, option) in [
+      ("drill installs.cube --by week --by country", "--by"),
+      ("drill installs.cube --by country --min-installs 400 --min-installs 1", "--min-installs"),
+      ("drill installs.cube --top=3 --by country --top 3", "--top"),
+      ("build rows.csv -o installs.cube --categories country --categories week", "--categories"),
+      ("build rows.csv -o other.cube --out installs.cube --categories week", "--out"),
+    ] {
+      expect run_command(line) == given_twice(option)
+    }
+
+    expect read_file_bytes("installs.cube") == before and read_file_bytes("other.cube") is none
+  })
+}
+
+test "a list in one option, or several filters, aren't repeats" with scenarios {
+  with_example(() => {
+    listing = """
+      week      country  installs    spend  per install
+      2026-W52  US            509  2124.60       4.1741
+      2026-W52  DE             75   228.75       3.0500
+      2026-W51  US           1330  2933.35       2.2055
+      2026-W51  DE            300   402.99       1.3433
+
+      Listed 4 of 4 ranked groups.
+      Not ranked: 1 group below 1 install, with 0 installs for 35.00 in all.
+
+      """
+    expect run_command("drill installs.cube --by week,country") == CommandResult { stdout: listing }
+    expect run_command("total installs.cube country=US device=ios") == CommandResult {
+      stdout: "installs    spend  per install\n     925  3422.60       3.7001\n",
+    }
+  })
+}
+
 test "a value can't send control codes to the terminal" with scenarios {
   with_cube(() => {
     input = "week,installs,spend\n\"\u{1b}[2J\n\",1,1\n"
