@@ -2,8 +2,8 @@
 import random
 import sim
 import server/scenarios {
-  CommandResult, check_all_or_nothing, check_concurrent, start_command, read_file, read_file_bytes,
-  run_command, write_file,
+  CommandResult, check_all_or_nothing, check_concurrent, main_host, start_command, read_file,
+  read_file_bytes, run_command, write_file,
 }
 
 import ./model
@@ -330,6 +330,59 @@ test "an option that's given twice is refused" with scenarios {
     }
 
     expect read_file_bytes("installs.cube") == before and read_file_bytes("other.cube") is none
+  })
+}
+
+// An option as --help lists it: its names, with the long one last, and the word for its value.
+data ListedOption { names: List<Text>, value_word: Text }
+
+fn options_of(command: Str) -> List<ListedOption> {
+  lines = run_command("{command} --help").stdout.lines()
+  lines.filter(line => line.starts_with("  -") and line != "  -h, --help").map(line => {
+    (names, value_word) = line.trim().cut_text("  ").0.cut_last(' ')
+    ListedOption {
+      names: names.split_text(", ").map(name => "{name}"),
+      value_word: value_word else "",
+    }
+  })
+}
+
+// Two values that an option would accept.
+table values_for(value_word: Str) -> [Str; 2] {
+  "CUBE" => ["cube", "other"]
+  "A,B"  => ["week", "country"]
+  else   => ["1", "2"]
+}
+
+fn ListedOption.spellings(self, value: Str) -> List<Text> {
+  @names.map(name => "{name} {value}")
+    + @names.map(name => if name.starts_with("--") { "{name}={value}" } else { "{name}{value}" })
+}
+
+fn all_files() -> Map<Text, List<u8>> { main_host().edit_disk(disk => copy disk.files) }
+
+// The options come from --help, so that one that's added later is tried too.
+test "any option is taken once and refused twice, however it's spelled" with scenarios {
+  with_cube(() => {
+    (command, operand) =
+      each(("build", "rows.csv"), ("total", "cube"), ("drill", "cube"), ("info", "cube"))
+    options = options_of(command)
+    expect options.is_empty() == (command is "total" | "info")
+    for option in options {
+      others = options.filter(other => other != option)
+      rest = others.map(other => other.spellings(values_for(other.value_word)[0])[0]).join(" ")
+      values = values_for(option.value_word)
+      for first in option.spellings(values[0]) {
+        before = all_files()
+        for second in values.flat_map(value => option.spellings(value)) {
+          expect run_command("{command} {first} {operand} {rest} {second}")
+            == given_twice(option.names.last() else never)
+          expect all_files() == before
+        }
+
+        expect run_command("{command} {first} {operand} {rest}").exit_code == 0
+      }
+    }
   })
 }
 
