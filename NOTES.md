@@ -1,10 +1,5 @@
 # Notes
 
-## Open questions
-- **Should an option that's given twice be refused?** Today the last one wins, so
-  `--by week --by country` lists just countries, with no warning. It could be refused, as a repeated
-  filter is, or mean `--by week,country`.
-
 ## Rules that always hold
 1. Every subtotal equals the sum of its rows, to the cent.
 2. Groups that cover the same rows are stored once.
@@ -15,6 +10,7 @@
 7. A build that fails leaves my rows and my earlier cube as they were. The one exception is a disk
    that fails just after the new cube has taken the old one's place: I get exit code 3, and have one
    of the two, whole.
+8. No part of what I typed is silently dropped: it's used, or the command is refused.
 
 ## Other rules
 - One bad row refuses the whole build, and the error gives its line.
@@ -29,6 +25,9 @@
 - Values are exact text: case and spaces matter, and an empty value, `*` or `ALL` is like any other.
   A week is just a label.
 - A group with no rows has totals of zero. A filter whose value is in no row also prints a warning.
+- An option that's given twice is refused with exit code 2, even with the same value or another
+  spelling. The error gives its long name. Filters aren't options.
+- `--help` prints the help in place of running the command, and what follows it isn't read.
 - A question may name each category once, as a filter or in `--by`.
 - A category's name can't be empty, `installs` or `spend`, or have a comma or an `=`.
 - A group with no installs isn't ranked, since it has no cost per install: the minimum is at least 1.

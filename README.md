@@ -34,6 +34,8 @@ Build it with `stet build -o tmp/cube`, and then try it:
 - `drill` takes the same filters. By default it lists 10 groups, of at least 1 install each.
 - `info` lists a cube's categories.
 
+Each option may be given once. For several categories, write `--by week,country`.
+
 The exit code is 1 for bad rows or a damaged cube, 2 for a bad request or a file that can't be read,
 and 3 if a cube or an answer couldn't be written. NOTES.md has the smaller rules.
 
@@ -107,6 +109,7 @@ the answer. The longer proofs are in src/proofs/.
 - The fast reader of CSV and the fast builder agree with plain ones, which are kept in
   src/plain_rows.tests and src/plain_dwarf.tests.
 - A cube in the first version of the file gives the same answers as one that's built today.
+- An option that's given twice is refused, however it's spelled, and no file is made or changed.
 - Bad rows are refused, and a build that's killed or loses power leaves the old cube or the new one.
 - Rows that are rewritten during a build aren't mixed with the old ones, as long as the file's size or
   time changes after it's opened.

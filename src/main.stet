@@ -216,7 +216,7 @@ fn main() -> u8 {
   // Once the cube has been saved, nothing makes the build fail.
   claim not save returned _ or result == 0
 
-  command = cli.read<Command>("cube") catch e { return cli.report(e) }
+  command = cli.read<Command>("cube", reject_repeats: true) catch e { return cli.report(e) }
   run(command) catch failure {
     return match failure {
       :bad_data(message) => report_error(1, message)
