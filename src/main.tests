@@ -1,6 +1,8 @@
 // These tests run the real main on a simulated machine.
+import file_details
 import random
 import sim
+import unix { FileInfo }
 import server/scenarios {
   CommandResult, check_all_or_nothing, check_concurrent, main_host, start_command, read_file,
   read_file_bytes, run_command, write_file,
@@ -76,6 +78,47 @@ test "rows whose header begins like a cube aren't built over" with scenarios {
     write_file("ids.csv", contents)
     expect run_command("build ids.csv -o ids.csv --categories week") == failure(2, not_replaced)
     expect read_file("ids.csv") == contents
+  })
+}
+
+// The simulated machine has no block devices, so this reports one of its files as of another kind.
+// Like a real device, it then has a size of 0 whatever it holds.
+type Disguise { inode: Int, kind: system.FileKind }
+
+Disguise is FileInfo {
+  fn stat(self, at: system.At, follow: Bool) -> FileInfo.stat {
+    match FileInfo.stat(at, follow) {
+      :ok(found) if found.inode == @inode => :ok(unix.Metadata { ..found, kind: @kind, size: 0 })
+      other => other
+    }
+  }
+
+  forward stat_of, id_of, open_parent, read_folder, read_names, read_link_in, disk_space
+  forward get_attribute, read_attributes, check_access, has_writer_in, real_path_of, take_cause
+  forward forget_causes, are_new_files_private
+}
+
+// Runs a test's commands on a machine with the sample in rows.csv, and a link that leads to
+// /dev/thing, which is of this kind.
+fn with_special_file(kind: system.FileKind, contents: [u8], scene: fn()) {
+  scenarios.run(
+    () => {
+      inode = ((io.stat("/dev/thing") catch _ { none }) else never).inode
+      with FileInfo = Disguise { inode, kind } { main() }
+    },
+    autostart: false,
+    files: [("rows.csv", sample), ("/dev/thing", contents)],
+    () => {
+      main_host().run_function(() => file_details.make_symlink("/dev/thing", "link"))
+      scene()
+    },
+  )
+}
+
+test "a disk isn't built over" with scenarios {
+  with_special_file(:block_device, "my files", () => {
+    expect run_command("build rows.csv -o {each("/dev/thing", "link")}") == failure(2, not_replaced)
+    expect read_file("/dev/thing") == "my files"
   })
 }
 
