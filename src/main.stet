@@ -131,6 +131,11 @@ fn check_out(out: Path) fails Failure {
 
 // This goes by what the file holds and not by its name, since the rows may come through a pipe.
 fn would_lose_data(out: Path) -> Bool {
+  // A disk never passes, whatever it holds.
+  claim if succeeds and not result {
+    last io.stat(out) returned found and found?.kind is not some(:block_device)
+  }
+
   existing = io.stat(out) else return false
   existing.kind is :file and existing.size > 0 and not pages.looks_like_a_cube(out)
 }

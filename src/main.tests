@@ -35,6 +35,8 @@ fn failure(exit_code: u8, message: Str) -> CommandResult {
   CommandResult { exit_code, stderr: "cube: {message}\n" }
 }
 
+fn all_files() -> Map<Text, List<u8>> { main_host().edit_disk(disk => copy disk.files) }
+
 test "a build says what it stored, from a file or from standard input" with scenarios {
   with_cube(() => {
     expect run_command("build - -o piped", input: sample)
@@ -119,6 +121,23 @@ test "a disk isn't built over" with scenarios {
   with_special_file(:block_device, "my files", () => {
     expect run_command("build rows.csv -o {each("/dev/thing", "link")}") == failure(2, not_replaced)
     expect read_file("/dev/thing") == "my files"
+  })
+}
+
+// Regular files and folders need no disguise, and have tests of their own.
+test "a special file is written to only if it's a stream, whatever it holds" with scenarios {
+  kind = each(system.FileKind.all.filter(kind => kind is not :file | :folder))
+  contents = each(List<u8>(), copy sample.bytes, pages.encode([]))
+  with_special_file(kind, contents, () => {
+    expect run_command("build rows.csv -o cube").exit_code == 0
+    before = all_files()
+    result = run_command("build rows.csv -o {each("/dev/thing", "link")}")
+    if kind is :pipe | :socket | :char_device {
+      expect result.exit_code == 0
+      expect read_file_bytes("/dev/thing") == contents + (read_file_bytes("cube") else never)
+    } else {
+      expect result == failure(2, not_replaced) and all_files() == before
+    }
   })
 }
 
@@ -401,8 +420,6 @@ fn ListedOption.spellings(self, value: Str) -> List<Text> {
   @names.map(name => "{name} {value}")
     + @names.map(name => if name.starts_with("--") { "{name}={value}" } else { "{name}{value}" })
 }
-
-fn all_files() -> Map<Text, List<u8>> { main_host().edit_disk(disk => copy disk.files) }
 
 // The options come from --help, so that one that's added later is tried too.
 test "any option is taken once and refused twice, however it's spelled" with scenarios {
