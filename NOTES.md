@@ -7,9 +7,9 @@
 4. A group below my minimum of installs is never ranked.
 5. Reordering the categories never changes an answer.
 6. A bad row or a damaged cube gives me an error, and never a wrong number.
-7. A build that fails leaves my rows and my earlier cube as they were. The one exception is a disk
-   that fails just after the new cube has taken the old one's place: I get exit code 3, and have one
-   of the two, whole.
+7. A build that fails or is refused leaves my rows, my earlier cube and my disks as they were. The one
+   exception is a disk that fails just after the new cube has taken the old one's place: I get exit
+   code 3, and have one of the two, whole.
 8. No part of what I typed is silently dropped: it's used, or the command is refused.
 
 ## Other rules
@@ -41,6 +41,8 @@
   exit code 2. That goes by its size and time. A smaller one is read again.
 - A build replaces only a cube or an empty file. It looks before and after it reads the rows, but
   doesn't notice a file that's put there later, while the cube is being written.
+- A block device at `--out`, or a link to one, is refused with exit code 2, whatever it holds. So is
+  `/dev/stdout` if it leads to one. A character device, such as `/dev/null`, is written to.
 - A build that has saved its cube but can't print its summary warns of that, and exits with 0.
 - If `--out` is standard output, as `/dev/stdout` is, a build prints the cube and no summary.
 - Damage to a part of the cube that a question doesn't read isn't reported, and doesn't affect its

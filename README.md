@@ -75,7 +75,8 @@ the answer. The longer proofs are in src/proofs/.
 - Packed numbers, and a block's subtotals, read back as they were written. Finding a block in the
   file, and the rest of a block of cells, are only tested.
 - Nothing is saved until the rows have been accepted and the file at `--out` has then passed its
-  check, and no other code changes a file. The check itself is only tested.
+  check, and no other code changes a file. A block device, or a link to one, never passes. The rest of
+  the check is only tested.
 - Once the cube has been saved, the build's exit code is 0.
 
 **Answering**

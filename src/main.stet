@@ -137,7 +137,12 @@ fn would_lose_data(out: Path) -> Bool {
   }
 
   existing = io.stat(out) else return false
-  existing.kind is :file and existing.size > 0 and not pages.looks_like_a_cube(out)
+  match existing.kind {
+    :file => existing.size > 0 and not pages.looks_like_a_cube(out)
+    :pipe | :socket | :char_device => false  // A stream, such as /dev/null, holds nothing.
+    :folder => false                         // Saving fails, and says why.
+    :block_device | :link | :unknown => true
+  }
 }
 
 // Opens a cube for `answer`, and words its failures.
