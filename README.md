@@ -77,7 +77,8 @@ the answer. The longer proofs are in src/proofs/.
 - Nothing is saved until the rows have been accepted and the file at `--out` has then passed its
   check, and no other code changes a file. A block device, or a link to one, never passes. The rest of
   the check is only tested.
-- Once the cube has been saved, the build's exit code is 0.
+- Once the cube has been saved, the build's exit code is 0. A command that exits with 2 has changed no
+  file.
 
 **Answering**
 - Adding two totals is exact, and two costs per install are compared as exact fractions.

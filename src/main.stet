@@ -226,6 +226,9 @@ fn main() -> u8 {
   // Once the cube has been saved, nothing makes the build fail.
   claim not save returned _ or result == 0
 
+  // A command that's refused as a bad request has changed no file.
+  claim if result == 2 { save never called }
+
   command = cli.read<Command>("cube", reject_repeats: true) catch e { return cli.report(e) }
   run(command) catch failure {
     return match failure {
