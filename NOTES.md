@@ -4,13 +4,16 @@
 1. Every subtotal equals the sum of its rows, to the cent.
 2. Groups that cover the same rows are stored once.
 3. A drill-down lists the costliest groups first, comparing costs per install as exact fractions.
-4. A group below my minimum of installs is never ranked.
-5. Reordering the categories never changes an answer.
+4. A group below my minimum of installs is never ranked. The minimum and the ranking apply to a group's
+   whole total, and never to its parts.
+5. Reordering the categories or my filters never changes an answer.
 6. A bad row or a damaged cube gives me an error, and never a wrong number.
 7. A build that fails or is refused leaves my rows, my earlier cube and my disks as they were. The one
    exception is a disk that fails just after the new cube has taken the old one's place: I get exit
    code 3, and have one of the two, whole.
 8. No part of what I typed is silently dropped: it's used, or the command is refused.
+9. Every row that my filters keep counts exactly once, and no other row counts. The answer is what a
+   cube of just the kept rows would give with no filters.
 
 ## Other rules
 - One bad row refuses the whole build, and the error gives its line.
@@ -23,12 +26,22 @@
 - A column that's used must be the only one of its name.
 - Rows with the same values are added together, even if they're identical.
 - Values are exact text: case and spaces matter, and an empty value, `*` or `ALL` is like any other.
-  A week is just a label.
-- A group with no rows has totals of zero. A filter whose value is in no row also prints a warning.
+  A week is just a label, and values are ordered by their bytes.
+- A total of no rows is zero. In a drill-down, a group with no kept row doesn't exist, and isn't counted.
+- Each plain or `:not` value that's in no row gets one warning, however often it's named, and in the
+  order that I typed them. A `:from` or `:to` needn't be in any row, or even be UTF-8.
+- If a category's filters keep no value, a warning names the category. Where none of its plain values is
+  in any row, their own warnings do that, and there's no other.
+- If `:last` keeps any values, a line on standard error says how many, and names the first and the last.
+  Its N is written as for `--top`, so `+4` and `04` are accepted.
+- A filter is plain if the text before its first `=` is a category's name. Otherwise its word is what
+  follows the last `:` in that text, so `ad:set:not=x` is about the category `ad:set`.
+- A second `:from`, `:to` or `:last` for a category is refused with exit code 2, even with the same
+  value. So are a `:from` that's later than its `:to`, a bad N and an unknown word.
 - An option that's given twice is refused with exit code 2, even with the same value or another
   spelling. The error gives its long name. Filters aren't options.
 - `--help` prints the help in place of running the command, and what follows it isn't read.
-- A question may name each category once, as a filter or in `--by`.
+- A category may have several filters and be in `--by` too, but it can't be in `--by` twice.
 - A category's name can't be empty, `installs` or `spend`, or have a comma or an `=`.
 - A group with no installs isn't ranked, since it has no cost per install: the minimum is at least 1.
   A drill-down says how many groups were below the minimum and what they spent.
