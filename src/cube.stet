@@ -82,10 +82,11 @@ fn read_version_1(edit index: Pages, edit at: Size, names: Texts) -> (List<Level
 }
 
 // Returns none if no row has this value.
-pub fn Cube.key_of(edit self, depth: Size, value: Str) -> Int? {
+pub fn Cube.key_of(edit self, depth: Size, value: Str) -> u32? {
   require depth < @levels.size
 
-  @levels[depth].values.find(edit @index, value)
+  key = try @levels[depth].values.find(edit @index, value)
+  u32.of(key) else fail BadCube.damaged
 }
 
 pub fn Cube.value_of(edit self, depth: Size, key: Int) -> Text {
@@ -94,7 +95,7 @@ pub fn Cube.value_of(edit self, depth: Size, key: Int) -> Text {
   @levels[depth].values.get(edit @index, key)
 }
 
-// Returns the totals for choices that split no level. They're zero if the group has no rows.
+// Adds up the rows that the choices keep. That's zero if there are none.
 pub fn Cube.subtotal(edit self, choices: [Choice]) -> Totals {
   require choices.size == @levels.size
 

@@ -1,6 +1,7 @@
 import io
 import system { FakeDisk }
 import xxh
+import ./key_set { KeySet }
 import ./model { Row }
 import ./plain_dwarf
 import ./samples
@@ -18,10 +19,14 @@ fn opened(contents: [u8]) -> Cube {
   open("cube")
 }
 
+fn Cube.choice_of(edit self, depth: Size, values: [Text]) -> Choice {
+  :only(KeySet.of(values.filter_map(value => @key_of(depth, value))))
+}
+
 fn Cube.choices_for(edit self, group: [Int?]) -> List<Choice> {
   List.filled_by(group.size, depth => match group[depth] {
     none => Choice.all
-    some(value) => :only(@key_of(depth, model.value_name(value)))
+    some(value) => @choice_of(depth, [model.value_name(value)])
   })
 }
 
@@ -34,13 +39,28 @@ test "every subtotal in the file is the sum of its rows" (sample: List<Row>) {
   }
 }
 
+test "so is the subtotal of any values in each category" (
+  sample: List<Row>,
+  kept: [List<model.Value>?; 4],
+) {
+  var cube = opened(contents_for(model.csv_of(sample), model.category_names))
+  choices = List.filled_by(4, depth => match kept[depth] {
+    none => Choice.all
+    some(values) => cube.choice_of(depth, values.map(value => model.value_name(value)))
+  })
+
+  inside = sample.filter(row => [0, 1, 2, 3].all(i => kept[i]?.has(row.values[i]) else true))
+  found = cube.subtotal(choices)
+  expect (Int(found.installs), found.spend.units) == model.subtotal(inside, [])
+}
+
 test "a node that spans blocks and pages is searched" {
   var text = "campaign,installs,spend\n"
   for n in 0..3000 by 2 { text.add("é{n},{n},{n}.01\n") }
   var cube = opened(contents_for(text, ["campaign"]))
   for n in 0..3000 {
     expected = Totals { installs: n, spend: Money.units(100 * n + 1) }
-    found = cube.subtotal([:only(cube.key_of(0, "é{n}"))])
+    found = cube.subtotal([cube.choice_of(0, ["é{n}"])])
     expect found == if n % 2 == 0 { expected } else { Totals {} }
   }
 }
@@ -49,9 +69,10 @@ test "the largest figures are kept exactly" {
   (most, least) = (Money.units(Int.max_value()), Money.units(Int.min_value()))
   text = "week,installs,spend\na,{Int.max_value()},{most}\nb,0,{least}\n"
   var cube = opened(contents_for(text, ["week"]))
-  expect cube.subtotal([:only(0)]) == Totals { installs: Int.max_value(), spend: most }
-  expect cube.subtotal([:only(1)]) == Totals { installs: 0, spend: least }
-  expect cube.subtotal([:all]) == Totals { installs: Int.max_value(), spend: Money.units(-1) }
+  expect cube.subtotal([:only(KeySet.of([0]))]) == Totals { installs: Int.max_value(), spend: most }
+  expect cube.subtotal([:only(KeySet.of([1]))]) == Totals { installs: 0, spend: least }
+  expect cube.subtotal([each(Choice.all, :only(KeySet.of([0, 1])))])
+    == Totals { installs: Int.max_value(), spend: Money.units(-1) }
 }
 
 test "version 1, worked by hand" {

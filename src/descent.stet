@@ -1,28 +1,28 @@
 // Goes down one level of a cube, from a set of nodes to the set of their chosen children.
 //
-// A question's groups have no row in common, so each has a node of its own on every level, and a
-// set loses nothing. A level's blocks are then read once, in order, and most cells are followed 64
-// at a time.
+// The branches that a walk follows have no row in common, so each has a node of its own on every
+// level, and a set loses nothing. A level's blocks are then read once, in order, and most cells are
+// followed 64 at a time.
 must not panic
 
 import io
-import masks
 import ./bits
 import ./blocks { Shape }
 import ./directory { Entry, Sections }
 import ./frames
+import ./key_set { KeySet }
 import ./marks { Marks }
 
 // What to do at one level of a walk.
 pub type Choice =
-  | all              // Add up every value.
-  | only(key: Int?)  // Follow one value, whose key is none if no row has it.
-  | split            // Follow each value in turn, which makes a group for each.
+  | all           // Add up every value.
+  | only(KeySet)  // Follow each of these values in turn.
+  | split         // Follow every value in turn.
 
 // Whether a block may have a cell that the choice follows.
 pub fn Choice.may_follow(self, entry: Entry) -> Bool {
-  if self is :only(key) {
-    key is some(it) and entry.least_key <= it <= entry.most_key
+  if self is :only(kept) {
+    kept.start <= entry.most_key and entry.least_key < kept.end()
   } else {
     true
   }
@@ -46,9 +46,9 @@ pub fn descend(
     choose_nodes(shape, nodes, entry.first_node, edit chosen)
     match choice {
       :all => follow_alls(shape, Int(first_all) + entry.first_all, edit chosen, edit children)
-      :only(key) => {
+      :only(kept) => {
         _ = frames.unpack(block.keys(), shape.count, edit numbers)
-        choose_key(numbers, u32.of(key else continue) else continue, shape, edit chosen)
+        choose_keys(numbers, kept, shape, edit chosen)
       }
       :split => {}
     }
@@ -79,9 +79,10 @@ simd fn choose_nodes(shape: Shape, nodes: Marks, first_node: u32, edit chosen: C
   }
 }
 
-simd fn choose_key(keys: [u32; frames.capacity], key: u32, shape: Shape, edit chosen: Cells) {
+// Leaves just the chosen cells whose keys are kept.
+simd fn choose_keys(keys: [u32; frames.capacity], kept: KeySet, shape: Shape, edit chosen: Cells) {
   for word in 0..shape.count.ceil_div(64) {
-    chosen[word] &= masks.bitmask_x64(k => keys[64 * word + k] == key)
+    chosen[word] = kept.among(keys[64 * word..64 * word + 64], chosen[word])
   }
 }
 

@@ -24,7 +24,7 @@ pub type Walk {
 
 pub type Step {
   choice: Choice,
-  pub readonly key: Int = 0,  // If the level is split, this is the latest group's key.
+  pub readonly key: Int = 0,  // Unless the choice is for ALL, the latest group's key.
   cell: Size = 0,             // The cells that are still to be followed are `cell..end`.
   end: Size = 0,
 }
@@ -40,8 +40,8 @@ pub fn OldTree.walk(self, edit file: Pages, choices: [Choice]) -> Walk {
   Walk { steps }
 }
 
-// Returns the totals of the walk's next group that has rows. If no level is split, there's at most
-// one such group, and finding it reads one node of each level.
+// Returns the totals of the walk's next group that has rows. If no level follows several values,
+// there's at most one such group, and finding it reads one node of each level.
 pub fn OldTree.next_group(self, edit file: Pages, edit walk: Walk) -> Totals? {
   require walk.steps.size == @levels.size
 
@@ -52,12 +52,12 @@ pub fn OldTree.next_group(self, edit file: Pages, edit walk: Walk) -> Totals? {
       continue
     }
 
-    if step.choice is :split {
-      step.key = @levels[walk.depth].keys.get(edit file, step.cell)
-    }
-
-    child = @levels[walk.depth].children.get(edit file, step.cell)
+    cell = step.cell
     step.cell += 1
+    if step.choice is not :all { step.key = @levels[walk.depth].keys.get(edit file, cell) }
+    if step.choice is :only(kept) and not kept.has(step.key) { continue }
+
+    child = @levels[walk.depth].children.get(edit file, cell)
     if walk.depth + 1 == walk.steps.size { return @totals_at(edit file, child) }
 
     walk.depth += 1
@@ -68,27 +68,31 @@ pub fn OldTree.next_group(self, edit file: Pages, edit walk: Walk) -> Totals? {
   none
 }
 
-// Returns the totals for choices that split no level. They're zero if the group has no rows.
+// Adds up the groups that the choices lead to. That's zero if they keep no row.
 pub fn OldTree.subtotal(self, edit file: Pages, choices: [Choice]) -> Totals {
   require choices.size == @levels.size
 
-  var walk = @walk(edit file, choices)
-  @next_group(edit file, edit walk) else Totals {}
+  var walk = @walk(edit file, choices), sum = Totals {}
+  while @next_group(edit file, edit walk) is some(part) {
+    sum = sum.plus(part) else fail BadCube.damaged
+  }
+
+  sum
 }
 
-// Returns the range of a node's cells that a choice follows.
+// Returns the range of a node's cells that a choice may follow.
 fn Level.cells(self, edit file: Pages, node: Int, choice: Choice) -> (Size, Size) {
   (start, end) = @starts.span(edit file, node)
   if start == end { fail BadCube.damaged }
   match choice {
     :all => (end - 1, end)
     :split => (start, values_end(start, end))
-    :only(none) => (start, start)
-    :only(some(key)) => {
+    :only(kept) => {
       limit = values_end(start, end)
-      cell = column.search(start, limit, at => @keys.get(edit file, at) < key)
-      is_found = cell < limit and @keys.get(edit file, cell) == key
-      (cell, cell + Int(is_found))
+      first = column.search(start, limit, at => @keys.get(edit file, at) < kept.start)
+
+      // No two cells have the same key.
+      (first, min(limit, first + (kept.end() - kept.start)))
     }
   }
 }

@@ -1,6 +1,7 @@
 // Turns what the user asks, by the names of categories, into a choice for each level of a cube.
 import ./cube { Cube }
 import ./descent { Choice }
+import ./key_set { KeySet }
 
 pub data Question {
   choices: List<Choice>,
@@ -31,7 +32,7 @@ pub fn ask(edit source: Cube, filters: [Text], split_by: [Text] = []) -> Questio
     depth = question.free_level(source, name)
     key = source.key_of(depth, value)
     if key is none { question.absent.push(filter) }
-    question.choices[depth] = :only(key)
+    question.choices[depth] = :only(KeySet.of(if key is some(it) { [it] } else { [] }))
   }
 
   for name in split_by {

@@ -2,11 +2,13 @@
 must not panic
 
 import cores
+import io
 import parallel
 import ./ascent
+import ./bits
 import ./blocks { Figures }
 import ./descent { Choice }
-import ./directory { Directory, Sections }
+import ./directory { Directory, Entry, Sections }
 import ./marks { Marks }
 import ./pages { BadCube, Pages }
 import ./totals { Totals }
@@ -21,8 +23,8 @@ pub fn Tree.next(edit index: Pages, edit at: Size, level_count: Size) -> Tree {
   Tree { levels, subtotals: Directory.next(edit index, edit at) }
 }
 
-// Returns the subtotals of the groups that the choices pick out. If no level is split, there's at
-// most one, and finding it reads one node of each level.
+// Returns the subtotals that the choices lead to, which have no row in common. If no level follows
+// several values, there's at most one, and finding it reads one node of each level.
 pub fn Tree.walk(self, edit index: Pages, choices: [Choice]) -> Marks {
   require choices.size == @levels.size
 
@@ -44,17 +46,45 @@ pub fn Tree.walk(self, edit index: Pages, choices: [Choice]) -> Marks {
   nodes
 }
 
-// Returns the totals for choices that split no level. They're zero if the group has no rows.
+// Adds up the subtotals that the choices lead to. That's zero if they keep no row.
 pub fn Tree.subtotal(self, edit index: Pages, choices: [Choice]) -> Totals {
   require choices.size == @levels.size
 
   marked = @walk(edit index, choices)
-  subtotal = marked.next(0) else return Totals {}
-  entry = @subtotals.covering(edit index, marked).first() else fail BadCube.damaged
+  entries = @subtotals.covering(edit index, marked)
+  sums = cores.map(shares_of(entries), share => {
+    var sum = Totals {}
+    read_marked(index.file, share, marked, (_, part) => {
+      sum = sum.plus(part) else fail BadCube.damaged
+    })
+
+    sum
+  })
+
+  // A build refuses rows whose sums could overflow.
+  var whole = Totals {}
+  for sum in sums { whole = whole.plus(sum) else fail BadCube.damaged }
+  whole
+}
+
+// Calls `found` with the number and the totals of each marked subtotal in these blocks.
+fn read_marked(
+  file: io.File,
+  entries: [Entry],
+  marked: Marks,
+  found: fn(u32, Totals) fails BadCube,
+) {
   var block = Sections.new(), figures = Figures {}
-  block.read(index.file, entry, false)
-  figures.read(block.body())
-  figures.get(Int(subtotal) - entry.first_node)
+  for entry in entries {
+    block.read(file, entry, false)
+    figures.read(block.body())
+    for word in 0..figures.count.ceil_div(64) {
+      first = Int(entry.first_node) + 64 * word
+      for k in bits.ones(marked.bits_from(first) & blocks.present(figures.count, word)) {
+        found(u32.of(first + k) else fail BadCube.damaged, figures.get(64 * word + k))
+      }
+    }
+  }
 }
 
 // Returns a list for each level, which for a split one has the key of each of these subtotals.

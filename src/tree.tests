@@ -1,6 +1,7 @@
 import io
 import system { FakeDisk }
 import ./builder { Sizes }
+import ./key_set { KeySet }
 import ./model { Row }
 import ./plain_rows
 import ./samples
@@ -35,7 +36,7 @@ fn expect_right_groups(text: Str, names: [Text], sizes: Sizes, questions: [List<
     expect groups.sorted() == expected.keys().sorted()
     for group in groups.first_items(20) {
       var narrowed = copy choices
-      for i, depth in split { narrowed[depth] = :only(group[i]) }
+      for i, depth in split { narrowed[depth] = :only(KeySet.of([group[i]])) }
       expect tree.subtotal(edit index, narrowed) == expected.get(group)
     }
   }
@@ -43,7 +44,7 @@ fn expect_right_groups(text: Str, names: [Text], sizes: Sizes, questions: [List<
 
 fn is_chosen(keys: [u32], choices: [Choice]) -> Bool {
   for depth, choice in choices {
-    if choice is :only(key) and key != Int(keys[depth]) { return false }
+    if choice is :only(kept) and not kept.has(keys[depth]) { return false }
   }
 
   true
@@ -51,7 +52,7 @@ fn is_chosen(keys: [u32], choices: [Choice]) -> Bool {
 
 fn all_questions(size: Int) -> List<List<Choice>> {
   if size == 0 { return [[]] }
-  choices: List<Choice> = [:all, :only(1), :split]
+  choices: List<Choice> = [:all, :only(KeySet.of([1])), :split]
   all_questions(size - 1).flat_map(start => choices.map(choice => start + [choice]))
 }
 
