@@ -4,6 +4,7 @@ import io
 import ./blocks { Figures }
 import ./cube { Cube }
 import ./directory { Entry, Sections }
+import ./grouping { Groups }
 import ./marks { Marks }
 import ./old_tree { OldTree }
 import ./pages { BadCube, Pages }
@@ -28,6 +29,10 @@ pub fn drill(
   top: ranking.Top,
 ) -> Drilled {
   empty = Ranking.new(minimum, top)
+  if asked.has_parts() {
+    return rank_groups(whole_groups(edit source, asked), asked, empty)
+  }
+
   match source.nodes {
     :in_blocks(tree) => drill_blocks(tree, edit source.index, asked, empty)
     :in_columns(tree) => drill_columns(tree, edit source.index, asked, empty)
@@ -40,6 +45,38 @@ fn finish<E>(take groups: Ranking, keys_of: fn([u32]) -> ranking.Keys fails E) -
   (ranked_count, minimum, unranked_count) =
     (groups.ranked_count, groups.minimum, groups.unranked_count)
   Drilled { leaders: groups.leaders(keys_of), ranked_count, minimum, unranked_count, unranked }
+}
+
+fn whole_groups(edit source: Cube, asked: Question) -> Groups {
+  var groups = Groups.new()
+  match source.nodes {
+    :in_blocks(tree) => tree.each_subtotal(
+      edit source.index,
+      asked.choices,
+      asked.listed,
+      (name, part) => groups.add(name, part),
+    )
+    :in_columns(tree) => {
+      var walk = tree.walk(edit source.index, asked.choices)
+      while tree.next_group(edit source.index, edit walk) is some(part) {
+        name = asked.listed.map(depth => u32.of(walk.steps[depth].key) else fail BadCube.damaged)
+        groups.add(name, part)
+      }
+    }
+  }
+
+  groups
+}
+
+// A group's id is its position in the Map.
+fn rank_groups(whole: Groups, asked: Question, take groups: Ranking) -> Drilled {
+  for id in 0..whole.by_name.size {
+    groups.offer(u32.of(id) else fail BadCube.damaged, whole.by_name.value_at(id))
+  }
+
+  finish(groups, ids => {
+    List.filled_by(asked.listed.size, i => ids.map(id => whole.by_name.key_at(id)[i]))
+  })
 }
 
 fn drill_columns(
@@ -67,10 +104,7 @@ fn drill_blocks(source: Tree, edit index: Pages, asked: Question, take groups: R
   shares =
     cores.map(tree.shares_of(entries), share => rank_blocks(index.file, share, marked, groups))
   for share in take shares { groups.join(share) }
-  finish(groups, ids => {
-    var keys = source.keys_of(edit index, asked.choices, ids)
-    asked.listed.map(depth => keys[depth].take())
-  })
+  finish(groups, ids => source.keys_of(edit index, asked.listed, ids))
 }
 
 fn rank_blocks(file: io.File, entries: [Entry], marked: Marks, take groups: Ranking) -> Ranking {

@@ -23,6 +23,8 @@ pub inline fn KeySet.end(self) -> Int { @start + @flags.size }
 
 pub inline fn KeySet.has(self, key: Int) -> Bool { @start <= key < @end() and @flags[key - @start] }
 
+pub fn KeySet.has_several(self) -> Bool { @flags.size > 1 }
+
 // Returns the bits of `chosen` whose keys are in the set.
 pub inline fn KeySet.among(self, keys: [u32], chosen: u64) -> u64 {
   require keys.size == 64

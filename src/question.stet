@@ -5,8 +5,18 @@ import ./key_set { KeySet }
 
 pub data Question {
   choices: List<Choice>,
-  listed: List<Int> = [],   // The levels that are split, in the order that the user named them.
+  // The levels that make the groups, in the order that the user named them.
+  listed: List<Size> = [],
   absent: List<Text> = [],  // The filters that no row matches, which may be typing mistakes.
+}
+
+// Whether a group may be made of several of the cube's subtotals.
+pub fn Question.has_parts(self) -> Bool {
+  for depth, choice in @choices {
+    if choice is :only(kept) and kept.has_several() and not @listed.has(depth) { return true }
+  }
+
+  false
 }
 
 pub type BadQuestion =
@@ -45,7 +55,7 @@ pub fn ask(edit source: Cube, filters: [Text], split_by: [Text] = []) -> Questio
 }
 
 // Returns the level of a category that the question hasn't named yet.
-fn Question.free_level(self, source: Cube, name: Str) -> Int fails BadQuestion {
+fn Question.free_level(self, source: Cube, name: Str) -> Size fails BadQuestion {
   depth = source.levels.find_where(level => level.category == name)
     else fail :unknown_category(name, source.levels.map(level => level.category).sorted())
   if @choices[depth] is not :all { fail :repeated(name) }

@@ -87,26 +87,49 @@ fn read_marked(
   }
 }
 
-// Returns a list for each level, which for a split one has the key of each of these subtotals.
-pub fn Tree.keys_of(
+// Calls `found` with each subtotal that the choices lead to, and its key on each listed level. It
+// holds those of `batch_size` blocks at a time.
+pub fn Tree.each_subtotal(
   self,
   edit index: Pages,
   choices: [Choice],
-  subtotals: [u32],
-) -> List<List<u32>> {
-  require choices.size == @levels.size
+  listed: [Size],
+  found: fn([u32], Totals) fails BadCube,
+  batch_size: Size = 256,
+) {
+  require choices.size == @levels.size, batch_size >= 1
 
-  var keys = List.filled(@levels.size, List<u32>())
-  highest = choices.find_where(choice => choice is :split) else return keys
+  marked = @walk(edit index, choices)
+  var name = List.filled(listed.size, u32(0))
+  for batch in @subtotals.covering(edit index, marked).chunks(batch_size) {
+    var numbers = List<u32>(), parts = List<Totals>()
+    read_marked(index.file, batch, marked, (number, part) => {
+      numbers.push(number)
+      parts.push(part)
+    })
+
+    keys = @keys_of(edit index, listed, numbers)
+    for at, part in parts {
+      for i, edit key in name { key = keys.get(i)?.get(at) else fail BadCube.damaged }
+      found(name, part)
+    }
+  }
+}
+
+// Returns a list for each listed level, with the key of each of these subtotals. The walk that
+// found them mustn't have followed ALL on such a level.
+pub fn Tree.keys_of(self, edit index: Pages, listed: [Size], subtotals: [u32]) -> List<List<u32>> {
+  var keys = List.filled(listed.size, List<u32>())
+  highest = listed.min() else return keys
 
   // `places` has the position among `nodes` of each subtotal's node.
   var nodes = copy subtotals, places: List<u32>? = none
   for depth in reverse highest..@levels.size {
-    (level, is_split) = (@levels[depth], choices[depth] is :split)
+    (level, column) = (@levels[depth], listed.find(depth))
     climbs = ascent.climbs_of(level, edit index, nodes)
     found = cores.map(
       shares_of(climbs),
-      share => ascent.ascend(index.file, level, share, nodes, is_split),
+      share => ascent.ascend(index.file, level, share, nodes, column is not none),
     )
 
     var own_keys = List<u32>(), moves = List<u32>()
@@ -121,7 +144,7 @@ pub fn Tree.keys_of(
       nodes.extend(parents.nodes)
     }
 
-    if is_split { keys[depth] = picked(own_keys, places) }
+    if column is some(i) { keys[i] = picked(own_keys, places) }
     if depth > highest { places = picked(moves, places) }
   }
 
