@@ -164,7 +164,7 @@ fn answer_from<T: Owned>(
 
 fn total(edit source: Cube, filters: [Text]) -> Text {
   asked = question.ask(edit source, filters)
-  warn_of_absent_values(asked)
+  print_notes(asked)
   report.subtotal(source.subtotal(asked.choices))
 }
 
@@ -173,7 +173,7 @@ fn drill(file: cli.File, filters: [Text], options: Drill) -> (Listing, Text) fai
   split_by = category_names(options.by)
   answer_from(file, (edit source) => {
     asked = question.ask(edit source, filters, split_by)
-    warn_of_absent_values(asked)
+    print_notes(asked)
     found = drilling.drill(edit source, asked, options.min_installs, options.top)
     footer = report.footer(found)
     value_counts = asked.listed.map(depth => source.levels[depth].value_count())
@@ -191,8 +191,8 @@ fn category_names(list: Str) -> List<Text> fails Failure {
   categories.parse(list) catch e { fail :bad_request("{e}") }
 }
 
-fn warn_of_absent_values(asked: Question) {
-  for filter in asked.absent { Log.line("cube: no row has {system.unquoted_line(filter)}") }
+fn print_notes(asked: Question) {
+  for note in asked.notes { Log.line("cube: {system.unquoted_line(note)}") }
 }
 
 fn run(command: Command) fails Failure {

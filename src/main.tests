@@ -227,8 +227,6 @@ test "a question that can't be answered is refused" with scenarios {
     expect run_command("total cube US") == failure(2, `expected CATEGORY=VALUE, but got "US"`)
     expect run_command("total cube city=Oslo")
       == failure(2, `there's no category "city", only campaign, country, device, week`)
-    expect run_command("total cube week=W01 week=W02")
-      == failure(2, `the category "week" is named twice`)
     expect run_command("total x") == failure(2, `"x": no such file or folder`)
     expect run_command("total rows.csv")
       == failure(1, "rows.csv: it isn't a cube that this version can read")
@@ -345,7 +343,7 @@ test "a drill-down lists the costliest groups, and says what it left out" with s
 
 test "a drill-down that makes no sense is refused" with scenarios {
   with_cube(() => {
-    expect run_command("drill cube week=W01 --by week")
+    expect run_command("drill cube week=W01 --by week,week")
       == failure(2, `the category "week" is named twice`)
     for option in ["--min-installs", "--top"] {
       expect run_command("drill cube --by week {option} 0")
@@ -462,6 +460,110 @@ test "a list in one option, or several filters, aren't repeats" with scenarios {
     expect run_command("drill installs.cube --by week,country") == CommandResult { stdout: listing }
     expect run_command("total installs.cube country=US device=ios") == CommandResult {
       stdout: "installs    spend  per install\n     925  3422.60       3.7001\n",
+    }
+  })
+}
+
+const weeks_rows = """
+  country,campaign,device,week,installs,spend
+  US,dragons,ios,2026-W49,40,200.00
+  US,dragons,ios,2026-W50,30,180.00
+  US,dragons,android,2026-W51,30,170.00
+  US,castles,ios,2026-W48,500,400.00
+  US,castles,ios,2026-W51,120,360.00
+  CA,dragons,ios,2026-W50,20,90.00
+  CA,castles,android,2026-W52,60,150.50
+  GB,knights,ios,2026-W52,0,35.00
+  GB,castles,ios,2027-W01,10,95.00
+  DE,dragons,android,2026-W51,300,402.99
+  "US,CA",knights,ios,2026-W49,5,20.00
+
+  """
+
+// Runs a test's commands on a machine that has a cube of those rows in weeks.cube, of each version.
+fn with_weeks(scene: fn()) {
+  scenarios.run(main, autostart: false, files: [("weeks.csv", weeks_rows)], () => {
+    expect run_command("build weeks.csv -o weeks.cube")
+      == CommandResult { stdout: "11 rows, 45 nodes, 32 distinct subtotals, 3,793 bytes\n" }
+    if each(1, 2) == 1 {
+      write_file("weeks.cube", plain_dwarf.old_cube_of(weeks_rows, model.category_names))
+    }
+
+    scene()
+  })
+}
+
+const zero_total = "installs  spend  per install\n       0   0.00            -\n"
+
+test "a filter can keep several values, or all but some" with scenarios {
+  with_weeks(() => {
+    expect run_command("total weeks.cube country=US country=CA country=US") == CommandResult {
+      stdout: "installs    spend  per install\n     800  1550.50       1.9381\n",
+    }
+
+    expect total_of("weeks.cube country:not=US country:not=DE country:not=US") == "95 390.50 4.1105"
+    expect total_of("weeks.cube country=US country=CA country:not=US") == "80 240.50 3.0063"
+    listing = """
+      campaign  installs  spend  per install
+      knights          5  55.00      11.0000
+      castles         10  95.00       9.5000
+
+      Listed 2 of 2 ranked groups.
+
+      """
+    filters = "country=US,CA country=GB country=FR campaign:not=dragons"
+    expect run_command("drill weeks.cube {filters} --by campaign")
+      == CommandResult { stdout: listing, stderr: "cube: no row has country=FR\n" }
+  })
+}
+
+test "each value that's in no row gets one warning" with scenarios {
+  with_weeks(() => {
+    result = run_command("total weeks.cube week:not=x country=FR country=US country=FR week:not=x")
+    expect result == CommandResult {
+      stdout: run_command("total weeks.cube country=US").stdout,
+      stderr: "cube: no row has week=x\ncube: no row has country=FR\n",
+    }
+  })
+}
+
+test "filters that keep no value get a warning that names their category" with scenarios {
+  with_weeks(() => {
+    filters = each("device=ios device:not=ios", "device:not=ios device:not=android")
+    stderr = "cube: the filters on device keep no value\n"
+    expect run_command("total weeks.cube {filters}") == CommandResult { stdout: zero_total, stderr }
+    for by in ["device", "week"] {
+      stdout = "{by}  installs  spend  per install\n\nListed 0 of 0 ranked groups.\n"
+      expect run_command("drill weeks.cube {filters} --by {by}") == CommandResult { stdout, stderr }
+    }
+  })
+}
+
+test "a category's name may look like a filter" with scenarios {
+  with_cube(() => {
+    input = "week,week:not,a:b,installs,spend\nx,y,:not=,1,0\ny,x,c,2,0\ny,y,c,4,0\n"
+    expect run_command("build - -o odd --categories week,week:not,a:b", input).exit_code == 0
+    for (filter, installs) in [
+      ("week:not=x", 2),
+      ("week:not:not=x", 5),
+      ("a:b=:not=", 1),
+      ("a:b:not=:not=", 6),
+    ] {
+      expect total_of("odd {filter}") == "{installs} 0.00 0.0000"
+    }
+  })
+}
+
+test "a filter that makes no sense is refused" with scenarios {
+  with_weeks(() => {
+    command = each("total weeks.cube country=FR", "drill weeks.cube country=FR --by country")
+    for (filters, message) in [
+      ("week:since=2026-W50", `there's no filter "week:since", only :not`),
+      ("week:=2026-W50", `there's no filter "week:", only :not`),
+      ("week:not", `expected CATEGORY=VALUE, but got "week:not"`),
+      ("city:not=Oslo", `there's no category "city:not", only campaign, country, device, week`),
+    ] {
+      expect run_command("{command} {filters}") == failure(2, message)
     }
   })
 }

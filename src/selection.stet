@@ -1,0 +1,29 @@
+// Decides which of a category's values its filters keep. It goes by keys, which are in the order of
+// their values.
+must not panic
+
+pub data Selection {
+  named: Set<u32>? = none,  // The plain values that some row has, or none if none were given.
+  excepted: Set<u32> = Set(),
+  start: u32 = 0,  // Only the keys `start..end` may be kept.
+  end: u32,
+}
+
+// Returns the kept keys, with the latest first.
+pub fn Selection.kept_keys(self) -> List<u32> {
+  (start, end) = @span()
+  var kept = List<u32>()
+  for key in reverse start..end {
+    if (@named?.has(key) else true) and not @excepted.has(key) { kept.push(key) }
+  }
+
+  kept
+}
+
+// Narrows the keys to those around the named ones, so that one value is quick to find among
+// millions.
+fn Selection.span(self) -> (u32, u32) {
+  keys = @named?.keys() else return (@start, @end)
+  (some(least), some(most)) = (keys.min(), keys.max()) else return (0, 0)
+  (max(@start, least), if most < @end { most + 1 } else { @end })
+}
