@@ -89,6 +89,13 @@ pub fn Cube.key_of(edit self, depth: Size, value: Str) -> u32? {
   u32.of(key) else fail BadCube.damaged
 }
 
+// Returns the key of the first value that isn't too low, or else the number of values.
+pub fn Cube.first_key(edit self, depth: Size, is_too_low: fn(Str) -> Bool) -> u32 {
+  require depth < @levels.size
+
+  u32.of(@levels[depth].values.search(edit @index, is_too_low)) else fail BadCube.damaged
+}
+
 pub fn Cube.value_of(edit self, depth: Size, key: Int) -> Text {
   require depth < @levels.size
 

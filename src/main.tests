@@ -517,6 +517,43 @@ test "a filter can keep several values, or all but some" with scenarios {
   })
 }
 
+test "a span's values are added together before the minimum and the ranking" with scenarios {
+  with_weeks(() => {
+    listing = """
+      country  campaign  installs   spend  per install
+      US       dragons        100  550.00       5.5000
+      US       castles        120  360.00       3.0000
+      DE       dragons        300  402.99       1.3433
+
+      Listed 3 of 3 ranked groups.
+      Not ranked: 2 groups below 100 installs, with 25 installs for 110.00 in all.
+
+      """
+    span = "week:from=2026-W49 week:to=2026-W51"
+    expect run_command("drill weeks.cube {span} --by country,campaign --min-installs 100")
+      == CommandResult { stdout: listing }
+  })
+}
+
+test "a span goes by bytes, and its ends needn't be in any row" with scenarios {
+  with_cube(() => {
+    input = "w,installs,spend\n,1,0\nW10,2,0\nW9,4,0\nZ,8,0\na,16,0\né,32,0\n😀,64,0\n"
+    expect run_command("build - -o odd --categories w", input).exit_code == 0
+    for (filters, installs) in [
+      ("w:from=", 127),
+      ("w:to=", 1),
+      ("w:from=W9 w:to=W9", 4),
+      ("w:from=W w:to=W2", 2),
+      ("w:to=Z", 15),
+      ("w:from=z", 96),
+      ("w:from=é w:to=\u{ffff}", 32),
+      ("w:to={system.decode_file_name([0xc4])}", 63),
+    ] {
+      expect total_of("odd {filters}") == "{installs} 0.00 0.0000"
+    }
+  })
+}
+
 test "each value that's in no row gets one warning" with scenarios {
   with_weeks(() => {
     result = run_command("total weeks.cube week:not=x country=FR country=US country=FR week:not=x")
@@ -529,7 +566,14 @@ test "each value that's in no row gets one warning" with scenarios {
 
 test "filters that keep no value get a warning that names their category" with scenarios {
   with_weeks(() => {
-    filters = each("device=ios device:not=ios", "device:not=ios device:not=android")
+    filters = each(
+      "device=ios device:not=ios",
+      "device:not=ios device:not=android",
+      "device:from=b device:to=c",
+      "device:to=",
+      "device:from=j",
+      "device=android device:from=b",
+    )
     stderr = "cube: the filters on device keep no value\n"
     expect run_command("total weeks.cube {filters}") == CommandResult { stdout: zero_total, stderr }
     for by in ["device", "week"] {
@@ -558,8 +602,12 @@ test "a filter that makes no sense is refused" with scenarios {
   with_weeks(() => {
     command = each("total weeks.cube country=FR", "drill weeks.cube country=FR --by country")
     for (filters, message) in [
-      ("week:since=2026-W50", `there's no filter "week:since", only :not`),
-      ("week:=2026-W50", `there's no filter "week:", only :not`),
+      ("week:since=2026-W50", `there's no filter "week:since", only :not, :from and :to`),
+      ("week:=2026-W50", `there's no filter "week:", only :not, :from and :to`),
+      ("week:from=a week:from=a", "week:from was given twice"),
+      ("week:to=b country:to=b week:to=a", "week:to was given twice"),
+      ("week:from=2026-W52 week:to=2026-W49", "week:from=2026-W52 is later than week:to=2026-W49"),
+      ("week:to=x week:from=y", "week:from=y is later than week:to=x"),
       ("week:not", `expected CATEGORY=VALUE, but got "week:not"`),
       ("city:not=Oslo", `there's no category "city:not", only campaign, country, device, week`),
     ] {

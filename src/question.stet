@@ -1,4 +1,5 @@
 // Turns what the user asks, by the names of categories, into a choice for each level of a cube.
+import system
 import ./cube { Cube }
 import ./descent { Choice }
 import ./key_set { KeySet }
@@ -26,13 +27,17 @@ pub type BadQuestion =
   | not_a_filter(Text)
   | unknown_category(name: Text, known: List<Text>)
   | unknown_word(Text)
+  | repeated(name: Text)
+  | backward(from: Text, to: Text)
 
 pub BadQuestion is Shown {
   fn text(self) -> Text {
     match self {
       :not_a_filter(text) => "expected CATEGORY=VALUE, but got \"{text}\""
       :unknown_category(name, known) => "there's no category \"{name}\", only {known.join(", ")}"
-      :unknown_word(name) => "there's no filter \"{name}\", only :not"
+      :unknown_word(name) => "there's no filter \"{name}\", only :not, :from and :to"
+      :repeated(name) => "{name} was given twice"
+      :backward(from, to) => "{from} is later than {to}"
     }
   }
 }
@@ -42,7 +47,7 @@ pub BadQuestion is Shown {
 pub fn ask(edit source: Cube, filters: [Text], split_by: [Text] = []) -> Question {
   var question = Question { choices: List.filled(source.levels.size, Choice.all) }
   var selections = Map<Size, Selection>(), absent = Set<Text>()
-  for filter in filters.map(text => read_filter(source, text)) {
+  for filter in read_filters(source, filters) {
     value_count = u32.of(source.levels[filter.depth].value_count()) else fail BadCube.damaged
     edit own = selections.get_or_insert(filter.depth, Selection { end: value_count })
     if not apply(filter, edit source, edit own) {
@@ -61,21 +66,43 @@ pub fn ask(edit source: Cube, filters: [Text], split_by: [Text] = []) -> Questio
   question
 }
 
-data Filter { depth: Size, kind: Kind, value: Text }
-type Kind = plain | exception
+// The name and the value are what's before and after the first =.
+data Filter { name: Text, value: Text, depth: Size, kind: Kind }
+type Kind = plain | exception | from | to
+
+// The value as it was typed, since a bound needn't be UTF-8.
+fn Filter.bound(self) -> List<u8> { system.raw_name_bytes(@value) }
 
 table kind_of(word: Str) -> Kind? {
-  "not" => :exception
-  else  => none
+  "not"  => :exception
+  "from" => :from
+  "to"   => :to
+  else   => none
+}
+
+// Refuses filters that make no sense, alone or together.
+fn read_filters(source: Cube, texts: [Text]) -> List<Filter> fails BadQuestion {
+  filters = texts.map(text => read_filter(source, text))
+  limits = filters.filter(filter => filter.kind is not :plain | :exception)
+  for a in limits {
+    if limits.count(b => b.name == a.name) > 1 { fail :repeated(a.name) }
+    for b in limits {
+      if a.depth == b.depth and a.kind is :from and b.kind is :to and a.bound() > b.bound() {
+        fail :backward("{a.name}={a.value}", "{b.name}={b.value}")
+      }
+    }
+  }
+
+  filters
 }
 
 fn read_filter(source: Cube, text: Str) -> Filter fails BadQuestion {
   (name, some(value)) = text.cut('=') else fail :not_a_filter(text)
-  if depth_of(source, name) is some(depth) { return Filter { depth, kind: :plain, value } }
+  if depth_of(source, name) is some(depth) { return Filter { name, value, depth, kind: :plain } }
 
   (category, some(word)) = name.cut_last(':') else fail unknown_category(source, name)
   depth = depth_of(source, category) else fail unknown_category(source, name)
-  Filter { depth, kind: kind_of(word) else fail :unknown_word(name), value }
+  Filter { name, value, depth, kind: kind_of(word) else fail :unknown_word(name) }
 }
 
 fn depth_of(source: Cube, name: Str) -> Size? {
@@ -95,6 +122,8 @@ fn apply(filter: Filter, edit source: Cube, edit own: Selection) -> Bool {
       if edit own.named is some(keys) { keys.add(key) }
     }
     :exception => own.excepted.add(source.key_of(filter.depth, filter.value) else return false)
+    :from => own.start = source.first_key(filter.depth, value => value.bytes < filter.bound())
+    :to => own.end = source.first_key(filter.depth, value => value.bytes <= filter.bound())
   }
 
   true

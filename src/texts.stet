@@ -35,8 +35,13 @@ pub fn Texts.get(self, edit file: Pages, index: Int) -> Text {
   bytes.into_text() else fail BadCube.damaged
 }
 
+// Returns the position of the first text that isn't too low, in a list that's sorted.
+pub fn Texts.search(self, edit file: Pages, is_too_low: fn(Str) -> Bool) -> Size {
+  column.search(0, @size, at => is_too_low(@get(edit file, at)))
+}
+
 // Finds a text in a list that's sorted.
 pub fn Texts.find(self, edit file: Pages, wanted: Str) -> Int? {
-  index = column.search(0, @size, at => @get(edit file, at) < wanted)
+  index = @search(edit file, text => text < wanted)
   if index < @size and @get(edit file, index) == wanted { index } else { none }
 }
