@@ -554,6 +554,62 @@ test "a span goes by bytes, and its ends needn't be in any row" with scenarios {
   })
 }
 
+test ":last takes the latest values that its category's other filters keep" with scenarios {
+  with_weeks(() => {
+    listing = """
+      week      installs   spend  per install
+      2026-W51       150  530.00       3.5333
+      2026-W52        60  185.50       3.0917
+
+      Listed 2 of 2 ranked groups.
+
+      """
+    expect run_command("drill weeks.cube week:last=2 country:not=DE week:to=2026-W53 --by week")
+      == CommandResult {
+        stdout: listing,
+        stderr: "cube: week:last=2 keeps 2 values, from 2026-W51 to 2026-W52\n",
+      }
+
+    for (filters, note) in [
+      ("week:last=1", "week:last=1 keeps 1 value, from 2027-W01 to 2027-W01"),
+      ("week:last=9", "week:last=9 keeps 6 values, from 2026-W48 to 2027-W01"),
+      ("week:last=2 week:not=2026-W52", "week:last=2 keeps 2 values, from 2026-W51 to 2027-W01"),
+      (
+        "week:last=3 week=2026-W50 week=2026-W48",
+        "week:last=3 keeps 2 values, from 2026-W48 to 2026-W50",
+      ),
+    ] {
+      expect run_command("total weeks.cube {filters}").stderr == "cube: {note}\n"
+    }
+  })
+}
+
+test ":last goes by the whole cube, whatever the filters on other categories" with scenarios {
+  with_weeks(() => {
+    expect run_command("total weeks.cube country=US week:last=2") == CommandResult {
+      stdout: zero_total,
+      stderr: "cube: week:last=2 keeps 2 values, from 2026-W52 to 2027-W01\n",
+    }
+  })
+}
+
+test ":last takes just the numbers that --top does" with scenarios {
+  with_weeks(() => {
+    good: List<Text> = ["1", "+2", "03", "{Int.max_value()}"]
+    bad: List<Text> = [
+      "", "0", "-1", " 2", "2.0", "1e1", "1_0", "1,000", "0x2", "9223372036854775808",
+    ]
+    for number in good + bad {
+      result = run_command("total weeks.cube 'week:last={number}'")
+      expect result.exit_code
+        == run_command("drill weeks.cube --by week '--top={number}'").exit_code
+      expect bad.has(number)
+        == (result
+          == failure(2, "week:last has to be an integer that's at least 1 and fits in 64 bits"))
+    }
+  })
+}
+
 test "each value that's in no row gets one warning" with scenarios {
   with_weeks(() => {
     result = run_command("total weeks.cube week:not=x country=FR country=US country=FR week:not=x")
@@ -571,6 +627,7 @@ test "filters that keep no value get a warning that names their category" with s
       "device:not=ios device:not=android",
       "device:from=b device:to=c",
       "device:to=",
+      "device:from=j device:last=1",
       "device:from=j",
       "device=android device:from=b",
     )
@@ -602,9 +659,10 @@ test "a filter that makes no sense is refused" with scenarios {
   with_weeks(() => {
     command = each("total weeks.cube country=FR", "drill weeks.cube country=FR --by country")
     for (filters, message) in [
-      ("week:since=2026-W50", `there's no filter "week:since", only :not, :from and :to`),
-      ("week:=2026-W50", `there's no filter "week:", only :not, :from and :to`),
+      ("week:since=2026-W50", `there's no filter "week:since", only :not, :from, :to and :last`),
+      ("week:=2026-W50", `there's no filter "week:", only :not, :from, :to and :last`),
       ("week:from=a week:from=a", "week:from was given twice"),
+      ("week:last=2 week:last=2", "week:last was given twice"),
       ("week:to=b country:to=b week:to=a", "week:to was given twice"),
       ("week:from=2026-W52 week:to=2026-W49", "week:from=2026-W52 is later than week:to=2026-W49"),
       ("week:to=x week:from=y", "week:from=y is later than week:to=x"),

@@ -4,6 +4,7 @@ import ./cube { Cube }
 import ./descent { Choice }
 import ./key_set { KeySet }
 import ./pages { BadCube }
+import ./ranking
 import ./selection { Selection }
 
 pub data Question {
@@ -27,6 +28,7 @@ pub type BadQuestion =
   | not_a_filter(Text)
   | unknown_category(name: Text, known: List<Text>)
   | unknown_word(Text)
+  | bad_count(name: Text)
   | repeated(name: Text)
   | backward(from: Text, to: Text)
 
@@ -35,7 +37,8 @@ pub BadQuestion is Shown {
     match self {
       :not_a_filter(text) => "expected CATEGORY=VALUE, but got \"{text}\""
       :unknown_category(name, known) => "there's no category \"{name}\", only {known.join(", ")}"
-      :unknown_word(name) => "there's no filter \"{name}\", only :not, :from and :to"
+      :unknown_word(name) => "there's no filter \"{name}\", only :not, :from, :to and :last"
+      :bad_count(name) => "{name} has to be an integer that's at least 1 and fits in 64 bits"
       :repeated(name) => "{name} was given twice"
       :backward(from, to) => "{from} is later than {to}"
     }
@@ -56,7 +59,7 @@ pub fn ask(edit source: Cube, filters: [Text], split_by: [Text] = []) -> Questio
   }
 
   question.notes = absent.map(value => "no row has {value}")
-  for depth, own in selections { question.keep(source, depth, own) }
+  for depth, own in selections { question.keep(edit source, depth, own) }
   for name in split_by {
     depth = depth_of(source, name) else fail unknown_category(source, name)
     if question.choices[depth] is :all { question.choices[depth] = :split }
@@ -68,7 +71,7 @@ pub fn ask(edit source: Cube, filters: [Text], split_by: [Text] = []) -> Questio
 
 // The name and the value are what's before and after the first =.
 data Filter { name: Text, value: Text, depth: Size, kind: Kind }
-type Kind = plain | exception | from | to
+type Kind = plain | exception | from | to | last
 
 // The value as it was typed, since a bound needn't be UTF-8.
 fn Filter.bound(self) -> List<u8> { system.raw_name_bytes(@value) }
@@ -77,6 +80,7 @@ table kind_of(word: Str) -> Kind? {
   "not"  => :exception
   "from" => :from
   "to"   => :to
+  "last" => :last
   else   => none
 }
 
@@ -124,19 +128,28 @@ fn apply(filter: Filter, edit source: Cube, edit own: Selection) -> Bool {
     :exception => own.excepted.add(source.key_of(filter.depth, filter.value) else return false)
     :from => own.start = source.first_key(filter.depth, value => value.bytes < filter.bound())
     :to => own.end = source.first_key(filter.depth, value => value.bytes <= filter.bound())
+    :last => own.last = count_of(filter.value) else fail BadQuestion.bad_count(filter.name)
   }
 
   true
 }
 
-fn Question.keep(edit self, source: Cube, depth: Size, own: Selection) {
-  (keys, level) = (own.kept_keys(), source.levels[depth])
+fn count_of(text: Str) -> ranking.Top? { ranking.Top.of(try text.to_int()) }
+
+fn Question.keep(edit self, edit source: Cube, depth: Size, own: Selection) {
+  (keys, category) = (own.kept_keys(), source.levels[depth].category)
 
   // If every value is kept, ALL already has their sum.
-  if keys.size < level.value_count() { @choices[depth] = :only(KeySet.of(keys)) }
+  if keys.size < source.levels[depth].value_count() { @choices[depth] = :only(KeySet.of(keys)) }
 
   // If no row has any of the plain values, their own warnings have said why.
   if keys.is_empty() and own.named?.is_empty() != true {
-    @notes.push("the filters on {level.category} keep no value")
+    @notes.push("the filters on {category} keep no value")
+  }
+
+  if own.last is some(count) and not keys.is_empty() {
+    (first, last) = (source.value_of(depth, keys[keys.size - 1]), source.value_of(depth, keys[0]))
+    kept = keys.size.with_noun("value", "values")
+    @notes.push("{category}:last={count} keeps {kept}, from {first} to {last}")
   }
 }

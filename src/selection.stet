@@ -7,6 +7,7 @@ pub data Selection {
   excepted: Set<u32> = Set(),
   start: u32 = 0,  // Only the keys `start..end` may be kept.
   end: u32,
+  last: Int? = none,  // How many of the latest to take, of those that the other fields keep.
 }
 
 // Returns the kept keys, with the latest first.
@@ -14,6 +15,7 @@ pub fn Selection.kept_keys(self) -> List<u32> {
   (start, end) = @span()
   var kept = List<u32>()
   for key in reverse start..end {
+    if @last is some(count) and kept.size >= count { break }
     if (@named?.has(key) else true) and not @excepted.has(key) { kept.push(key) }
   }
 
