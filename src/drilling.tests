@@ -36,6 +36,8 @@ test "counting 64 groups at a time changes no answer" {
     ([], ["c1", "c3"]),
     (["c2=1"], ["c0", "c1"]),
     (["c0=0"], ["c3"]),
+    (["c1:not=7", "c3:last=4"], ["c3", "c1", "c0"]),
+    (["c0=0", "c0=2", "c3:from=2"], ["c2", "c1"]),
   ]
 
   for (filters, split_by) in questions {
@@ -51,13 +53,15 @@ test "a changed byte gives an error or the right answer, and never a wrong one" 
   (text, names) = samples.random_rows(4, 6, [2, 3])
   contents = samples.cube_of(text, names)
   io.save("cube", contents)
-  expected = answer("cube", [], names, 1, 9)
+  (filters, split_by) =
+    each((List<Text>(), names), (List<Text>() + ["c1:last=2"], names[..1].list()))
+  expected = answer("cube", filters, split_by, 1, 9)
   var noticed = 0
   for at in 0..contents.size {
     var changed = copy contents
     changed[at] ^= u8(1) << (at % 8)
     io.save("cube", changed, durable: false)
-    found = answer("cube", [], names, 1, 9) catch BadCube(_) {
+    found = answer("cube", filters, split_by, 1, 9) catch BadCube(_) {
       noticed += 1
       continue
     }
@@ -90,5 +94,18 @@ test "a forged bit in any place is answered or refused" {
   for position in 0..u16(contents.size) {
     io.save("cube", samples.forged(contents, position, u8(position % 7)), durable: false)
     _ = answer("cube", ["c1=0"], ["c2"], 1, 9) catch _ { "" }
+  }
+}
+
+test "so it is when a group's parts are added up" {
+  set_time_limit(120s)
+  (text, names) = samples.random_rows(5, 9, [2, 4, 2])
+  contents = samples.cube_of(text, names)
+  io.save("cube", contents)
+  var source = cube.open("cube")
+  expect question.ask(edit source, ["c1:last=2"], ["c0", "c2"]).has_parts()
+  for position in 0..u16(contents.size) {
+    io.save("cube", samples.forged(contents, position, u8(position % 7)), durable: false)
+    _ = answer("cube", ["c1:last=2"], ["c0", "c2"], 1, 9) catch _ { "" }
   }
 }

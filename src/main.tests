@@ -729,6 +729,47 @@ test "answers match the model, whatever the file's version or the order of the c
   })
 }
 
+test "any filters, in any order, give what a cube of just the kept rows would" (seed: u16)
+    with scenarios {
+  set_time_limit(120s)
+  var rng = random.new(seed), names = copy model.category_names
+  sample_rows = List.filled_by(rng.below(60), _ => model.Row {
+    values: [rng.below(3), rng.below(3), rng.below(3), rng.below(3)],
+    installs: rng.below(7),
+    cents: i8(rng.below(12) - 2),
+  })
+
+  filters = names.map(_ => model.random_filters(edit rng))
+  var arguments = List.filled_by(4, i => filters[i].arguments(names[i])).flatten()
+  rng.shuffle(edit names)
+  by = names[..=rng.below(4)].join(",")
+  commands: List<Text> = [
+    "total",
+    "drill --by {by} --min-installs {1 + rng.below(12)} --top {1 + rng.below(9)}",
+  ]
+  (text, kept) = (model.csv_of(sample_rows), model.csv_of(model.kept_rows(sample_rows, filters)))
+  scenarios.run(main, autostart: false, files: [("rows.csv", text), ("kept.csv", kept)], () => {
+    expect run_command("build kept.csv -o kept").exit_code == 0
+    expected = commands.map(command => run_command("{command} kept").stdout)
+
+    rng.shuffle(edit names)
+    write_file("old", plain_dwarf.old_cube_of(text, names))
+    expect run_command("build rows.csv -o usual").exit_code == 0
+    expect run_command("build rows.csv -o other --categories {names.join(",")}").exit_code == 0
+    var notes = Set<List<Text>>()
+    for file in ["usual", "other", "old"] {
+      for i, command in commands {
+        rng.shuffle(edit arguments)
+        result = run_command("{command} {file} {arguments.join(" ")}")
+        expect result.exit_code == 0 and result.stdout == expected[i]
+        notes.add(result.stderr.lines().map(line => "{line}").sorted())
+      }
+    }
+
+    expect notes.size == 1
+  })
+}
+
 // The first cells of each line below a table's header.
 fn table_of(result: CommandResult, cell_count: Int) -> List<Text> {
   expect result.exit_code == 0
@@ -767,5 +808,8 @@ test "a changed bit with valid checksums doesn't crash or hang the program" (pos
     old_contents = plain_dwarf.old_cube_of(sample, model.category_names)
     write_file("cube", samples.forged(each(contents, old_contents), position, bit))
     expect run_command("drill cube country=US --by week,campaign").exit_code <= 2
+    expect run_command("drill cube campaign:not=dragons week:last=2 --by device,week").exit_code
+      <= 2
+    expect run_command("total cube campaign:not=dragons country:from=A").exit_code <= 2
   })
 }

@@ -1,4 +1,5 @@
 // A slow and obvious version of the spec, which scans the rows for every answer.
+import random
 
 pub const category_names: List<Text> = ["country", "campaign", "device", "week"]
 
@@ -43,6 +44,58 @@ pub fn is_in(row: Row, group: [Int?]) -> Bool {
 pub fn subtotal(rows: [Row], group: [Int?]) -> (Int, Int) {
   inside = rows.filter(row => is_in(row, group))
   (inside.sum(row => Int(row.installs)), inside.sum(row => Int(row.cents)))
+}
+
+// One category's filters.
+pub data Filters { plain: List<Text>, exceptions: List<Text>, from: Text?, to: Text?, last: Int? }
+
+// Most keep something. They may repeat a value, or name one that's before, among or after the
+// rows'.
+pub fn random_filters(edit rng: random.Rng) -> Filters {
+  names: List<Text> = ["v", "v0", "v1", "v1x", "v2", "w"]
+  ends = [names[rng.below(4)], names[2 + rng.below(4)]].sorted()
+  Filters {
+    plain: List.filled_by(
+      if rng.below(4) == 0 { 1 + rng.below(6) } else { 0 },
+      _ => names[rng.below(6)],
+    ),
+    exceptions: List.filled_by(max(rng.below(6) - 3, 0), _ => names[rng.below(6)]),
+    from: if rng.below(5) == 0 { ends[0] } else { none },
+    to: if rng.below(5) == 0 { ends[1] } else { none },
+    last: if rng.below(5) == 0 { 1 + rng.below(4) } else { none },
+  }
+}
+
+pub fn Filters.arguments(self, category: Str) -> List<Text> {
+  var typed =
+    @plain.map(value => "{category}={value}") + @exceptions.map(value => "{category}:not={value}")
+  if @from is some(value) { typed.push("{category}:from={value}") }
+  if @to is some(value) { typed.push("{category}:to={value}") }
+  if @last is some(count) { typed.push("{category}:last={count}") }
+  typed
+}
+
+// `values` are all that the rows have in this category.
+fn Filters.kept(self, values: Set<Text>) -> List<Text> {
+  passing = values.keys().sorted().filter(value => {
+    (@plain.is_empty() or @plain.has(value))
+      and not @exceptions.has(value)
+      and value >= (@from else value)
+      and value <= (@to else value)
+  })
+
+  passing.last_items(@last else passing.size).list()
+}
+
+// There are filters for each category.
+pub fn kept_rows(rows: [Row], filters: [Filters]) -> List<Row> {
+  var kept = copy rows
+  for category, own in filters {
+    values = own.kept(Set.of(rows.map(row => value_name(row.values[category]))))
+    kept.retain(row => values.has(value_name(row.values[category])))
+  }
+
+  kept
 }
 
 // A drill-down's line for one group.

@@ -16,13 +16,18 @@ ORDERS = {"forward": CATEGORIES, "backward": CATEGORIES[::-1]}
 
 # Each has its filters, the categories that it lists, its minimum and its top.
 QUESTIONS = [
-    ({}, ["campaign"], 1000, 500),
-    ({}, ["week", "campaign", "country"], 30, 500),
-    ({}, ["country", "campaign", "week", "device"], 1, 1_000_000),
-    ({}, ["device", "week", "country", "campaign"], 3, 10),
-    ({}, ["campaign", "week"], 2**32 + 1, 10),
-    ({"device": "ios"}, ["country", "week"], 1, 500),
-    ({"campaign": "campaign-2", "week": "2026-W07"}, ["device"], 1, 500),
+    ("", ["campaign"], 1000, 500),
+    ("", ["week", "campaign", "country"], 30, 500),
+    ("", ["country", "campaign", "week", "device"], 1, 1_000_000),
+    ("", ["device", "week", "country", "campaign"], 3, 10),
+    ("", ["campaign", "week"], 2**32 + 1, 10),
+    ("device=ios", ["country", "week"], 1, 500),
+    ("campaign=campaign-2 week=2026-W07", ["device"], 1, 500),
+    ("week:last=4", ["country", "campaign"], 20, 500),
+    ("week:from=2026-W10 week:to=2026-W40 week:not=2026-W20", ["week", "country"], 100, 500),
+    ("device:not=web", ["week", "campaign", "country"], 3, 1_000_000),
+    ("country:not=country-7 campaign:from=campaign-10 device=ios device=web", ["week"], 1, 500),
+    ("country=country-1 country=country-58 campaign:last=900", ["campaign", "device"], 2, 500),
 ]
 
 
@@ -63,11 +68,33 @@ def random_values(rng):
     )
 
 
-def groups_of(labels, filters, listed):
+def kept_values(values, category, filters):
+    given = defaultdict(list)
+    for name, value in (word.split("=") for word in filters.split()):
+        given[name].append(value)
+    kept = [
+        value
+        for value in sorted(values)
+        if value in (given[category] or values)
+        and value not in given[f"{category}:not"]
+        and all(value >= first for first in given[f"{category}:from"])
+        and all(value <= last for last in given[f"{category}:to"])
+    ]
+    for count in given[f"{category}:last"]:
+        kept = kept[-int(count) :]
+    return set(kept)
+
+
+def kept_labels(labels, filters):
+    kept = labels
+    for place, category in enumerate(CATEGORIES):
+        values = kept_values({label[place] for label in labels}, category, filters)
+        kept = [label for label in kept if label[place] in values]
+    return kept
+
+
+def groups_of(labels, listed):
     """A label is a row's four values. Returns the labels in each group, by the group's name."""
-    wanted = [(CATEGORIES.index(name), value) for name, value in filters.items()]
-    for place, value in wanted:
-        labels = [label for label in labels if label[place] == value]
     places = [CATEGORIES.index(name) for name in listed]
     groups = defaultdict(list)
     for label in labels:
@@ -132,7 +159,7 @@ def stored_counts(labels):
     row_sets = {
         listed: {
             numbers.setdefault(tuple(members), len(numbers))
-            for members in groups_of(labels, {}, listed).values()
+            for members in groups_of(labels, listed).values()
         }
         for size in range(len(CATEGORIES) + 1)
         for listed in combinations(CATEGORIES, size)
@@ -186,7 +213,7 @@ def check_answers(kind, rows, groupings):
         sums = {name: add_up(map(label_sums.get, members)) for name, members in groups.items()}
         total = table([], [figures(*add_up(sums.values()))])
         ranking = drill_down(sums, listed, minimum, top)
-        words = [f"{name}={value}" for name, value in filters.items()]
+        words = filters.split()
         options = ["--by", ",".join(listed), "--min-installs", str(minimum), "--top", str(top)]
         for cube in ORDERS:
             expect_same(run("total", cube, *words), total, (kind, cube, words))
@@ -199,7 +226,7 @@ def main():
     values = [random_values(rng) for _ in range(400_000)]
     labels = sorted(set(values))
     counts = stored_counts(labels)
-    groupings = [groups_of(labels, filters, listed) for filters, listed, _, _ in QUESTIONS]
+    groupings = [groups_of(kept_labels(labels, filters), listed) for filters, listed, _, _ in QUESTIONS]
     for draw in [ordinary, tied, borderline, huge]:
         rows = [(label, draw(rng)) for label in values]
         check_builds(draw.__name__, rows, counts)
