@@ -39,6 +39,37 @@ Each option may be given once. For several categories, write `--by week,country`
 The exit code is 1 for bad rows or a damaged cube, 2 for a bad request or a file that can't be read,
 and 3 if a cube or an answer couldn't be written. NOTES.md has the smaller rules.
 
+## Filters
+`total` and `drill` take these for any category, and for a cube in either version of the file.
+
+| Filter | What it keeps |
+|-|-|
+| `country=US country=CA` | Any of these values |
+| `country:not=US` | Every value but this; it may be repeated |
+| `week:from=2026-W40` | This value and later ones |
+| `week:to=2026-W43` | This value and earlier ones |
+| `week:last=4` | The four latest values |
+
+    $ tmp/cube drill tmp/installs.cube week:last=2 country:not=JP --by campaign --min-installs 50
+    cube: week:last=2 keeps 2 values, from 2026-W51 to 2026-W52
+    campaign  installs    spend  per install
+    castles        195   840.85       4.3121
+    dragons       2015  4760.84       2.3627
+
+    Listed 2 of 2 ranked groups.
+    Not ranked: 1 group below 50 installs, with 4 installs for 88.00 in all.
+
+- Values are ordered by their bytes, so weeks need labels like `2026-W09`, and not `2026-W9`.
+- A value is kept if it's one of its category's plain values, where any are given, and passes every
+  `:not`, `:from` and `:to`. A row is kept if all of its values are.
+- `:last` then takes the latest of those, so `week:to=2026-W50 week:last=4` gives the four weeks up to
+  W50. It goes by the values in the whole cube, whatever the filters on other categories, and says on
+  standard error which it kept.
+- Everything after the first `=` is exact text, so `country=US,CA` is one value.
+- A filtered category that's in `--by` lists only its kept values. Otherwise they're added together,
+  and the minimum and the ranking go by those whole groups.
+- A plain or `:not` value that's in no row gets a warning, and so does a category that keeps no value.
+
 ## Speed
 These are for three years of a game's daily figures, on four cores. `bench/load.py` makes the rows,
 and times the builds and a day's questions.
@@ -52,6 +83,10 @@ A build reads a file in blocks, but it reads a pipe whole. It adds up repeated r
 row's values can be numbered in 64 bits together. Otherwise it holds every row until it has read them
 all: 8 million rows in eight categories of 100,000 values each took 1.7 GB.
 A question reads only the parts of the cube that it needs.
+
+On the 20 million rows, the last four weeks by country and campaign take 10 ms, or 70 ms from a cube in
+version 1. A drill-down that adds several values together holds all of its groups in memory, whatever
+`--top` is: `device:not=ipad --by country,campaign,week` takes 0.35 s and 135 MB.
 
 src/builder.stet explains how nodes are shared, and src/cube.stet describes the file.
 

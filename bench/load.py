@@ -82,7 +82,10 @@ def questions(path, categories):
                 + ["--by", ",".join(order[:split]), "--min-installs", str(rng.randint(1, 100))]
                 + ["--top", str(rng.randint(10, 100))]
             )
-    return totals, drills, [["--by", "country,campaign,week", "--top", "1000000000"]]
+    listing = ["--by", "country,campaign,week", "--top", "1000000000"]
+    recent = ["week:last=4", "--by", "country,campaign", "--min-installs", "100"]
+    merged = ["device:not=ipad", "--by", "country,campaign,week"]
+    return totals, drills, [listing], [recent], [merged]
 
 
 def measure(label, commands, output):
@@ -116,6 +119,7 @@ def time_all(folder, program):
         build = [program, "build", rows, "-o", cube, "--categories", ",".join(categories)]
         seconds += measure(f"{name}: build", [build], output)
         kinds = [("totals", "total"), ("drills", "drill"), ("listing", "drill")]
+        kinds += [("recent", "drill"), ("merged", "drill")]
         for (label, verb), lines in zip(kinds, questions(rows, categories)):
             seconds += measure(f"{name}: {label}", [[program, verb, cube, *l] for l in lines], output)
     print(f"{'in all':16}{seconds:7.3f} s")

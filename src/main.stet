@@ -46,6 +46,16 @@ Drill is cli.Cli {
   by as "--by A,B", min_installs as "--min-installs N", top as "--top N"
 }
 
+const filters_help = """
+
+  filters, for any category, whose values are ordered by their bytes:
+    country=US country=CA  any of these values
+    country:not=US         every value but this; it may be repeated
+    week:from=2026-W40     this value and later ones
+    week:to=2026-W43       this value and earlier ones
+    week:last=4            the four latest values that its other filters keep
+  """
+
 // A build replaces nothing until it has accepted every row, and has then looked at what's there.
 claim before save(out, _) {
   read_rows returned _ and after read_rows returned _ { last would_lose_data(out) returned false }
@@ -229,7 +239,12 @@ fn main() -> u8 {
   // A command that's refused as a bad request has changed no file.
   claim if result == 2 { save never called }
 
-  command = cli.read<Command>("cube", reject_repeats: true) catch e { return cli.report(e) }
+  command = cli.read<Command>("cube", reject_repeats: true, prints_help: false) catch e {
+    exit_code = cli.report(e)
+    if e.reason is :help and e.command is "" | "total" | "drill" { Console.print(filters_help) }
+    return exit_code
+  }
+
   run(command) catch failure {
     return match failure {
       :bad_data(message) => report_error(1, message)

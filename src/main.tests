@@ -674,6 +674,19 @@ test "a filter that makes no sense is refused" with scenarios {
   })
 }
 
+test "--help shows the filters, unless it's for a command that takes none" with scenarios {
+  with_cube(() => {
+    command = each("", "total", "drill", "build", "info")
+    result = run_command("{command} --help")
+    expect result.exit_code == 0
+      and result.stderr == ""
+      and result.stdout.starts_with("usage: cube")
+    for filter in ["country=US country=CA", ":not=", ":from=", ":to=", ":last="] {
+      expect result.stdout.contains(filter) == (command is "" | "total" | "drill")
+    }
+  })
+}
+
 test "a value can't send control codes to the terminal" with scenarios {
   with_cube(() => {
     input = "week,installs,spend\n\"\u{1b}[2J\n\",1,1\n"
