@@ -117,8 +117,16 @@ the answer. The longer proofs are in src/proofs/.
 
 **Answering**
 - Adding two totals is exact, and two costs per install are compared as exact fractions.
-- A ranking gets each subtotal that's marked in a block just once, even where 64 are added up or
-  compared with the bar at a time. Marking the right subtotals, and reading each of their blocks
+- A category keeps just the values that pass all of its filters, each once, and `:last` keeps the
+  latest N of those, or all if there are fewer. That's proved of the values' keys. Reading the filters
+  and finding their keys are only tested.
+- Testing 64 cells at a time leaves just those whose keys are kept. The rest of the walk, and adding
+  up what it finds for `total`, are only tested.
+- Where a group has several parts, each part that's added goes to its own group, exactly, and to no
+  other. A ranking then gets each of those groups just once, with its whole total. Telling when groups
+  have parts, and finding each part and its group, are only tested.
+- Otherwise a ranking gets each subtotal that's marked in a block just once, even where 64 are added
+  up or compared with the bar at a time. Marking the right subtotals, and reading each of their blocks
   once, are only tested.
 - Of all the groups that it got, through every cut and join, a ranking never lists one below the
   minimum. It lists as many of the others as were asked for, or all of them if there are fewer, and
@@ -140,9 +148,11 @@ the answer. The longer proofs are in src/proofs/.
   that a subtotal names its rows. It tries every choice of rows with two values in three categories,
   and generated rows in up to six, in any order.
 - Answers match a model that scans the rows, ties included.
+- With generated filters, in any order and on either version of the file, an answer is byte for byte
+  what a cube of just the kept rows gives with none. Warnings and refusals are tested by examples.
 - test/large.py compares the whole output of builds, totals and drill-downs with Python's fractions
-  and sets, for 400,000 rows in two orders. It does so with ordinary figures, tied ones, ones at the
-  edges of 32 bits, and huge ones.
+  and sets, for 400,000 rows in two orders and with each kind of filter. It does so with ordinary
+  figures, tied ones, ones at the edges of 32 bits, and huge ones.
 - The fast reader of CSV and the fast builder agree with plain ones, which are kept in
   src/plain_rows.tests and src/plain_dwarf.tests.
 - A cube in the first version of the file gives the same answers as one that's built today.

@@ -69,11 +69,21 @@ fn whole_groups(edit source: Cube, asked: Question) -> Groups {
 }
 
 // A group's id is its position in the Map.
-fn rank_groups(whole: Groups, asked: Question, take groups: Ranking) -> Drilled {
+fn offer_all(whole: Groups, edit groups: Ranking) {
+  // The ranking gets each group just once, with its whole total, and nothing else.
+  claim if succeeds {
+    groups.offers
+      == old groups.offers + range_list(0, whole.by_name.size)
+        .map(id => ranking.offer_of(id, whole.by_name.value_at(id)))
+  }
+
   for id in 0..whole.by_name.size {
     groups.offer(u32.of(id) else fail BadCube.damaged, whole.by_name.value_at(id))
   }
+}
 
+fn rank_groups(whole: Groups, asked: Question, take groups: Ranking) -> Drilled {
+  offer_all(whole, edit groups)
   finish(groups, ids => {
     List.filled_by(asked.listed.size, i => ids.map(id => whole.by_name.key_at(id)[i]))
   })

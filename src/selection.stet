@@ -10,8 +10,25 @@ pub data Selection {
   last: Int? = none,  // How many of the latest to take, of those that the other fields keep.
 }
 
+// Whether a key passes every filter but `:last`.
+spec fn Selection.passes(self, key: u32) -> Bool {
+  is_named = if @named is some(keys) { keys.has(key) } else { true }
+  is_named and not @excepted.has(key) and @start <= key < @end
+}
+
 // Returns the kept keys, with the latest first.
 pub fn Selection.kept_keys(self) -> List<u32> {
+  claim every key in result { @passes(key) }
+  claim every i in 1..result.size { result[i - 1] > result[i] }
+  claim if @last is some(count) { result.size <= max(count, 0) }
+
+  // A key that passes is left out only if `:last` has taken its fill of later ones.
+  claim every key: u32 {
+    if @passes(key) and not result.has(key) {
+      @last is some(count) and result.size >= count and every later in result { later > key }
+    }
+  }
+
   (start, end) = @span()
   var kept = List<u32>()
   for key in reverse start..end {
