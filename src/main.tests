@@ -816,6 +816,7 @@ fn orders_of(names: [Text]) -> List<List<Text>> {
 // ways.
 test "a changed bit with valid checksums doesn't crash or hang the program" (position: u16, bit: u8)
     with scenarios {
+  set_time_limit(120s)
   with_cube(() => {
     contents = read_file_bytes("cube") else never
     old_contents = plain_dwarf.old_cube_of(sample, model.category_names)
