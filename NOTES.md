@@ -1,5 +1,11 @@
 # Notes
 
+## Open questions
+- May a file of regions have a value twice? For now it may if both lines give the same region. Two
+  different regions make the later line bad, since the value would count twice or a line be dropped.
+- Should a region named `NA` be allowed when the filters leave out the value `NA`? For now it's refused,
+  since the ticket goes by the values in the cube, though a cube of just the kept rows would allow it.
+
 ## Rules that always hold
 1. Every subtotal equals the sum of its rows, to the cent.
 2. Groups that cover the same rows are stored once.
@@ -14,6 +20,7 @@
 8. No part of what I typed is silently dropped: it's used, or the command is refused.
 9. Every row that my filters keep counts exactly once, and no other row counts. The answer is what a
    cube of just the kept rows would give with no filters.
+10. With no filters, a region has the figures that `total` gives for its values together.
 
 ## Other rules
 - One bad row refuses the whole build, and the error gives its line.
@@ -45,13 +52,22 @@
 - A category's name can't be empty, `installs` or `spend`, or have a comma or an `=`.
 - A group with no installs isn't ranked, since it has no cost per install: the minimum is at least 1.
   A drill-down says how many groups were below the minimum and what they spent.
-- Equal costs are ranked by more installs, and then by the values' bytes, in the order of `--by`.
+- Equal costs are ranked by more installs, and then by the bytes of the listed values or regions, in the
+  order of `--by`.
+- A file of regions is read as rows are: it's UTF-8, a byte-order mark and blank lines are skipped, and
+  `-` is standard input. It has just two columns, and a file with no header is refused.
+- A region's name may be empty. Regions don't nest: with `US,NA` and `NA,Africa`, the value `US` is
+  listed as `NA`, and the value `NA` as `Africa`.
+- A file of regions is checked against the whole cube, whatever the filters. A region's name is checked
+  even if none of its values is in any row, and the category even if the file has just its header.
+- The warning about a file of regions counts each value once, names the one that's first in the file,
+  and comes after the lines about filters.
 - A cost per install is shown to four places, with halves rounded away from zero, or as `-` if there
   are no installs. Ranking never uses the rounded figure.
 - A control character in a value is shown as U+FFFD, and an invisible mark of direction, such as
   U+200E, isn't shown.
-- If a file of rows over 64 KB is written to while it's read, even at its end, the build fails with
-  exit code 2. That goes by its size and time. A smaller one is read again.
+- If a file of rows or regions over 64 KB is written to while it's read, even at its end, the command
+  fails with exit code 2. That goes by its size and time. A smaller one is read again.
 - A build replaces only a cube or an empty file. It looks before and after it reads the rows, but
   doesn't notice a file that's put there later, while the cube is being written.
 - A block device at `--out`, or a link to one, is refused with exit code 2, whatever it holds. So is
