@@ -54,18 +54,26 @@ fn whole_groups(edit source: Cube, asked: Question) -> Groups {
       edit source.index,
       asked.choices,
       asked.listed,
-      (name, part) => groups.add(name, part),
+      (name, part) => add_part(edit groups, asked, name, part),
     )
     :in_columns(tree) => {
       var walk = tree.walk(edit source.index, asked.choices)
       while tree.next_group(edit source.index, edit walk) is some(part) {
         name = asked.listed.map(depth => u32.of(walk.steps[depth].key) else fail BadCube.damaged)
-        groups.add(name, part)
+        add_part(edit groups, asked, name, part)
       }
     }
   }
 
   groups
+}
+
+// `keys` are the part's own, in each listed category.
+inline fn add_part(edit groups: Groups, asked: Question, keys: [u32], part: Totals) fails BadCube {
+  some((column, naming)) = asked.by_region else return groups.add(keys, part)
+  var name = copy keys
+  name[column] = naming.key_for(keys[column])
+  groups.add(name, part)
 }
 
 // A group's id is its position in the Map.

@@ -1,7 +1,8 @@
 // Adds up the parts of a drill-down's groups.
 //
 // The cube has a subtotal for one value of a category and for all of them, but not for some. So if
-// a category keeps several values and isn't listed, a group has a part for each.
+// a category keeps several values and isn't listed, a group has a part for each. A region has one
+// for each of its values.
 must not panic
 
 import ./pages { BadCube }

@@ -13,6 +13,7 @@ import ./input
 import ./pages { BadCube }
 import ./question { BadQuestion, Question }
 import ./ranking
+import ./regions { BadRegions, Regions }
 import ./report
 import ./rows
 import ./writer
@@ -37,13 +38,17 @@ data Drill {
   by: Text,                           // the categories whose values make the groups
   min_installs: ranking.Minimum = 1,  // don't rank a group with fewer installs
   top: ranking.Top = 10,              // how many groups to list
+  regions: cli.FileOrDash?,           // a CSV that puts a category's values in regions
 }
 
 Command is cli.Cli
 Build is cli.Cli { out as "-o --out CUBE", categories as "--categories A,B" }
 
 Drill is cli.Cli {
-  by as "--by A,B", min_installs as "--min-installs N", top as "--top N"
+  by as "--by A,B",
+  min_installs as "--min-installs N",
+  top as "--top N",
+  regions as "--regions FILE"
 }
 
 const filters_help = """
@@ -181,20 +186,34 @@ fn total(edit source: Cube, filters: [Text]) -> Text {
 // Returns the table, and the lines below it.
 fn drill(file: cli.File, filters: [Text], options: Drill) -> (Listing, Text) fails Failure {
   split_by = category_names(options.by)
+  given = options.regions.map(regions_file => read_regions(regions_file))
   answer_from(file, (edit source) => {
-    asked = question.ask(edit source, filters, split_by)
+    var asked = question.ask(edit source, filters, split_by)
+    if given is some(own) { asked.list_by_region(edit source, own) }
     print_notes(asked)
     found = drilling.drill(edit source, asked, options.min_installs, options.top)
     footer = report.footer(found)
-    value_counts = asked.listed.map(depth => source.levels[depth].value_count())
+    key_counts = List.filled_by(split_by.size, i => asked.key_count(source, i))
     table = Listing.new(
       take found.leaders,
       split_by,
-      value_counts,
-      (i, key) => source.value_of(asked.listed[i], key),
+      key_counts,
+      (i, key) => asked.text_of(edit source, i, key),
     )
     (table, footer)
   })
+}
+
+fn read_regions(file: cli.FileOrDash) -> Regions fails Failure {
+  {
+    source = input.open(file.path())
+    regions.parse(source.fail_if_changed(() => source.read(0, source.size())))
+  } catch e {
+    fail match e {
+      BadRegions(problem) => Failure.bad_request("{file.text()}: {problem}")
+      io.Error(problem) => Failure.bad_request("{problem}")
+    }
+  }
 }
 
 fn category_names(list: Str) -> List<Text> fails Failure {

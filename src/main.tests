@@ -1,4 +1,5 @@
 // These tests run the real main on a simulated machine.
+import csv
 import file_details
 import random
 import sim
@@ -411,6 +412,7 @@ fn options_of(command: Str) -> List<ListedOption> {
 table values_for(value_word: Str) -> [Str; 2] {
   "CUBE" => ["cube", "other"]
   "A,B"  => ["week", "country"]
+  "FILE" => ["weeks.csv", "countries.csv"]
   else   => ["1", "2"]
 }
 
@@ -424,6 +426,8 @@ test "any option is taken once and refused twice, however it's spelled" with sce
   with_cube(() => {
     (command, operand) =
       each(("build", "rows.csv"), ("total", "cube"), ("drill", "cube"), ("info", "cube"))
+    write_file("weeks.csv", "week,region\n")
+    write_file("countries.csv", "country,region\n")
     options = options_of(command)
     expect options.is_empty() == (command is "total" | "info")
     for option in options {
@@ -683,6 +687,167 @@ test "--help shows the filters, unless it's for a command that takes none" with 
       and result.stdout.starts_with("usage: cube")
     for filter in ["country=US country=CA", ":not=", ":from=", ":to=", ":last="] {
       expect result.stdout.contains(filter) == (command is "" | "total" | "drill")
+    }
+  })
+}
+
+const markets_rows = """
+  country,campaign,device,week,installs,spend
+  US,dragons,iphone,2026-W50,100,300.00
+  US,castles,android,2026-W51,60,120.00
+  CA,dragons,ipad,2026-W51,20,90.50
+  DE,dragons,iphone,2026-W50,30,150.00
+  FR,dragons,android,2026-W51,25,100.25
+  DE,castles,ipad,2026-W51,10,20.00
+  IT,castles,android,2026-W50,0,12.00
+  JP,dragons,iphone,2026-W51,55,250.25
+  NA,castles,android,2026-W51,4,3.00
+
+  """
+
+const markets_regions = """
+  country,region
+  DE,Western Europe
+  US,North America
+  FR,Western Europe
+  CA,North America
+  IT,Western Europe
+
+  """
+
+// Runs a test's commands on a machine that has those regions in regions.csv, and a cube of those
+// rows in markets.cube, of each version.
+fn with_markets(scene: fn()) {
+  scenarios.run(main, autostart: false, files: [("markets.csv", markets_rows)], () => {
+    write_file("regions.csv", markets_regions)
+    expect run_command("build markets.csv -o markets.cube")
+      == CommandResult { stdout: "9 rows, 41 nodes, 25 distinct subtotals, 3,580 bytes\n" }
+    if each(1, 2) == 1 {
+      write_file("markets.cube", plain_dwarf.old_cube_of(markets_rows, model.category_names))
+    }
+
+    scene()
+  })
+}
+
+test "a region's values are added together before the minimum and the ranking" with scenarios {
+  with_markets(() => {
+    stdout = """
+      country         installs   spend  per install
+      JP                    55  250.25       4.5500
+      Western Europe        65  282.25       4.3423
+      North America        180  510.50       2.8361
+
+      Listed 3 of 3 ranked groups.
+      Not ranked: 1 group below 50 installs, with 4 installs for 3.00 in all.
+
+      """
+    line = "drill markets.cube --by country --min-installs 50"
+    expect run_command("{line} --regions regions.csv") == CommandResult { stdout }
+    expect run_command("{line} --regions -", input: markets_regions) == CommandResult { stdout }
+  })
+}
+
+test "ties go by the names that are listed" with scenarios {
+  with_markets(() => {
+    stdout = """
+      campaign  country         installs   spend  per install
+      dragons   JP                    55  250.25       4.5500
+      dragons   Western Europe        55  250.25       4.5500
+      dragons   North America        120  390.50       3.2542
+      castles   North America         60  120.00       2.0000
+
+      Listed 4 of 4 ranked groups.
+      Not ranked: 2 groups below 50 installs, with 14 installs for 35.00 in all.
+
+      """
+    line = "drill markets.cube --by campaign,country --regions regions.csv --min-installs 50"
+    expect run_command(line) == CommandResult { stdout }
+    expect table_of(run_command("{line} --top 1"), 2) == ["dragons JP"]
+  })
+}
+
+test "filters take the cube's own values, and come before the regions" with scenarios {
+  with_markets(() => {
+    stdout = """
+      country         installs   spend  per install
+      JP                    55  250.25       4.5500
+      Western Europe        25  100.25       4.0100
+      North America         80  210.50       2.6313
+      NA                     4    3.00       0.7500
+
+      Listed 4 of 4 ranked groups.
+
+      """
+    options = "--by country --regions regions.csv"
+    expect run_command("drill markets.cube country:not=DE week:last=1 {options}") == CommandResult {
+      stdout,
+      stderr: "cube: week:last=1 keeps 1 value, from 2026-W51 to 2026-W51\n",
+    }
+
+    expect run_command("drill markets.cube 'country=North America' {options}") == CommandResult {
+      stdout: "country  installs  spend  per install\n\nListed 0 of 0 ranked groups.\n",
+      stderr: "cube: no row has country=North America\n",
+    }
+  })
+}
+
+test "any category can have regions, and one warning covers the values in no row" with scenarios {
+  with_markets(() => {
+    stdout = """
+      device    installs   spend  per install
+      iOS, all       215  810.75       3.7709
+      android         89  235.25       2.6433
+
+      Listed 2 of 2 ranked groups.
+
+      """
+    ios = `"iOS, all"`
+    text = "device,region\r\niphone,{ios}\r\nipod,{ios}\r\nipad,{ios}\r\nandroid,android"
+    (more, count) = each(("", 1), ("\nAndroid,android\nipod,{ios}\n", 2))
+    write_file("devices.csv", "{text}{more}")
+    expect run_command("drill markets.cube --by device --regions devices.csv") == CommandResult {
+      stdout,
+      stderr: "cube: no row has {count} of the values in --regions, starting with device=ipod\n",
+    }
+  })
+}
+
+test "a file of regions with just its header changes nothing" with scenarios {
+  with_markets(() => {
+    write_file("none.csv", "country,region\n")
+    line = "drill markets.cube {each("", "week:last=1")} --by {each("country", "device,country")}"
+    expect run_command("{line} --regions none.csv") == run_command(line)
+  })
+}
+
+test "regions that can't be used are refused, whatever the filters" with scenarios {
+  with_markets(() => {
+    line = "drill markets.cube {each("", "country=US country=XX")}"
+    expect run_command("{line} --by campaign --regions regions.csv")
+      == failure(2, `--regions is for "country", which isn't in --by`)
+    expect run_command("{line} --by country --regions x")
+      == failure(2, `"x": no such file or folder`)
+
+    europe = "DE,Western Europe\nFR,Western Europe\n"
+    for (text, message) in [
+      (
+        "country,region\nUS,NA\nCA,NA\n",
+        `the region "NA" couldn't be told from country=NA, which is in no region`,
+      ),
+      (
+        "country,region\nUS,North America\nCA,North America\n{europe}JP,Asia\nIT\n",
+        "bad.csv: {csv.ParseError { line: 7, kind: :wrong_cell_count }}",
+      ),
+      (
+        "country,region\n{europe}DE,DACH\n",
+        `bad.csv: line 4: "DE" is already in the region "Western Europe"`,
+      ),
+      (europe, "bad.csv: line 1: expected the header CATEGORY,region"),
+      ("city,region\n", `--regions is for "city", which isn't in --by`),
+    ] {
+      write_file("bad.csv", text)
+      expect run_command("{line} --by country --regions bad.csv") == failure(2, message)
     }
   })
 }

@@ -3,25 +3,42 @@ import system
 import ./cube { Cube }
 import ./descent { Choice }
 import ./key_set { KeySet }
+import ./naming { AmbiguousName, Naming }
 import ./pages { BadCube }
 import ./ranking
+import ./regions { Regions }
 import ./selection { Selection }
 
 pub data Question {
   choices: List<Choice>,
   // The levels that make the groups, in the order that the user named them.
   listed: List<Size> = [],
+  // If a category is listed by region, its position in `listed`, and the names for its values.
+  by_region: (Size, Naming)? = none,
   // Lines for standard error, such as warnings of what may be typing mistakes.
   notes: List<Text> = [],
 }
 
 // Whether a group may be made of several of the cube's subtotals.
 pub fn Question.has_parts(self) -> Bool {
+  if @by_region is not none { return true }
   for depth, choice in @choices {
     if choice is :only(kept) and kept.has_several() and not @listed.has(depth) { return true }
   }
 
   false
+}
+
+// How many keys the groups may have in one of the listed categories.
+pub fn Question.key_count(self, source: Cube, column: Int) -> Size {
+  if @by_region is some((own, naming)) and own == column { return naming.names.size }
+  source.levels[@listed[column]].value_count()
+}
+
+// The value or the region that such a key stands for.
+pub fn Question.text_of(self, edit source: Cube, column: Int, key: u32) -> Text {
+  if @by_region is some((own, naming)) and own == column { return naming.names[key] }
+  source.value_of(@listed[column], key)
 }
 
 pub type BadQuestion =
@@ -31,6 +48,8 @@ pub type BadQuestion =
   | bad_count(name: Text)
   | repeated(name: Text)
   | backward(from: Text, to: Text)
+  | not_listed(category: Text)
+  | ambiguous_region(category: Text, name: Text)
 
 pub BadQuestion is Shown {
   fn text(self) -> Text {
@@ -41,6 +60,9 @@ pub BadQuestion is Shown {
       :bad_count(name) => "{name} has to be an integer that's at least 1 and fits in 64 bits"
       :repeated(name) => "{name} was given twice"
       :backward(from, to) => "{from} is later than {to}"
+      :not_listed(category) => "--regions is for \"{category}\", which isn't in --by"
+      :ambiguous_region(category, name) =>
+        "the region \"{name}\" couldn't be told from {category}={name}, which is in no region"
     }
   }
 }
@@ -67,6 +89,25 @@ pub fn ask(edit source: Cube, filters: [Text], split_by: [Text] = []) -> Questio
   }
 
   question
+}
+
+// Lists a category's regions in place of their values. The filters still go by the values.
+pub fn Question.list_by_region(edit self, edit source: Cube, given: Regions) {
+  category = given.category[..]
+  column = @listed.find_where(depth => source.levels[depth].category == category)
+    else fail BadQuestion.not_listed(category)
+  depth = @listed[column]
+  values = List.filled_by(source.levels[depth].value_count(), key => source.value_of(depth, key))
+  names = Naming.of(values, given) catch AmbiguousName(e) {
+    fail BadQuestion.ambiguous_region(category, e.name)
+  }
+
+  @by_region = (column, names)
+  absent = naming.absent_from(values, given)
+  if absent.first() is some(first) {
+    count = absent.size.with_commas()
+    @notes.push("no row has {count} of the values in --regions, starting with {category}={first}")
+  }
 }
 
 // The name and the value are what's before and after the first =.
