@@ -911,12 +911,7 @@ test "any filters, in any order, give what a cube of just the kept rows would" (
     with scenarios {
   set_time_limit(120s)
   var rng = random.new(seed), names = copy model.category_names
-  sample_rows = List.filled_by(rng.below(60), _ => model.Row {
-    values: [rng.below(3), rng.below(3), rng.below(3), rng.below(3)],
-    installs: rng.below(7),
-    cents: i8(rng.below(12) - 2),
-  })
-
+  sample_rows = model.random_rows(edit rng)
   filters = names.map(_ => model.random_filters(edit rng))
   var arguments = List.filled_by(4, i => filters[i].arguments(names[i])).flatten()
   rng.shuffle(edit names)
@@ -945,6 +940,71 @@ test "any filters, in any order, give what a cube of just the kept rows would" (
     }
 
     expect notes.size == 1
+  })
+}
+
+test "regions give what a cube would whose kept rows had the regions' names" (seed: u16)
+    with scenarios {
+  set_time_limit(120s)
+  var rng = random.new(seed), names = copy model.category_names
+  var sample_rows = model.random_rows(edit rng)
+  if rng.below(2) == 0 {
+    // Now groups also tie in their installs.
+    sample_rows = sample_rows.first_items(6).map(row => model.Row { ..row, installs: 6, cents: 1 })
+  }
+
+  filters = names.map(_ => model.random_filters(edit rng))
+  arguments = List.filled_by(4, i => filters[i].arguments(names[i])).flatten().join(" ")
+  rng.shuffle(edit names)
+  by = copy names[..=rng.below(4)]
+  category = by[rng.below(by.size)]
+  given = model.random_regions(edit rng, model.category_names.find(category) else never)
+  drill = "drill --by {by.join(",")} --min-installs {1 + rng.below(9)} --top {1 + rng.below(9)}"
+  text = model.csv_of(sample_rows)
+  scenarios.run(main, autostart: false, files: [("rows.csv", text)], () => {
+    write_file("regions.csv", given.text())
+    write_file("renamed.csv", given.renamed(model.kept_rows(sample_rows, filters)))
+    rng.shuffle(edit names)
+    write_file("old", plain_dwarf.old_cube_of(text, names))
+    expect run_command("build renamed.csv -o renamed").exit_code == 0
+    expect run_command("build rows.csv -o usual").exit_code == 0
+    expect run_command("build rows.csv -o other --categories {names.join(",")}").exit_code == 0
+
+    var expected = run_command("{drill} renamed")
+    expected.stderr = run_command("{drill} usual {arguments}").stderr
+    absent = given.absent(sample_rows)
+    if absent.first() is some(first) {
+      expected.stderr += "cube: no row has {absent.size} of the values in --regions, "
+      expected.stderr += "starting with {category}={first}\n"
+    }
+
+    if given.ambiguous_name(sample_rows) is some(name) {
+      reason = "couldn't be told from {category}={name}, which is in no region"
+      expected = failure(2, "the region \"{name}\" {reason}")
+    }
+
+    for file in ["usual", "other", "old"] {
+      expect run_command("{drill} {file} {arguments} --regions regions.csv") == expected
+    }
+  })
+}
+
+test "a region has the figures that total gives for its values together" (
+  sample_rows: List<model.Row>,
+  is_inside: [Bool; 3],
+  place: u8,
+) with scenarios {
+  category = model.category_names[place % 4]
+  present = [0, 1, 2].filter(value => sample_rows.any(row => row.values[place % 4] == value))
+  values = present.filter(value => is_inside[value]).map(value => model.value_name(value))
+  if values.is_empty() { return }
+  scenarios.run(main, autostart: false, files: [("rows.csv", model.csv_of(sample_rows))], () => {
+    write_file("regions.csv", "{category},region\n{values.map(value => "{value},R\n").join("")}")
+    expect run_command("build rows.csv -o cube").exit_code == 0
+    figures = total_of("cube {values.map(value => "{category}={value}").join(" ")}")
+    lines = table_of(run_command("drill cube --by {category} --regions regions.csv"), 4)
+    expect lines.filter_map(line => line.strip_prefix("R ").map(rest => Text(rest)))
+      == if figures.starts_with("0 ") { [] } else { [figures] }
   })
 }
 

@@ -10,15 +10,27 @@ pub data Row { values: [Value; 4], installs: Few, cents: i8 }
 
 pub fn value_name(value: Int) -> Text { "v{value}" }
 
+// With so few cents, costs often tie.
+pub fn random_rows(edit rng: random.Rng) -> List<Row> {
+  List.filled_by(rng.below(60), _ => Row {
+    values: [rng.below(3), rng.below(3), rng.below(3), rng.below(3)],
+    installs: rng.below(7),
+    cents: i8(rng.below(12) - 2),
+  })
+}
+
 pub fn money_text(cents: Int) -> Text {
   sign = if cents < 0 { "-" } else { "" }
   "{sign}{cents.abs() / 100}.{(cents.abs() % 100).zero_pad(2)}"
 }
 
-pub fn csv_of(rows: [Row]) -> Text {
+pub fn csv_of(rows: [Row]) -> Text { csv_with(rows, (_, value) => Text(value)) }
+
+// `cell_of` takes a category's position and a value, and returns what to write for it.
+pub fn csv_with(rows: [Row], cell_of: fn(Int, Str) -> Text) -> Text {
   var text = "country,campaign,device,week,installs,spend\n"
   for row in rows {
-    for value in row.values { text.add("{value_name(value)},") }
+    for category, value in row.values { text.add("{cell_of(category, value_name(value))},") }
     text.add("{row.installs},{money_text(row.cents)}\n")
   }
 
@@ -96,6 +108,43 @@ pub fn kept_rows(rows: [Row], filters: [Filters]) -> List<Row> {
   }
 
   kept
+}
+
+// A file of regions. Each line is a value and its region.
+pub data Regions { category: Int, lines: List<(Text, Text)> }
+
+// A value may be in no row, and a region's name may be before, among or after the rows' values.
+pub fn random_regions(edit rng: random.Rng, category: Int) -> Regions {
+  var values: List<Text> = ["v", "v0", "v1", "v1x", "v2"]
+  var names: List<Text> = ["", "v0", "v0x", "v1", "v1x", "w"]
+  rng.shuffle(edit values)
+  rng.shuffle(edit names)
+  Regions { category, lines: values[..rng.below(6)].map(value => (value, names[rng.below(2)])) }
+}
+
+pub fn Regions.text(self) -> Text {
+  "{category_names[@category]},region\n{@lines.map(line => "{line.0},{line.1}\n").join("")}"
+}
+
+fn Regions.region_of(self, value: Str) -> Text? { @lines.first_where(line => line.0 == value)?.1 }
+
+// The rows, with each region's name written in place of its values.
+pub fn Regions.renamed(self, rows: [Row]) -> Text {
+  csv_with(rows, (category, value) => {
+    if category == @category and @region_of(value) is some(name) { name } else { Text(value) }
+  })
+}
+
+fn Regions.is_in_a_row(self, value: Str, rows: [Row]) -> Bool {
+  rows.any(row => value_name(row.values[@category]) == value)
+}
+
+pub fn Regions.absent(self, rows: [Row]) -> List<Text> {
+  @lines.map(line => line.0).filter(value => not @is_in_a_row(value, rows))
+}
+
+pub fn Regions.ambiguous_name(self, rows: [Row]) -> Text? {
+  @lines.first_where(((_, name)) => @is_in_a_row(name, rows) and @region_of(name) is none)?.1
 }
 
 // A drill-down's line for one group.
