@@ -1,6 +1,7 @@
 import system { FakeDisk }
 import ./builder { Sizes }
 import ./plain_dwarf
+import ./regions
 import ./samples
 
 with Fs, Disk, FileInfo, FileControl = FakeDisk.new()
@@ -12,13 +13,15 @@ fn answer(
   split_by: [Text],
   minimum: ranking.Minimum,
   top: ranking.Top,
+  given: regions.Regions? = none,
 ) -> Text {
   var source = cube.open(path)
-  asked = question.ask(edit source, filters, split_by)
+  var asked = question.ask(edit source, filters, split_by)
+  if given is some(own) { asked.list_by_region(edit source, own) }
   found = drill(edit source, asked, minimum, top)
   lines = found.leaders.groups.map(group => {
     keys = found.leaders.keys.map(category => category[group.id])
-    (List.filled_by(keys.size, i => source.value_of(asked.listed[i], keys[i])), group.totals)
+    (List.filled_by(keys.size, i => asked.text_of(edit source, i, keys[i])), group.totals)
   })
 
   "{lines} {found.ranked_count} {found.unranked_count} {found.unranked}"
@@ -53,15 +56,20 @@ test "a changed byte gives an error or the right answer, and never a wrong one" 
   (text, names) = samples.random_rows(4, 6, [2, 3])
   contents = samples.cube_of(text, names)
   io.save("cube", contents)
-  (filters, split_by) =
-    each((List<Text>(), names), (List<Text>() + ["c1:last=2"], names[..1].list()))
-  expected = answer("cube", filters, split_by, 1, 9)
+  questions: List<(List<Text>, List<Text>, regions.Regions?)> = [
+    ([], names, none),
+    (["c1:last=2"], ["c0"], none),
+    ([], names, regions.parse("c1,region\n0,a\n2,a\n")),
+  ]
+
+  (filters, split_by, given) = each(questions)
+  expected = answer("cube", filters, split_by, 1, 9, given)
   var noticed = 0
   for at in 0..contents.size {
     var changed = copy contents
     changed[at] ^= u8(1) << (at % 8)
     io.save("cube", changed, durable: false)
-    found = answer("cube", filters, split_by, 1, 9) catch BadCube(_) {
+    found = answer("cube", filters, split_by, 1, 9, given) catch BadCube(_) {
       noticed += 1
       continue
     }
@@ -107,5 +115,16 @@ test "so it is when a group's parts are added up" {
   for position in 0..u16(contents.size) {
     io.save("cube", samples.forged(contents, position, u8(position % 7)), durable: false)
     _ = answer("cube", ["c1:last=2"], ["c0", "c2"], 1, 9) catch _ { "" }
+  }
+}
+
+test "and when a category is listed by region, in either version" {
+  set_time_limit(120s)
+  (text, names) = samples.random_rows(5, 9, [2, 4])
+  contents = each(samples.cube_of(text, names), plain_dwarf.old_cube_of(text, names))
+  given = regions.parse("c1,region\n0,a\n2,a\n")
+  for position in 0..u16(contents.size) {
+    io.save("cube", samples.forged(contents, position, u8(position % 7)), durable: false)
+    _ = answer("cube", [], names, 1, 9, given) catch _ { "" }
   }
 }

@@ -30,6 +30,15 @@ QUESTIONS = [
     ("country=country-1 country=country-58 campaign:last=900", ["campaign", "device"], 2, 500),
 ]
 
+# Each has a question, a category, and the region of some of its values. The names fall before,
+# among and after the values, and the campaigns' file is too long to be read as a small one.
+COUNTRIES = {f"country-{n}": ["Asia", "country-3x", "zone", "country-1"][n % 4] for n in range(40)}
+CAMPAIGNS = {f"campaign-{n}": f"campaign-{n % 700} and others" for n in range(200, 3000)}
+BY_REGION = [
+    (("", ["week", "country", "campaign"], 3, 1_000_000), "country", COUNTRIES),
+    (("country:not=country-2 week:last=9", ["campaign", "country"], 2, 500), "campaign", CAMPAIGNS),
+]
+
 
 def ordinary(rng):
     """Takes the fast paths: short cells, totals in one word, and blocks of 32-bit figures."""
@@ -100,6 +109,24 @@ def groups_of(labels, listed):
     for label in labels:
         groups[tuple([label[place] for place in places])].append(label)
     return groups
+
+
+def regrouped(groups, place, region_of):
+    merged = defaultdict(list)
+    for name, members in groups.items():
+        merged[(*name[:place], region_of.get(name[place], name[place]), *name[place + 1 :])] += members
+    return merged
+
+
+def prepare(labels, question, category=None, region_of=None):
+    """Returns a question, its groups, and any option for its regions, whose file it writes."""
+    filters, listed, _, _ = question
+    groups = groups_of(kept_labels(labels, filters), listed)
+    if category is None:
+        return question, groups, []
+    lines = [(category, "region"), *region_of.items()]
+    Path(f"{category}.csv").write_text("".join(f"{value},{name}\n" for value, name in lines))
+    return question, regrouped(groups, listed.index(category), region_of), [f"--regions={category}.csv"]
 
 
 def add_up(pairs):
@@ -203,18 +230,18 @@ def check_builds(kind, rows, counts):
     assert len({Path(cube).read_bytes() for cube in ["forward", "redirected", "piped"]}) == 1, kind
 
 
-def check_answers(kind, rows, groupings):
+def check_answers(kind, rows, questions):
     by_label = defaultdict(list)
     for label, both in rows:
         by_label[label].append(both)
     label_sums = {label: add_up(pairs) for label, pairs in by_label.items()}
 
-    for (filters, listed, minimum, top), groups in zip(QUESTIONS, groupings):
+    for (filters, listed, minimum, top), groups, regions in questions:
         sums = {name: add_up(map(label_sums.get, members)) for name, members in groups.items()}
         total = table([], [figures(*add_up(sums.values()))])
         ranking = drill_down(sums, listed, minimum, top)
         words = filters.split()
-        options = ["--by", ",".join(listed), "--min-installs", str(minimum), "--top", str(top)]
+        options = ["--by", ",".join(listed), "--min-installs", str(minimum), "--top", str(top), *regions]
         for cube in ORDERS:
             expect_same(run("total", cube, *words), total, (kind, cube, words))
             expect_same(run("drill", cube, *words, *options), ranking, (kind, cube, words, options))
@@ -226,11 +253,12 @@ def main():
     values = [random_values(rng) for _ in range(400_000)]
     labels = sorted(set(values))
     counts = stored_counts(labels)
-    groupings = [groups_of(kept_labels(labels, filters), listed) for filters, listed, _, _ in QUESTIONS]
+    questions = [prepare(labels, question) for question in QUESTIONS]
+    questions += [prepare(labels, *asked) for asked in BY_REGION]
     for draw in [ordinary, tied, borderline, huge]:
         rows = [(label, draw(rng)) for label in values]
         check_builds(draw.__name__, rows, counts)
-        check_answers(draw.__name__, rows, groupings)
+        check_answers(draw.__name__, rows, questions)
 
 
 main()

@@ -54,6 +54,18 @@ for name in /dev/stdout /dev/fd/1 /dev/fd/3 output; do
   expect_cube_or_failure
 done
 
+# Regions may come from another folder or a pipe, but not from a folder itself.
+mkdir plans
+printf 'country,region\nUS,America\n' > plans/regions.csv
+expect_exit 0 "$PROGRAM" drill cube --by country --regions plans/regions.csv
+expect_text out America
+for name in - /dev/stdin; do
+  cat plans/regions.csv | expect_exit 0 "$PROGRAM" drill cube --by country --regions "$name"
+  expect_text out America
+done
+expect_exit 2 "$PROGRAM" drill cube --by country --regions plans
+cmp out /dev/null
+
 # A lost answer is a failure, but a lost summary isn't, since the cube has been saved.
 expect_exit 3 sh -c '"$PROGRAM" total cube > /dev/full'
 expect_exit 3 sh -c '"$PROGRAM" drill cube --by week > /dev/full'
