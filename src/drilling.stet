@@ -70,9 +70,21 @@ fn whole_groups(edit source: Cube, asked: Question) -> Groups {
 
 // `keys` are the part's own, in each listed category.
 inline fn add_part(edit groups: Groups, asked: Question, keys: [u32], part: Totals) fails BadCube {
+  // The part goes to one group, whose keys are its own but for that of its region.
+  claim if succeeds { Groups.add.calls.size == 1 }
+  claim before Groups.add(_, name, added) {
+    added == part and name.size == keys.size and every i, key in keys {
+      name[i]
+        == if asked.by_region is some((column, naming)) and i == column {
+          naming.keys[key]
+        } else {
+          key
+        }
+    }
+  }
+
   some((column, naming)) = asked.by_region else return groups.add(keys, part)
-  var name = copy keys
-  name[column] = naming.key_for(keys[column])
+  name = List.filled_by(keys.size, i => if i == column { naming.key_for(keys[i]) } else { keys[i] })
   groups.add(name, part)
 }
 

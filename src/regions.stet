@@ -43,6 +43,13 @@ pub fn parse(bytes: [u8]) -> Regions fails BadRegions {
 }
 
 fn Regions.add(edit self, value: Str, region: Str, line: Int) fails BadRegions {
+  // A line is used or refused, and never moves a value out of the region that it was put in.
+  claim succeeds == (((old @region_of).get(value) else region) == region)
+  claim if succeeds { @region_of.get(value) == region }
+  claim every other: Text {
+    other == value or @region_of.get(other) == (old @region_of).get(other)
+  }
+
   earlier = @region_of.get_or_insert(value, region)
   if earlier != region { fail :two_regions(line, value, earlier) }
 }
