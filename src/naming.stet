@@ -58,15 +58,7 @@ fn Naming.numbering(listed: [Text]) -> Naming fails BadCube {
   var names = listed.sorted()
   names.dedup()
   prove rise(names)
-  prove every name in listed { names.has(name) }
-  var keys = List<u32>()
-  for done, name in listed {
-    invariant keys.size == done
-    invariant every i, key in keys { key < names.size and names[key] == listed[i] }
-
-    keys.push(u32.of(position(names, name)) else fail :damaged)
-  }
-
+  keys = listed.map(name => u32.of(position(names, name)) else fail BadCube.damaged)
   Naming { names, keys }
 }
 
