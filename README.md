@@ -32,6 +32,7 @@ Build it with `stet build -o tmp/cube`, and then try it:
   `12.50`, can't be told from a whole one.
 - `total` adds up every category that has no filter.
 - `drill` takes the same filters. By default it lists 10 groups, of at least 1 install each.
+  With `--regions`, it lists a category's values by region.
 - `info` lists a cube's categories.
 
 Each option may be given once. For several categories, write `--by week,country`.
@@ -70,6 +71,37 @@ and 3 if a cube or an answer couldn't be written. NOTES.md has the smaller rules
   and the minimum and the ranking go by those whole groups.
 - A plain or `:not` value that's in no row gets a warning, and so does a category that keeps no value.
 
+## Regions
+`drill --regions FILE` lists regions in place of a category's values, for a cube in either version. The
+file is CSV, read as the rows are. Its header is the category's name and then `region`, and each later
+line puts a value in a region.
+
+    $ cat example/regions.csv
+    country,region
+    DE,Europe and Asia
+    JP,Europe and Asia
+
+    $ tmp/cube drill tmp/installs.cube --by country --regions example/regions.csv
+    country          installs    spend  per install
+    US                   1839  5057.95       2.7504
+    Europe and Asia       375   666.74       1.7780
+
+    Listed 2 of 2 ranked groups.
+
+- A region's values are added together first, so the minimum, the ranking and the lines under the
+  table go by regions. A value that's in no region is listed as itself. Ties go by the listed names.
+- It works for any category, so `iphone` and `ipad` can be listed as `iOS`. Values and names are exact
+  text.
+- Filters take the cube's own values, and come first: `country:not=DE` leaves Germany out of its region.
+- If some of the file's values are in no row, one warning counts them and names the first.
+
+These are refused with exit code 2:
+- A file that can't be read, a bad header or a bad line. A line is also bad if it puts a value in a
+  second region.
+- A category that isn't in `--by`.
+- A region that's named like one of the category's values, unless the file puts that value in a
+  region. Otherwise `NA` could be North America or Namibia.
+
 ## Speed
 These are for three years of a game's daily figures, on four cores. `bench/load.py` makes the rows,
 and times the builds and a day's questions.
@@ -87,6 +119,10 @@ A question reads only the parts of the cube that it needs.
 On the 20 million rows, the last four weeks by country and campaign take 10 ms, or 70 ms from a cube in
 version 1. A drill-down that adds several values together holds all of its groups in memory, whatever
 `--top` is: `device:not=ipad --by country,campaign,week` takes 0.35 s and 135 MB.
+
+A drill-down with `--regions` holds its groups too. In eight regions, `--by country` takes 3 ms, and
+`--by country,campaign,week` 0.3 s and 80 MB. It also reads every value of the regions' category,
+whatever the filters, which for 3 million values takes 2 s and 480 MB.
 
 src/builder.stet explains how nodes are shared, and src/cube.stet describes the file.
 
@@ -122,6 +158,14 @@ the answer. The longer proofs are in src/proofs/.
   and finding their keys are only tested.
 - Testing 64 cells at a time leaves just those whose keys are kept. The rest of the walk, and adding
   up what it finds for `total`, are only tested.
+- Given a category's values in order, each is listed under its region's name, or else as itself, and
+  two share a name just when the file puts both in the same region. Regions are refused as ambiguous
+  just when one is named like a value that's in no region. The names' keys are in the order of the
+  names. Reading the values from the cube, and the warning of those in no row, are only tested.
+- A line of regions is either used or refused, and never changes the region of an earlier line's
+  value. Reading the CSV is only tested.
+- With regions, a part's key in their category is replaced by that of its listed name, and its other
+  keys and its figures are unchanged. Finding that category, and printing the names, are only tested.
 - Where a group has several parts, each part that's added goes to its own group, exactly, and to no
   other. A ranking then gets each of those groups just once, with its whole total. Telling when groups
   have parts, and finding each part and its group, are only tested.
@@ -150,9 +194,11 @@ the answer. The longer proofs are in src/proofs/.
 - Answers match a model that scans the rows, ties included.
 - With generated filters, in any order and on either version of the file, an answer is byte for byte
   what a cube of just the kept rows gives with none. Warnings and refusals are tested by examples.
+- With generated regions too, an answer is byte for byte what a cube gives whose kept rows have the
+  regions' names in place of their values. A region has the figures that `total` gives for its values.
 - test/large.py compares the whole output of builds, totals and drill-downs with Python's fractions
-  and sets, for 400,000 rows in two orders and with each kind of filter. It does so with ordinary
-  figures, tied ones, ones at the edges of 32 bits, and huge ones.
+  and sets, for 400,000 rows in two orders, with each kind of filter and with regions. It does so with
+  ordinary figures, tied ones, ones at the edges of 32 bits, and huge ones.
 - The fast reader of CSV and the fast builder agree with plain ones, which are kept in
   src/plain_rows.tests and src/plain_dwarf.tests.
 - A cube in the first version of the file gives the same answers as one that's built today.

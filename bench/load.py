@@ -85,7 +85,8 @@ def questions(path, categories):
     listing = ["--by", "country,campaign,week", "--top", "1000000000"]
     recent = ["week:last=4", "--by", "country,campaign", "--min-installs", "100"]
     merged = ["device:not=ipad", "--by", "country,campaign,week"]
-    return totals, drills, [listing], [recent], [merged]
+    regions = ["--by", "country,campaign,week", "--regions", f"{os.path.dirname(path)}/regions.csv"]
+    return totals, drills, [listing], [recent], [merged], [regions]
 
 
 def measure(label, commands, output):
@@ -112,6 +113,9 @@ def measure(label, commands, output):
 
 def time_all(folder, program):
     seconds, output = 0, f"{folder}/output"
+    with open(f"{folder}/regions.csv", "w") as file:
+        file.write("country,region\n")
+        file.writelines(f"{country},region-{n % 8}\n" for n, country in enumerate(COUNTRIES))
     for name, (_, categories) in CUBES.items():
         rows, cube = f"{folder}/{name}.csv", f"{folder}/{name}.cube"
         if os.path.exists(cube):
@@ -119,7 +123,7 @@ def time_all(folder, program):
         build = [program, "build", rows, "-o", cube, "--categories", ",".join(categories)]
         seconds += measure(f"{name}: build", [build], output)
         kinds = [("totals", "total"), ("drills", "drill"), ("listing", "drill")]
-        kinds += [("recent", "drill"), ("merged", "drill")]
+        kinds += [("recent", "drill"), ("merged", "drill"), ("regions", "drill")]
         for (label, verb), lines in zip(kinds, questions(rows, categories)):
             seconds += measure(f"{name}: {label}", [[program, verb, cube, *l] for l in lines], output)
     print(f"{'in all':16}{seconds:7.3f} s")

@@ -61,6 +61,14 @@ const filters_help = """
     week:last=4            the four latest values that its other filters keep
   """
 
+const regions_help = """
+
+  a file of regions, for one category in --by:
+    country,region         the header is the category's name, and then region
+    DE,Western Europe      each later line puts a value in a region
+    FR,Western Europe      a region's values are added together, after the filters
+  """
+
 // A build replaces nothing until it has accepted every row, and has then looked at what's there.
 claim before save(out, _) {
   read_rows returned _ and after read_rows returned _ { last would_lose_data(out) returned false }
@@ -261,6 +269,7 @@ fn main() -> u8 {
   command = cli.read<Command>("cube", reject_repeats: true, prints_help: false) catch e {
     exit_code = cli.report(e)
     if e.reason is :help and e.command is "" | "total" | "drill" { Console.print(filters_help) }
+    if e.reason is :help and e.command == "drill" { Console.print(regions_help) }
     return exit_code
   }
 

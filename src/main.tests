@@ -852,6 +852,16 @@ test "regions that can't be used are refused, whatever the filters" with scenari
   })
 }
 
+test "drill --help shows a file of regions" with scenarios {
+  with_cube(() => {
+    command = each("total", "drill")
+    help = run_command("{command} --help").stdout
+    for text in ["--regions FILE", "country,region", "DE,Western Europe"] {
+      expect help.contains(text) == (command == "drill")
+    }
+  })
+}
+
 test "a value can't send control codes to the terminal" with scenarios {
   with_cube(() => {
     input = "week,installs,spend\n\"\u{1b}[2J\n\",1,1\n"

@@ -1,0 +1,3 @@
+country,region
+DE,Europe and Asia
+JP,Europe and Asia
