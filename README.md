@@ -127,64 +127,75 @@ whatever the filters, which for 3 million values takes 2 s and 480 MB.
 src/builder.stet explains how nodes are shared, and src/cube.stet describes the file.
 
 ## What's proved
-Each of these is about one stage, for the calls that return. No proof joins them from the rows to
-the answer. The longer proofs are in src/proofs/.
+The proofs cover single steps of a build or an answer, and say what holds when that step finishes. No
+proof joins the steps, so it's only tested that a printed subtotal is the sum of its rows. Each rule below
+names the work beside it that's only tested. The longer proofs are in src/proofs/.
 
 **Reading and building**
-- A text is accepted as installs or as money just when it's well formed and fits in 64 bits, and it's
-  read exactly. Whatever the fast reader gives for an unquoted cell is what that cell spells. Finding
-  the cells, removing their quotes, and that the fast reader refuses no good cell, are only tested.
-- The installs, charges and credits of all of a build's batches are added up exactly. Their sums are
-  refused just when one doesn't fit in 64 bits, or the rows can't be counted in 32. That each row is
-  in just one batch is only tested.
-- Adding a row to an earlier one with the same label, as the rows are read, keeps each label's totals.
-  Making the labels, and sorting and adding up the repeats that are left, are only tested.
-- If installs and cents share a word, the words of any choice of the rows add up without overflow,
-  and read back as the sums of those rows.
-- A merged cell's amount is the sum of its parts', and a node's ALL is the sum of its cells. Which
-  parts and cells those are is only tested.
-- Packed numbers, and a block's subtotals, read back as they were written. Finding a block in the
-  file, and the rest of a block of cells, are only tested.
-- Nothing is saved until the rows have been accepted and the file at `--out` has then passed its
-  check, and no other code changes a file. A block device, or a link to one, never passes. The rest of
-  the check is only tested.
-- Once the cube has been saved, the build's exit code is 0. A command that exits with 2 has changed no
-  file.
+- Installs and amounts of money are accepted just when they're well formed and fit in 64 bits, and are
+  read exactly. A shortcut for unquoted figures never gives a different number. Splitting the CSV into
+  cells, removing quotes, and that the shortcut refuses no good figure, are only tested.
+- The installs, charges and credits of the rows that were read are added up exactly. They're refused as
+  too large just when one of those sums doesn't fit in 64 bits, or the rows can't be counted in 32. That
+  each row is read just once is only tested.
+- When a row is added to an earlier one with the same values, during reading, no figure is lost or
+  counted twice. Numbering the values, and adding up the repeats that are left afterwards, are only
+  tested.
+- A build may keep installs and cents together in one number. Any choice of the rows still adds up
+  exactly that way, without overflow.
+- Each subtotal that's made from smaller ones is their exact sum. Choosing the smaller ones is only
+  tested.
+- A block of subtotals in the file reads back as it was written, and so does a block's list of packed
+  numbers. The rest of the file is only tested: the categories' names and values, the tree's shape,
+  finding the right block, and all of a cube in version 1.
+- Nothing is saved until the rows have been accepted and the file at `--out` has then been checked, and
+  no other code changes a file. A disk (a block device), or a link to one, never passes that check. That
+  your rows, or any other file that isn't a cube, never pass is only tested.
+- If saving the cube succeeds, the build exits with 0. A command that exits with 2 has changed no file.
+  Neither is a promise about exit code 3: if the disk fails at the end of a save, the new cube may
+  already be in place.
 
-**Answering**
+**Filters and regions**
+
+Here and in the ranking, a value's *key* is its place among its category's sorted values. Sorting the
+values, and turning a value into its key or back, are only tested.
+
+- A category keeps just the keys that pass all of its filters, each once. `:last` keeps the latest N of
+  those, or all if there are fewer. Reading the filters that you typed is only tested.
+- In a cube of version 2, the step that checks branches against the kept keys leaves just the right ones.
+  The rest of the walk down the tree, and adding up what it finds for `total`, are only tested.
+- Each value is listed under its region's name, or else as itself, and two are added together just when
+  the file puts both in the same region. Regions are refused as ambiguous just when one is named like a
+  value that's in no region. The listed names get keys in their own order, so that ties can go by them.
+  The warning about values that are in no row is only tested.
+- Each line of regions is either used or refused, and never moves a value out of the region that an
+  earlier line gave it. Reading the CSV is only tested.
+- Moving a subtotal to its region changes neither its figures nor its values in other categories.
+  Finding the regions' category among those in `--by` is only tested.
+
+**Ranking and printing**
 - Adding two totals is exact, and two costs per install are compared as exact fractions.
-- A category keeps just the values that pass all of its filters, each once, and `:last` keeps the
-  latest N of those, or all if there are fewer. That's proved of the values' keys. Reading the filters
-  and finding their keys are only tested.
-- Testing 64 cells at a time leaves just those whose keys are kept. The rest of the walk, and adding
-  up what it finds for `total`, are only tested.
-- Given a category's values in order, each is listed under its region's name, or else as itself, and
-  two share a name just when the file puts both in the same region. Regions are refused as ambiguous
-  just when one is named like a value that's in no region. The names' keys are in the order of the
-  names. Reading the values from the cube, and the warning of those in no row, are only tested.
-- A line of regions is either used or refused, and never changes the region of an earlier line's
-  value. Reading the CSV is only tested.
-- With regions, a part's key in their category is replaced by that of its listed name, and its other
-  keys and its figures are unchanged. Finding that category, and printing the names, are only tested.
-- Where a group has several parts, each part that's added goes to its own group, exactly, and to no
-  other. A ranking then gets each of those groups just once, with its whole total. Telling when groups
-  have parts, and finding each part and its group, are only tested.
-- Otherwise a ranking gets each subtotal that's marked in a block just once, even where 64 are added
-  up or compared with the bar at a time. Marking the right subtotals, and reading each of their blocks
-  once, are only tested.
-- Of all the groups that it got, through every cut and join, a ranking never lists one below the
-  minimum. It lists as many of the others as were asked for, or all of them if there are fewer, and
-  none twice. They're in order of cost, then of more installs, and then of their keys, and no group
-  that's left out should have come before one of them. Finding a group's keys, and that keys are in
-  the order of their values, are only tested. The quick sort of a long list is checked on every call,
-  and if that fails, the proved sort is used.
-- A ranking's counts of ranked and unranked groups, and the sum of the unranked ones, are exact.
+- With filters or regions, a group may be made of several subtotals. Each one that's found is added
+  exactly, to its own group and no other, and each group is then ranked once, by its whole total.
+  Telling when that's needed, and finding those subtotals and their groups, are only tested.
+- Where each group is a single subtotal, reading a block of them hands each wanted one to the ranking
+  just once. Choosing the wanted ones, and reading each block once, are only tested. So is this whole
+  step for a cube in version 1.
+- Of the groups that are handed to the ranking, none below the minimum is listed. As many of the others
+  are listed as you asked for, or all if there are fewer, and none twice. The costliest come first, ties
+  go by more installs and then by keys, and no group that's left out should have come before one that's
+  listed. Finding a group's keys is only tested. A long list is sorted by a faster method, whose order
+  is checked on every call. If that check fails, the proved sort is used.
+- The counts of ranked and unranked groups, and the total of the unranked ones, are exact for the groups
+  that were handed to the ranking.
 - A shown cost is the nearest at four places, with halves away from zero. The digits of installs,
-  spending and cost are right, in a total and in a listing. Laying out the table and the lines under
-  it is only tested.
-- No file, even one with forged checksums, can crash the code that opens and walks a cube, short of
-  running out of memory. That it can't crash the reading of a question, the ranking or the printing
-  is only tested.
+  spending and cost are right, in a total and in a listing. Putting each group's names beside its
+  figures, laying out the table, and the lines under it, are only tested.
+
+**Damaged cubes**
+- No file, even one with forged checksums, can crash the code that opens a cube and walks down its tree,
+  short of running out of memory. That it can't crash the handling of filters, the ranking or the
+  printing is only tested. So is that a damaged cube never gives a wrong number.
 
 ## What's only tested
 - Every subtotal equals the sum of its rows, each set of rows has just one node on a level, and
