@@ -54,3 +54,50 @@ figures are from example/rows.csv, which has 2,214 installs for 5724.69.
   None was slow for its size.
 
 I didn't try a build as a user without write access, or on a disk that fails.
+
+## 2027-01-07, at 4af79e1
+I looked where the review above didn't, and found no new bug. The code hasn't changed, so its bug and its
+five questions are still open.
+
+### For the owner to decide
+Each of these follows README.md or NOTES.md, but could mislead you or cost you.
+
+6. **Values whose region is left blank become one group with no name.** With the lines `DE,` and `JP,` in a
+   file of regions, as from a sheet that's half filled in, `--by country` lists a nameless line of 375
+   installs for 666.74, with no warning. Should a blank region be refused, or mean "in no region"?
+7. **A week that's blank or `unknown` falls inside a span.** Add `US,dragons,ios,unknown,1000,9000.00` to
+   example/rows.csv, and `week:from=2026-W52` gives 1,584 installs for 11388.35, up from 584 for 2388.35,
+   with no warning. A blank week is kept by any `:to` that has no `:from`. A yes to question 3 would show it.
+8. **Many categories can use up the memory, with no warning.** A million rows (76 MB) with 3 to 2,000 values
+   in each category took 1.8 GB with 10 categories and 14 GB with 14. With 16, I stopped the build at 16 GB.
+   Under `ulimit -v`, a build stops with exit code 102, which README.md doesn't list, and the old cube is
+   kept. Should a build refuse beforehand, or README.md give such figures?
+9. **A build that's stopped leaves a hidden file as large as what it had written.** Ctrl-C after 4 s left
+   388 MB in `.z.cube.0f62248b2abdb054.saving~`. A kill or a lack of memory leaves one too. The next build
+   to the same `--out` removes it, but a build to another name doesn't. Should Ctrl-C remove it?
+10. **When the disk fails, the message doesn't say which cube you have.** I failed each of a save's two syncs
+    in turn. Both gave exit code 3 and `"o.cube": the system reported an error`. The first left the old
+    cube, and the second the new one. Should the message say so?
+11. **Two gaps in noticing that the rows are changing.** An export that's still being written, but has
+    paused at the end of a line, replaces a good cube with the rows so far (see question 2). And a file
+    that's rewritten during a build, with its size kept and its time put back, mixes the two: 40 million
+    rows of 1.00, rewritten as 2.00, gave 74539250.00. Both exit with 0. The second takes some contriving.
+
+### What I tried, and found right
+- 2,600 runs in which strace failed system calls, such as for a full, failing or read-only disk, or denied
+  access. Each gave the right answer or an error, left the old cube or the new one whole, and kept a file
+  that wasn't a cube. The denials were injected: I didn't run as another user.
+- That groups with the same rows are stored once: on 2,200 generated files of up to 12 categories, many of
+  which follow from others, each level had just one node for each set of rows. Their 8,900 drill-downs
+  matched a model in Python, and 4,400 bad rows got the right line numbers. They had long headers, and
+  quoted cells of several MB that look like rows. Some ran on one core, and 37 without AVX-512 (valgrind).
+- 15,000 cubes of version 2 with forged checksums, and seven questions for each. None crashed or hung.
+- Cubes of 20 million rows from the programs at 7be84f3 (version 1) and 55a8f14 (version 2). They gave the
+  same answers to 750 questions. bench/load.py's times and memory are near those in README.md.
+- Files that aren't in the cache, deleted files, sockets, a terminal, slow and non-blocking pipes, 4.7 GB of
+  rows from a pipe, a cube of 660 MB to standard output, odd paths, and odd spellings of options.
+  A cube can't be written to a named pipe or to `>(…)`, which is refused with exit code 3.
+- Files of about 400 MB that are double-spaced, have a line break in a cell of every row, end their lines
+  in CR, or have an unclosed quote. Each was read or refused within 6 s.
+
+I didn't reach the limit of 2^32 rows, or of 2^32 cells on a level.
